@@ -1,0 +1,40 @@
+# Notes
+
+## Open questions
+1. **Does an agreement come back if a purpose grows and then shrinks again?** For now, no. Each version is compared with the one just before it, and one growth ends the agreement for good. So a purpose that shrinks and then grows back is asked again too. A customer may have relied on either version in between.
+2. **Should new words alone ask customers again?** For now, no, since the brief names only data, recipients and keeping time. An editor could therefore reword a purpose into a different one and keep its agreements. The page tells editors to add a new purpose instead, and tells customers when the wording differs from their receipt.
+3. **Is a withdrawal from a replaced notice refused too?** For now, yes, as the brief says of any answer. The customer is told that nothing was recorded, and can withdraw from the new notice at once.
+4. **May receipt numbers show how many answers others have given?** For now, yes. There is one series for the whole ledger, so a number names just one receipt.
+
+## Rules that must always hold
+Who may see and do what:
+- Anyone may read every published version of the notice, and create a customer's account.
+- A customer answers only for themselves, and sees only their own answers and receipts.
+- Only editors see or change the draft, publish it, see who is covered and read other people's receipts. They can't answer for anyone else.
+- An admin is an editor who also gives out roles.
+
+The notice:
+- A published version is never changed or removed.
+- Versions are numbered 1, 2, 3 and so on.
+
+Answers:
+- Nobody is covered for a purpose unless their latest answer to it was yes.
+- An agreement carries forward only while no new version adds data, a recipient or keeping time to its purpose.
+- Nobody is covered for data, a recipient or a keeping time beyond what their receipt shows.
+- Nobody is asked again about a purpose that hasn't grown.
+- An answer sent from a notice that has since been replaced is refused.
+
+Receipts:
+- Every recorded answer has a receipt, and receipts are numbered 1, 2, 3 and so on.
+- A receipt is never changed or removed.
+- A receipt always shows the exact wording that the customer saw.
+
+## Other rules that a user would notice
+- A no stays a no. Someone who declined or withdrew isn't asked again when the purpose grows, and can agree whenever they like.
+- Giving the answer that already stands makes no second receipt.
+- A yes is refused if the customer has answered that purpose elsewhere since their screen was drawn, so a late yes can't undo a no.
+- The months say how long data is kept. An agreement doesn't run out by itself.
+- Names of data and recipients are compared ignoring case, order and spaces at their ends. Any other change to a name counts as an addition.
+- Taking a purpose out of the notice ends its agreements. If it's added again later, it's a new purpose.
+- Editors share one draft. It can't be published if it has changed since the editor reviewed it, or if it says the same as the current version.
+- Coverage counts every customer, and any editor who has answered something. It leaves out invitations that haven't been accepted, and disabled accounts, whose owners can't sign in to withdraw.
