@@ -1,0 +1,35 @@
+// What a privacy notice says. A form shows the message that follows each `where`.
+
+pub const max_purposes = 40
+
+pub type Title = Text
+  where not it.is_blank() and it.char_count() <= 100, "Enter a title of up to 100 characters."
+
+pub type Explanation = Text
+  where not it.is_blank() and it.char_count() <= 2_000, "Explain it in up to 2,000 characters."
+
+// The kinds of data that a purpose uses, or those who receive it.
+pub type Names = List<Text>
+  where 1 <= it.size <= 30 and it.all(name => not name.is_blank() and name.char_count() <= 100),
+    "Name from 1 to 30, each in up to 100 characters."
+
+pub type Months = Int where 1 <= it <= 1_200, "Enter a number of months from 1 to 1,200."
+
+pub data Terms {
+  title: Title,
+  explanation: Explanation,
+  data_used: Names,
+  recipients: Names,
+  months: Months,
+}
+
+// A purpose keeps its id from one version to the next, however it's reworded.
+pub data Purpose { key id: Text, terms: Terms }
+
+pub data Opening { title: Title, introduction: Explanation }
+
+pub data Wording { opening: Opening, purposes: List<Purpose> }
+
+pub fn Wording.terms_of(self, purpose_id: Str) -> Terms? {
+  @purposes.first_where(purpose => purpose.id == purpose_id)?.terms
+}
