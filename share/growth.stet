@@ -1,0 +1,33 @@
+// Whether a purpose asks for more than it did, which decides if an agreement carries forward.
+import unicode
+import ./wording { Terms }
+
+pub fn is_listed(name: Str, names: [Text]) -> Bool {
+  names.any(other => other == name or unicode.name_key(other) == unicode.name_key(name))
+}
+
+// The names in `names` that `others` doesn't have.
+pub fn missing_from(others: [Text], names: [Text]) -> List<Text> {
+  names.filter(name => not is_listed(name, others))
+}
+
+spec fn has_each(outer: [Text], inner: [Text]) -> Bool {
+  every name in inner {
+    any other in outer { unicode.name_key(other) == unicode.name_key(name) }
+  }
+}
+
+// Whoever agreed to `outer` has agreed to all the data, recipients and keeping time in `inner`.
+pub spec fn is_within(inner: Terms, outer: Terms) -> Bool {
+  has_each(outer.data_used, inner.data_used)
+    and has_each(outer.recipients, inner.recipients)
+    and inner.months <= outer.months
+}
+
+pub fn has_grown(before: Terms, after: Terms) -> Bool {
+  claim result == not is_within(after, before)
+
+  after.months > before.months
+    or after.data_used.any(name => not is_listed(name, before.data_used))
+    or after.recipients.any(name => not is_listed(name, before.recipients))
+}
