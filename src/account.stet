@@ -17,7 +17,7 @@ pub data Profile { name: Text, is_editor: Bool }
 // This is none for a visitor, who can still read the notice.
 export query profile(user: User?, db: State) -> Profile? by anyone {
   known = try user
-  Profile { name: name_of(db, known.id), is_editor: known.role >= Role.staff.rank() }
+  Profile { name: name_of(db, known.id), is_editor: known.role >= Role.editor.rank() }
 }
 
 export query is_admin(user: User) -> Bool { user.role >= Role.admin.rank() }
