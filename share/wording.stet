@@ -1,4 +1,5 @@
 // What a privacy notice says. A form shows the message that follows each `where`.
+import json { Json }
 
 pub const max_purposes = 40
 
@@ -29,6 +30,9 @@ pub data Purpose { key id: Text, terms: Terms }
 pub data Opening { title: Title, introduction: Explanation }
 
 pub data Wording { opening: Opening, purposes: List<Purpose> }
+
+// All of a wording is meant to be read, so it may be sent just as it's saved.
+pub Wording is Json
 
 pub fn Wording.terms_of(self, purpose_id: Str) -> Terms? {
   @purposes.first_where(purpose => purpose.id == purpose_id)?.terms

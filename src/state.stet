@@ -3,7 +3,7 @@
 import server/members
 import server/saved_state
 import server/store
-import ../share/wording { Explanation, Wording }
+import ../share/wording { Explanation, Opening, Wording }
 import ./roles { Role }
 
 // A form shows the message that follows each `where`.
@@ -13,16 +13,24 @@ pub type UserName = Text
 // `summary` is the editor's own account of what changed.
 pub data Version { wording: Wording, summary: Explanation, published_at: Moment, editor_id: Text }
 
+const first_opening = Opening {
+  title: "Privacy notice",
+  introduction: "We'd like to use your data for the purposes below. Each is your choice, and you can change your mind at any time.",
+}
+
 pub type State {
   // By user id. Show these to others, and not email addresses.
   pub names: store.Table<Text, UserName> = store.Table(),
   pub versions: store.Table<Int, Version> = store.Table(),  // by number
+  pub draft: Wording = Wording { opening: first_opening, purposes: [] },
 }
 
 pub State is store.Tables
 
 // The number of the version that's in force, which is 0 until the first is published.
 pub fn State.current_number(self) -> Int { @versions.size() }
+
+pub fn State.current_wording(self) -> Wording? { @versions.get(@current_number())?.wording }
 
 pub const database = saved_state.Database<State>.new()
 
@@ -46,13 +54,14 @@ pub State is saved_state.Stored {
   // nothing is saved. To add a rule, copy one of these, and test it in state.tests.
   fn rules(before: State, after: State, edit tx: saved_state.Tx) {
     // A new table won't compile until it's listed here. Give it a rule, or write `name: _`.
-    State { names, versions } = after
+    State { names, versions, draft } = after
+    is_editor = tx.role >= Role.editor.rank()
 
     only_own_name = names.all_changes(before.names, (member_id, _, _) => member_id == tx.user_id)
-    tx.guard_rule(
-      "only editors can set someone else's name",
-      only_own_name or tx.role >= Role.editor.rank(),
-    )
+    tx.guard_rule("only editors can set someone else's name", only_own_name or is_editor)
+
+    kept_draft = tx.keeps_rule("only editors change the draft", is_editor or draft == before.draft)
+    proved require kept_draft
 
     versions_stay = versions.all_old_rows(before.versions, _ => false)
     kept_versions = tx.keeps_rule("a published version is never changed or removed", versions_stay)

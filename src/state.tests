@@ -34,3 +34,8 @@ test "a published version is never changed or removed, even by an admin" {
   expect not is_allowed("ed", admin, db => db.versions.put(1, version_titled("Second")))
   expect not is_allowed("ed", admin, db => db.versions.remove(1))
 }
+
+test "only editors change the draft" {
+  expect is_allowed("ed", Role.editor.rank(), db => { db.draft.opening.title = "Mine" })
+  expect not is_allowed("ann", db => { db.draft.opening.title = "Mine" })
+}

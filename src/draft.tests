@@ -1,0 +1,81 @@
+import server/scenarios { TestClient }
+import ../share/growth { newsletter }
+import ./account { joined, signed_in }
+import ./main { play }
+import ./people { invited }
+
+with scenarios
+
+// Changes a purpose in the draft.
+pub fn rewrite(editor: TestClient, id: Str, change: fn(edit Terms)) {
+  before = editor.send(Server.draft.terms(id))
+  var after = copy before
+  change(edit after)
+  _ = editor.send(Server.draft.update_purpose(id, Edit.of(before, after)))
+}
+
+pub fn add_titled(editor: TestClient, title: Str) -> Text {
+  editor.send(Server.draft.add_purpose(Terms { ..newsletter, title }))
+}
+
+pub fn seen_purpose(editor: TestClient, id: Str) -> Seen<Purpose> {
+  Seen.of(Purpose { id, terms: editor.send(Server.draft.terms(id)) })
+}
+
+fn titles(editor: TestClient) -> List<Text> {
+  editor.send(Server.draft.overview()).changes.map(change => Text(change.purpose.terms.title))
+}
+
+test "an editor adds, moves, rewrites and removes purposes" {
+  play(() => {
+    editor = signed_in("admin")
+    (a, b, c) = (add_titled(editor, "A"), add_titled(editor, "B"), add_titled(editor, "C"))
+    editor.send(Server.draft.move_purpose(a, c))
+    expect titles(editor) == ["B", "A", "C"]
+    editor.send(Server.draft.move_purpose(b, none))
+    rewrite(editor, c, it => { it.title = "D" })
+    editor.send(Server.draft.remove_purpose(seen_purpose(editor, a)))
+    expect titles(editor) == ["D", "B"]
+  })
+}
+
+test "an editor can't overwrite or remove a change that they haven't seen" {
+  play(() => {
+    (first, (second, _)) = (signed_in("admin"), invited("ed", :editor))
+    id = add_titled(first, "Newsletter")
+    stale = seen_purpose(second, id)
+    rewrite(first, id, it => { it.months = 3 })
+    change = Edit.of(newsletter, Terms { ..newsletter, months: 24 })
+    expect second.send(Server.draft.update_purpose(id, change)) fails e
+      and e.code == "changed_elsewhere"
+    expect second.send(Server.draft.remove_purpose(stale)) fails e and e.code == "changed_elsewhere"
+    expect first.send(Server.draft.terms(id)).months == 3
+  })
+}
+
+test "titles are all different, and there are at most 40" {
+  play(() => {
+    editor = signed_in("admin")
+    for number in 1..=40 { _ = add_titled(editor, "Purpose {number}") }
+    expect add_titled(editor, "purpose 1 ") fails e and e.message.contains("already has that title")
+    expect add_titled(editor, "More") fails e and e.message.contains("up to 40 purposes")
+  })
+}
+
+test "the example only fills an empty draft" {
+  play(() => {
+    editor = signed_in("admin")
+    editor.send(Server.draft.start_from_example())
+    expect editor.send(Server.draft.start_from_example()) fails e
+      and e.message == "The draft already has purposes."
+    expect titles(editor).size == 4
+  })
+}
+
+test "a customer can't read or change the draft" {
+  play(() => {
+    ann = joined("ann")
+    expect ann.send(Server.draft.overview()) fails e and e.kind is :forbidden
+    expect add_titled(ann, "Mine") fails e and e.kind is :forbidden
+  })
+}
