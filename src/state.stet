@@ -66,5 +66,18 @@ pub State is saved_state.Stored {
     versions_stay = versions.all_old_rows(before.versions, _ => false)
     kept_versions = tx.keeps_rule("a published version is never changed or removed", versions_stay)
     proved require kept_versions
+
+    editors_publish = versions.all_new_values(
+      before.versions,
+      version => version.editor_id,
+      editor_id => is_editor and editor_id == tx.user_id,
+    )
+    kept_editors = tx.keeps_rule("only editors publish, each in their own name", editors_publish)
+    proved require kept_editors
+
+    is_next_version =
+      versions.all_changes(before.versions, (number, _, _) => number == before.versions.size() + 1)
+    kept_version_order = tx.keeps_rule("a new version takes the next number", is_next_version)
+    proved require kept_version_order
   }
 }

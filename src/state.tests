@@ -39,3 +39,21 @@ test "only editors change the draft" {
   expect is_allowed("ed", Role.editor.rank(), db => { db.draft.opening.title = "Mine" })
   expect not is_allowed("ann", db => { db.draft.opening.title = "Mine" })
 }
+
+test "only editors publish, each in their own name" {
+  expect not is_allowed("ed", db => db.versions.put(2, version_titled("Second")))
+  expect not is_allowed(
+    "bo",
+    Role.editor.rank(),
+    db => db.versions.put(2, version_titled("Second")),
+  )
+}
+
+test "a new version takes the next number" {
+  number = each(0, 3)
+  expect not is_allowed(
+    "ed",
+    Role.editor.rank(),
+    db => db.versions.put(number, version_titled("Next")),
+  )
+}

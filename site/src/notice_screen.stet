@@ -23,7 +23,9 @@ pub view NoNotice() {
 view Notice(published: Published) {
   <hgroup>
     <h1>{published.wording.opening.title}</h1>
-    <p>"Version {published.number}, published {locale.moment_date(published.published_at)}"</p>
+    <p>
+      "Version {published.entry.number}, published {locale.moment_date(published.entry.published_at)}"
+    </p>
   </hgroup>
   <p class="written">{published.wording.opening.introduction}</p>
   for purpose in published.wording.purposes {

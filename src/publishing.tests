@@ -1,0 +1,94 @@
+import tasks
+import server/scenarios { TestClient, anonymous }
+import ../share/wording { Terms }
+import ./account { joined, signed_in }
+import ./draft { add_titled, rewrite, seen_purpose }
+import ./main { play }
+import ./people { invited }
+import ./notice
+
+with scenarios
+
+fn reviewed(editor: TestClient) -> Seen<Proposal> {
+  Seen.of((editor.send(Server.publishing.review()) else panic("nothing to publish")).proposal)
+}
+
+pub fn publish_draft(editor: TestClient, summary: Str = "We've updated the notice.") {
+  _ = editor.send(Server.publishing.publish(reviewed(editor), summary))
+}
+
+// Publishes a first version whose one purpose is "Newsletter". Returns an editor and its id.
+pub fn first_notice() -> (TestClient, Text) {
+  editor = signed_in("admin")
+  id = add_titled(editor, "Newsletter")
+  publish_draft(editor, "Our first notice.")
+  (editor, id)
+}
+
+// Publishes a version in which one purpose has changed.
+pub fn republish(editor: TestClient, id: Str, change: fn(edit Terms)) {
+  rewrite(editor, id, change)
+  publish_draft(editor)
+}
+
+fn published_months(number: Int) -> Int {
+  anonymous().send(Server.notice.numbered(number)).wording.purposes[0].terms.months
+}
+
+test "an edit is public only once it's published, and leaves the earlier version alone" {
+  play(() => {
+    (editor, id) = first_notice()
+    rewrite(editor, id, it => { it.months = 24 })
+    expect published_months(2) fails e and e.kind is :not_found
+    publish_draft(editor)
+    expect published_months(1) == 12 and published_months(2) == 24
+  })
+}
+
+test "a draft that has changed since its review isn't published" {
+  play(() => {
+    (editor, id) = first_notice()
+    rewrite(editor, id, it => { it.months = 6 })
+    stale = reviewed(editor)
+    rewrite(invited("ed", :editor).0, id, it => { it.months = 600 })
+    expect editor.send(Server.publishing.publish(stale, "Shorter.")) fails e
+      and e.message.contains("Review it again")
+  })
+}
+
+test "of two editors who publish at once, only one makes a version" {
+  play(() => {
+    (editor, id) = first_notice()
+    editors = [copy editor, invited("ed", :editor).0]
+    rewrite(editor, id, it => { it.months = 6 })
+    call = Server.publishing.publish(reviewed(editor), "Shorter.")
+    simulate(only: [], () => {
+      replies = tasks.map_index(2, i => editors[i].post_call(call))
+      expect replies.count(reply => reply.status() == 200) == 1
+      expect replies.count(reply => reply.contains("no changes to publish")) == 1
+    })
+
+    expect anonymous().send(Server.notice.history()).size == 2
+  })
+}
+
+test "there's nothing to publish in an empty draft, or once every change is undone" {
+  play(() => {
+    expect signed_in("admin").send(Server.publishing.review()) is none
+    (editor, id) = first_notice()
+    rewrite(editor, id, it => { it.months = 6 })
+    seen = seen_purpose(editor, id)
+    if each(false, true) { editor.send(Server.draft.remove_purpose(seen)) }
+    editor.send(Server.draft.restore_purpose(seen))
+    expect editor.send(Server.publishing.review()) is none
+  })
+}
+
+test "a customer can't publish, even with an editor's review" {
+  play(() => {
+    editor = signed_in("admin")
+    _ = add_titled(editor, "Newsletter")
+    expect joined("ann").send(Server.publishing.publish(reviewed(editor), "Mine.")) fails e
+      and e.kind is :forbidden
+  })
+}
