@@ -5,6 +5,7 @@
 :root {
   --font-size: 15px;
   --font-heading: "Iowan Old Style", Charter, "Bitstream Charter", Georgia, serif;
+  --growth: #e9a820;
 }
 
 main { overflow-wrap: anywhere }
@@ -12,6 +13,11 @@ main { overflow-wrap: anywhere }
 
 /* An editor's own words keep their line breaks. */
 .written { white-space: pre-wrap; max-width: 70ch }
+
+.purpose h2 { font-size: 1.25rem }
+
+.with-aside { display: grid; grid-template-columns: minmax(0, 1fr) 17rem; gap: 2.5rem; align-items: start }
+@media (max-width: 56rem) { .with-aside { grid-template-columns: minmax(0, 1fr) } }
 
 .sign-in { width: 100%; max-width: 24rem; margin-inline: auto }
 .signed-out { visibility: hidden }

@@ -1,9 +1,38 @@
-import test_tabs { open_tab }
+import test_tabs { css, open_tab }
 import server/scenarios
+import ./draft { add_titled, rewrite }
 import ./main { play }
+import ./publishing { first_notice, publish_draft }
 
 test "a visitor is told when there's no notice yet" with scenarios, test_tabs {
   play(() => {
     expect open_tab("/notice").is_visible("No notice has been published yet")
+  })
+}
+
+test "a visitor reads each version, and what changed in it" with scenarios, test_tabs {
+  play(() => {
+    (editor, id) = first_notice()
+    rewrite(editor, id, it => {
+      it.explanation = "We send you our offers."
+      it.data_used = ["Email address", "Birthday"]
+      it.months = 6
+    })
+
+    _ = add_titled(editor, "Surveys")
+    publish_draft(editor, "We'd like your birthday.")
+
+    tab = open_tab("/notice")
+    expect tab.texts(css(".history p")) == ["We'd like your birthday.", "Our first notice."]
+    tab.click("What changed")
+    expect tab.texts(css(".purpose .badge")) == ["Asks for more", "New"]
+    expect tab.texts(css(".terms ins")) == ["Birthday"] and tab.texts(css(".terms del")) == ["Name"]
+    expect tab.texts(css(".terms > :last-child dd")) == ["6 months was 12", "12 months"]
+
+    tab.click("Version 1")
+    expect tab.is_visible("Read the current one") and tab.is_visible("We send you our news.")
+    expect tab.texts(css(".terms li")) == ["Email address", "Name", "Our shop", "Mailroom Ltd"]
+    tab.visit("/notice/{each(0, 3, -9_007_199_254_740_991)}")
+    expect tab.is_visible("There's no such version of the notice.")
   })
 }

@@ -8,3 +8,9 @@ ul { display: grid; gap: .2rem; margin: 0; padding: 0; list-style: none }
 li { margin: 0 }
 
 @media (max-width: 40rem) { .terms { grid-template-columns: 1fr } }
+
+ins {
+  padding: .05rem .3rem; margin-inline-start: -.3rem; border-radius: .25rem; text-decoration: none;
+  color: inherit; background: color-mix(in oklab, var(--growth) 30%, transparent);
+}
+del, small { font-weight: 400; color: var(--muted-foreground) }
