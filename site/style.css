@@ -10,6 +10,8 @@
 
 main { overflow-wrap: anywhere }
 .short-form { max-width: 28rem }
+.long-form { max-width: 46rem }
+.names-field { display: grid; gap: .4rem }
 
 /* An editor's own words keep their line breaks. */
 .written { white-space: pre-wrap; max-width: 70ch }

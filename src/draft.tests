@@ -1,8 +1,10 @@
+import test_tabs { BrowserTab, css }
 import server/scenarios { TestClient }
 import ../share/growth { newsletter }
 import ./account { joined, signed_in }
 import ./main { play }
 import ./people { invited }
+import ./publishing { first_notice }
 
 with scenarios
 
@@ -77,5 +79,68 @@ test "a customer can't read or change the draft" {
     ann = joined("ann")
     expect ann.send(Server.draft.overview()) fails e and e.kind is :forbidden
     expect add_titled(ann, "Mine") fails e and e.kind is :forbidden
+  })
+}
+
+// ## Through the page
+
+fn add_name(tab: BrowserTab, field: Str, name: Str) {
+  tab.type(field, name)
+  tab.press_in(field, "enter")
+}
+
+test "an editor writes a purpose, and is told what it lacks" with test_tabs {
+  play(() => {
+    tab = signed_in("admin").open_tab("/draft")
+    tab.click("Add a purpose")
+    tab.type("Title", "Surveys")
+    tab.type("What you do, and why", "We ask how we did.")
+    add_name(tab, "Data used", "Email address")
+    add_name(tab, "Data used", "Orders")
+    tab.type("Months it's kept", "1")
+    tab.click("Save to the draft")
+    expect tab.is_visible("Name from 1 to 30, each in up to 100 characters.")
+
+    add_name(tab, "Who receives it", "Support")
+    tab.click("Save to the draft")
+    expect tab.texts(css(".terms li")) == ["Email address", "Orders", "Support"]
+    expect tab.is_visible("1 month") and tab.texts(css(".purpose .badge")) == ["New"]
+  })
+}
+
+test "an editor is warned as they type that a purpose has grown, and can undo that" with test_tabs {
+  play(() => {
+    tab = first_notice().0.open_tab("/draft")
+    tab.click("Edit Newsletter")
+    tab.type("Months it's kept", "11")
+    expect tab.has_text(css(".alert"), "Agreements will carry forward")
+    add_name(tab, "Who receives it", "Adverts Inc")
+    expect tab.has_text(css(".alert"), "everyone who agreed will be asked again")
+    tab.click("Save to the draft")
+    expect tab.texts(css(".purpose .badge")) == ["Asks for more"]
+
+    tab.click("Remove Newsletter")
+    tab.click("Remove")
+    expect tab.texts(css(".purpose .badge")) == ["Removed"]
+    tab.click("Restore Newsletter as published")
+    expect tab.is_visible("Nothing has changed since version 1.")
+  })
+}
+
+test "an editor starts from the example, and changes its opening and its order" with test_tabs {
+  play(() => {
+    tab = signed_in("admin").open_tab("/draft")
+    tab.click("Start from an example")
+    tab.click("Edit the opening")
+    tab.type("Title", "Your data at Fernway")
+    tab.click("Save to the draft")
+    expect tab.is_visible("Your data at Fernway")
+
+    tab.click("Reorder")
+    tab.focus(css("dialog li:first-child button"))
+    for key in ["space", "down", "space"] { tab.press(key) }
+    tab.click("Done")
+    expect tab.texts(css(".purpose h2"))[..2]
+      == ["Personal recommendations", "News and offers by email"]
   })
 }

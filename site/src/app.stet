@@ -4,9 +4,11 @@ import calls { CallError }
 import site
 import ./layout { Shell }
 import ./account_screen
+import ./draft_screen
 import ./home_screen
 import ./notice_screen
 import ./people_screen
+import ./purpose_screens
 import ./reset_screens
 import ./sign_in { SignInForm }
 

@@ -2,6 +2,7 @@
 import avatar { Avatar }
 import icons { Icon }
 import router
+import widgets/dialog
 import widgets/menus
 import ../../src/account { Profile }
 import ./sign_in { SignInAgain }
@@ -13,6 +14,7 @@ pub view Layout(children: view()) {
 
   // An invisible screen keeps its typing and its scroll position.
   <div class.signed-out={Server.session_ended}>children()</div>
+  <dialog.ConfirmDialog/>
 
   // The last title wins, and the screen's may be private.
   if Server.session_ended { <title>"Sign in again"</title> }
@@ -27,6 +29,7 @@ pub view Shell(children: view()) in Layout {
       <nav>
         <NavLink section="notice"><Icon name={icons.scroll_text}/>"Notice"</NavLink>
         if @profile?.is_editor == true {
+          <NavLink section="draft"><Icon name={icons.pen_line}/>"Draft"</NavLink>
           <NavLink section="people"><Icon name={icons.users}/>"People"</NavLink>
         }
       </nav>
@@ -38,6 +41,14 @@ pub view Shell(children: view()) in Layout {
     </header>
     <main class="flow">children()</main>
   </div>
+}
+
+// Editors' screens follow what others do. Customers' don't, so that a purpose isn't reworded
+// while they're reading it.
+pub view EditorShell(children: view()) in Shell {
+  task live { await Server.follow_changes() }
+
+  children()
 }
 
 view NavLink(section: Str, children: view()) {

@@ -1,0 +1,123 @@
+// The screens on which an editor writes one purpose.
+import editing { Draft }
+import router
+import text_search
+import widgets/combobox { MultiSelect, Option }
+import ../../share/changes { Change }
+import ../../share/growth
+import ../../share/wording { Names, Terms }
+import ../../src/draft
+import ./layout { EditorShell, Field }
+
+view NewPurpose() at "/draft/new" in EditorShell {
+  live overview = await Server.draft.overview()
+  var typed = Draft<Terms>.blank()
+
+  <title>"Add a purpose"</title>
+  <h1>"Add a purpose"</h1>
+  <form
+    class="card long-form"
+    edits={edit @typed}
+    key={1}
+    on.submit={
+      _ = await Server.draft.add_purpose(form)
+      router.push("/draft")
+    }
+  >
+    <TermsFields terms={edit @typed} changes={@overview.changes}/>
+    <FormButtons/>
+  </form>
+}
+
+view EditPurpose(id: Text) at "/draft/purposes/{id}" in EditorShell {
+  live overview = await Server.draft.overview()
+  live saved = await Server.draft.terms(id)
+  live published = @overview.changes.first_where(change => change.purpose.id == id)?.before
+  var typed = Draft.of(@saved)
+
+  <title>"Edit a purpose"</title>
+  <h1>"Edit a purpose"</h1>
+  <form
+    class="card long-form"
+    edits={edit @typed}
+    key={id}
+    on.submit={
+      await Server.draft.update_purpose(id, form)
+      router.push("/draft")
+    }
+  >
+    <TermsFields terms={edit @typed} changes={@overview.changes}/>
+    if @published is some(before) and @typed.value() is some(after) {
+      <Forecast has_grown={growth.has_grown(before, after)}/>
+    }
+    <FormButtons/>
+  </form>
+}
+
+view Forecast(has_grown: Bool) {
+  <p role="status" class="alert" class.warning={has_grown}>
+    if has_grown {
+      "This asks for more than the published version, so everyone who agreed will be asked again."
+    } else {
+      "Agreements will carry forward. If this is now a different use of the data, add it as a new purpose instead."
+    }
+  </p>
+}
+
+view FormButtons() {
+  <footer>
+    <button type="button" on.click={router.push("/draft")}>"Cancel"</button>
+    <button class="primary">"Save to the draft"</button>
+  </footer>
+}
+
+// Names that the notice already has are suggested, since another spelling would count as growth.
+view TermsFields(edit terms: Draft<Terms>, changes: [Change]) {
+  live known =
+    changes.map(change => change.purpose.terms) + changes.filter_map(change => change.before)
+
+  <Field label="Title" value={edit @terms.title} required/>
+  <div>
+    <label>
+      "What you do, and why"
+      <textarea rows="3" value={edit @terms.explanation} required></textarea>
+    </label>
+  </div>
+  <NamesField
+    id="data-used"
+    label="Data used"
+    names={edit @terms.data_used}
+    known={@known.flat_map(it => it.data_used)}
+  />
+  <NamesField
+    id="recipients"
+    label="Who receives it"
+    names={edit @terms.recipients}
+    known={@known.flat_map(it => it.recipients)}
+  />
+  <Field label="Months it's kept" inputmode="numeric" value={edit @terms.months} required/>
+}
+
+fn as_option(name: Str) -> Option { Option { value: name, label: name } }
+
+view NamesField(id: HtmlName, label: Str, edit names: Draft<Names>, known: [Text]) {
+  var search = ""
+  live matches = Set.of(known).into_list().filter(name => text_search.contains(name, @search))
+
+  <div class="names-field">
+    <label for={id}>{label}</label>
+    <MultiSelect
+      id={id}
+      form-part={edit @names}
+      allows_custom={true}
+      placeholder="Type one and press Enter"
+      chosen={@names.map(name => as_option(name.text()))}
+      options={@matches.map(name => as_option(name))}
+      on.search={@search = value}
+      on.change={
+        @names.clear()
+        for option in value { @names.add().set(option.value) }
+      }
+    />
+  </div>
+}
