@@ -1,9 +1,10 @@
 // What the server saves, and the rules that it follows. Rows are held in memory, and each change is
 // synced to a log on disk before the reply is sent.
 import server/members
+import server/private_rows { Private }
 import server/saved_state
 import server/store
-import ../share/wording { Explanation, Opening, Wording }
+import ../share/wording { Explanation, Opening, Terms, Wording }
 import ./roles { Role }
 
 // A form shows the message that follows each `where`.
@@ -12,6 +13,25 @@ pub type UserName = Text
 
 // `summary` is the editor's own account of what changed.
 pub data Version { wording: Wording, summary: Explanation, published_at: Moment, editor_id: Text }
+
+// A no is `withdrew` if the answer before it was a yes, and otherwise `declined`.
+pub type Choice = agreed | declined | withdrew
+
+// Versions never change, so `version` and `purpose_id` fix the exact wording that was answered.
+pub data Receipt { version: Int, purpose_id: Text, choice: Choice, answered_at: Moment }
+
+pub data ReceiptIndexes {
+  customer: store.Index<Text>,
+  customer_and_purpose: store.Index<(Text, Text)>,
+}
+
+pub ReceiptIndexes is store.Indexes<Int, Private<Receipt>> {
+  fn add_keys(edit self, _number: Int, row: Private<Receipt>) {
+    purpose_id = row.read_for_index(@customer_and_purpose).purpose_id
+    @customer.add(row.owner)
+    @customer_and_purpose.add((row.owner, purpose_id))
+  }
+}
 
 const first_opening = Opening {
   title: "Privacy notice",
@@ -23,6 +43,9 @@ pub type State {
   pub names: store.Table<Text, UserName> = store.Table(),
   pub versions: store.Table<Int, Version> = store.Table(),  // by number
   pub draft: Wording = Wording { opening: first_opening, purposes: [] },
+
+  // By number. Each row's owner is the customer who answered.
+  pub receipts: store.Table<Int, Private<Receipt>, store.InMemory, ReceiptIndexes> = store.Table(),
 }
 
 pub State is store.Tables
@@ -31,6 +54,10 @@ pub State is store.Tables
 pub fn State.current_number(self) -> Int { @versions.size() }
 
 pub fn State.current_wording(self) -> Wording? { @versions.get(@current_number())?.wording }
+
+pub fn State.terms_in(self, number: Int, purpose_id: Str) -> Terms? {
+  @versions.get(number)?.wording.terms_of(purpose_id)
+}
 
 pub const database = saved_state.Database<State>.new()
 
@@ -54,7 +81,7 @@ pub State is saved_state.Stored {
   // nothing is saved. To add a rule, copy one of these, and test it in state.tests.
   fn rules(before: State, after: State, edit tx: saved_state.Tx) {
     // A new table won't compile until it's listed here. Give it a rule, or write `name: _`.
-    State { names, versions, draft } = after
+    State { names, versions, draft, receipts } = after
     is_editor = tx.role >= Role.editor.rank()
 
     only_own_name = names.all_changes(before.names, (member_id, _, _) => member_id == tx.user_id)
@@ -79,5 +106,29 @@ pub State is saved_state.Stored {
       versions.all_changes(before.versions, (number, _, _) => number == before.versions.size() + 1)
     kept_version_order = tx.keeps_rule("a new version takes the next number", is_next_version)
     proved require kept_version_order
+
+    receipts_stay = receipts.all_old_rows(before.receipts, _ => false)
+    kept_receipts = tx.keeps_rule("a receipt is never changed or removed", receipts_stay)
+    proved require kept_receipts
+
+    is_next_receipt =
+      receipts.all_changes(before.receipts, (number, _, _) => number == before.receipts.size() + 1)
+    kept_receipt_order = tx.keeps_rule("a new receipt takes the next number", is_next_receipt)
+    proved require kept_receipt_order
+
+    is_own_answer =
+      receipts.all_new_values(before.receipts, row => row.owner, id => id == tx.user_id)
+    kept_own_answers = tx.keeps_rule("nobody answers for someone else", is_own_answer)
+    proved require kept_own_answers
+
+    answers_current = receipts.all_changes(before.receipts, (_, _, new_row) => {
+      row = new_row else return true
+      row.read(private_rows.read_as(row.owner)) is some(receipt)
+        and receipt.version == after.current_number()
+        and after.terms_in(receipt.version, receipt.purpose_id) is not none
+    })
+
+    kept_current = tx.keeps_rule("an answer is to a purpose in the current notice", answers_current)
+    proved require kept_current
   }
 }

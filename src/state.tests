@@ -1,21 +1,31 @@
 // These tests break each rule in `State.rules` on purpose. The mutations never do, so nothing else
 // would notice if a rule were weakened or removed. The same works for a rule that you add.
 
-import ../share/wording { Opening }
+import ../share/growth { newsletter }
+import ../share/wording { Opening, Purpose }
 
 fn version_titled(title: Str) -> Version {
   Version {
-    wording: Wording { opening: Opening { title, introduction: "Hello." }, purposes: [] },
+    wording: Wording {
+      opening: Opening { title, introduction: "Hello." },
+      purposes: [Purpose { id: "news", terms: newsletter }],
+    },
     summary: "A change.",
     published_at: Moment.epoch(),
     editor_id: "ed",
   }
 }
 
-// Returns whether the rules let `user_id` make this edit, starting from a State with one version.
+fn receipt_of(owner: Str, version: Int = 1, purpose_id: Str = "news") -> Private<Receipt> {
+  Private(owner, Receipt { version, purpose_id, choice: :agreed, answered_at: Moment.epoch() })
+}
+
+// Returns whether the rules let `user_id` make this edit, starting from one version and Ann's
+// receipt.
 fn is_allowed(user_id: Str, role: Int = 0, make_edit: fn(edit State)) -> Bool {
   var before = State {}
   before.versions.insert(1, version_titled("First"))
+  before.receipts.insert(1, receipt_of("ann"))
   var after = copy before, tx = saved_state.fake_tx(user_id, Moment.epoch(), role)
   make_edit(edit after)
   saved_state.run_rules(before, after, edit tx)
@@ -56,4 +66,28 @@ test "a new version takes the next number" {
     Role.editor.rank(),
     db => db.versions.put(number, version_titled("Next")),
   )
+}
+
+test "a receipt is never changed or removed, even by its owner or an admin" {
+  role = each(0, Role.admin.rank())
+  expect not is_allowed("bo", role, db => db.receipts.put(1, receipt_of("bo")))
+  expect not is_allowed("ann", role, db => db.receipts.remove(1))
+}
+
+test "a new receipt takes the next number" {
+  expect is_allowed("bo", db => db.receipts.put(2, receipt_of("bo")))
+  expect not is_allowed("bo", db => db.receipts.put(each(0, 3), receipt_of("bo")))
+}
+
+test "nobody answers for someone else, not even an admin" {
+  expect not is_allowed("ed", Role.admin.rank(), db => db.receipts.put(2, receipt_of("bo")))
+}
+
+test "an answer is to a purpose in the current notice" {
+  expect not is_allowed("bo", db => db.receipts.put(2, receipt_of("bo", purpose_id: "other")))
+  expect not is_allowed("bo", db => db.receipts.put(2, receipt_of("bo", version: 2)))
+  expect not is_allowed("ed", Role.editor.rank(), db => {
+    db.versions.put(2, version_titled("Second"))
+    db.receipts.put(2, receipt_of("ed", version: 1))
+  })
 }
