@@ -11,17 +11,17 @@ pub fn missing_from(others: [Text], names: [Text]) -> List<Text> {
   names.filter(name => not is_listed(name, others))
 }
 
-spec fn has_each(outer: [Text], inner: [Text]) -> Bool {
-  every name in inner {
-    any other in outer { unicode.name_key(other) == unicode.name_key(name) }
-  }
-}
-
 // Whoever agreed to `outer` has agreed to all the data, recipients and keeping time in `inner`.
 pub spec fn is_within(inner: Terms, outer: Terms) -> Bool {
-  has_each(outer.data_used, inner.data_used)
-    and has_each(outer.recipients, inner.recipients)
-    and inner.months <= outer.months
+  has_all_data = every name in inner.data_used {
+    any other in outer.data_used { unicode.name_key(other) == unicode.name_key(name) }
+  }
+
+  has_all_recipients = every name in inner.recipients {
+    any other in outer.recipients { unicode.name_key(other) == unicode.name_key(name) }
+  }
+
+  has_all_data and has_all_recipients and inner.months <= outer.months
 }
 
 pub fn has_grown(before: Terms, after: Terms) -> Bool {

@@ -35,5 +35,12 @@ pub data Wording { opening: Opening, purposes: List<Purpose> }
 pub Wording is Json
 
 pub fn Wording.terms_of(self, purpose_id: Str) -> Terms? {
+  // Both the code and its claims find a purpose this way, so only this would notice a mistake.
+  claim if result is some(terms) {
+    any purpose in @purposes { purpose.id == purpose_id and purpose.terms == terms }
+  } else {
+    every purpose in @purposes { purpose.id != purpose_id }
+  }
+
   @purposes.first_where(purpose => purpose.id == purpose_id)?.terms
 }

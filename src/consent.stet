@@ -1,0 +1,101 @@
+// Where a customer stands on a purpose. That's never saved, but worked out from their latest
+// receipt and the versions since.
+import ../share/growth
+import ./state { Choice, Receipt, State }
+
+// `outgrown` is an agreement to a purpose that has grown since.
+pub type Standing = covered | outgrown | unanswered | declined | withdrawn
+
+// Returns the version in which a purpose was added, or last grew.
+pub fn last_grown_in(db: State, purpose_id: Str) -> Int {
+  claim result <= db.current_number()
+  claim every later in result + 1..=db.current_number() { adds_nothing(db, later, purpose_id) }
+  claim result <= 1 or not adds_nothing(db, result, purpose_id)
+
+  var number = db.current_number()
+  while number > 1 {
+    before = db.terms_in(number - 1, purpose_id) else break
+    after = db.terms_in(number, purpose_id) else break
+    if growth.has_grown(before, after) { break }
+    number -= 1
+  }
+
+  number
+}
+
+// `grown_in` is the purpose's `last_grown_in`, which is the same for every customer.
+pub fn standing(latest: Receipt?, grown_in: Int) -> Standing {
+  receipt = latest else return :unanswered
+  standing_after(receipt.choice, has_grown_since: grown_in > receipt.version)
+}
+
+table standing_after(choice: Choice, has_grown_since: Bool) -> Standing {
+  :agreed   | false => :covered
+  :agreed   | true  => :outgrown
+  :declined | _     => :declined
+  :withdrew | _     => :withdrawn
+}
+
+pub fn Standing.needs_answer(self) -> Bool { self is :unanswered | :outgrown }
+
+// ## What's proved
+
+// The purpose is in both versions, and asks for no more in `later` than it did in `earlier`.
+spec fn stays_within(db: State, earlier: Int, later: Int, purpose_id: Str) -> Bool {
+  1 <= earlier < later <= db.current_number()
+    and db.versions.row(earlier)?.wording.terms_of(purpose_id) is some(before)
+    and db.versions.row(later)?.wording.terms_of(purpose_id) is some(after)
+    and growth.is_within(after, before)
+}
+
+spec fn adds_nothing(db: State, number: Int, purpose_id: Str) -> Bool {
+  opaque
+
+  stays_within(db, number - 1, number, purpose_id)
+}
+
+// A yes carries forward if no version since has added to its purpose, and otherwise the customer
+// is asked again. A no never covers anyone, and is never asked again.
+pub proof fn agreement_carries_until_growth(db: State, receipt: Receipt) {
+  require 1 <= receipt.version <= db.current_number()
+
+  spec now = standing(receipt, last_grown_in(db, receipt.purpose_id))
+  spec has_not_grown = every later in receipt.version + 1..=db.current_number() {
+    adds_nothing(db, later, receipt.purpose_id)
+  }
+
+  claim (now == :covered) == (receipt.choice == :agreed and has_not_grown)
+  claim now.needs_answer() == (receipt.choice == :agreed and not has_not_grown)
+
+  grown_in = last_grown_in(db, receipt.purpose_id)
+  if grown_in > receipt.version {
+    prove not adds_nothing(db, grown_in, receipt.purpose_id)
+    prove not has_not_grown
+  } else {
+    prove has_not_grown
+  }
+}
+
+// However many versions have passed, nobody is covered for data, a recipient or a keeping time
+// beyond what their receipt shows.
+pub proof fn cover_never_exceeds_receipt(db: State, receipt: Receipt) {
+  require 1 <= receipt.version < db.current_number()
+  claim if standing(receipt, last_grown_in(db, receipt.purpose_id)) == :covered {
+    stays_within(db, receipt.version, db.current_number(), receipt.purpose_id)
+  }
+
+  if last_grown_in(db, receipt.purpose_id) <= receipt.version {
+    steps_stay_within(db, receipt.version, db.current_number(), receipt.purpose_id)
+  }
+}
+
+proof fn steps_stay_within(db: State, first: Int, last: Int, purpose_id: Str) {
+  require first < last
+  require every number in first + 1..=last { adds_nothing(db, number, purpose_id) }
+  claim stays_within(db, first, last, purpose_id)
+  decreases last - first
+
+  prove adds_nothing(db, last, purpose_id)
+
+  if first < last - 1 { steps_stay_within(db, first, last - 1, purpose_id) }
+}
