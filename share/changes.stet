@@ -15,7 +15,7 @@ pub fn kind_of_change(before: Terms?, after: Terms) -> ChangeKind {
 }
 
 // Gives each of `after`'s purposes in order, and then those that were removed.
-pub fn between(before: Wording?, after: Wording) -> List<Change> {
+pub fn between(before: read Wording?, after: Wording) -> List<Change> {
   var changes = after.purposes.map(purpose => {
     terms = before?.terms_of(purpose.id)
     Change { purpose, before: terms, kind: kind_of_change(terms, purpose.terms) }

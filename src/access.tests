@@ -2,24 +2,27 @@ import server/access_test { Customer }
 import server/scenarios { anonymous }
 import server/two_worlds
 import ./account { joined, signed_in }
+import ./choices { say_no, say_yes }
+import ./draft { add_titled, seen_purpose }
 import ./main { play }
 import ./people { invited }
+import ./publishing { first_notice }
 
 // This fails if a user can see or change what's another's, or use what's only for staff. It finds
-// each export by itself, so keep it when you replace the example. If the app is meant to share
-// something, list that here.
+// each export by itself. If the app is meant to share something, list that here.
 test "each route keeps users apart" with scenarios {
   set_time_limit(5m)
-  access_test.run(play, set_up_users, [
+  access_test.run(play_with_notice, set_up_users, [
     :shared("/_calls/account/join"),
     :shared("/_calls/reset/*"),
     :shared("/_calls/notice/*"),
+    // Everyone answers the same purposes.
+    :shared_input("POST /_calls/choices/answer", "purpose_id"),
   ])
 }
 
 // The test above lets a `:shared` route send anything. This one plays a scene twice, changing only
-// a secret, and fails if any route then sends an outsider something different. Copy it for each
-// thing that your app hides, such as a private title or a bid.
+// a secret, and fails if any route then sends an outsider something different.
 test "only editors can tell what a customer's email address is" with scenarios {
   set_time_limit(5m)
   two_worlds.run(play, worlds => {
@@ -30,6 +33,13 @@ test "only editors can tell what a customer's email address is" with scenarios {
       () => admin.post_call(Server.people.invite("Ann", "ann@example.com", :customer)),
       () => admin.post_call(Server.people.invite("Ann", "amy@example.com", :customer)),
     )
+  })
+}
+
+fn play_with_notice(scene: fn()) {
+  play(() => {
+    _ = first_notice()
+    scene()
   })
 }
 
@@ -46,6 +56,11 @@ fn set_up_users(name: Str) -> Customer {
   expect signed_out.post("/_calls/sign_out", "").status() == 204
   ((clerk, _), (leaver, leaver_id)) =
     (invited("clerk-{name}", :editor), invited("left-{name}", :editor))
+  choices = user.send(Server.choices.mine()) else panic("there's a notice")
+  purpose_id = choices.topics[0].question.purpose_id
+  say_yes(user, purpose_id)
+  say_no(user, purpose_id)
+  admin.send(Server.draft.remove_purpose(seen_purpose(admin, add_titled(admin, "Dropped"))))
   Customer {
     people: [user],
     staff: [copy admin, copy clerk],  // They may see every user's data.

@@ -2,6 +2,7 @@
 import calls
 import server/backend { Password, Session, User }
 import ../share/joining { anyone_may_join }
+import ./access
 import ./account_mail
 import ./roles { Role }
 import ./state { database, State }
@@ -17,7 +18,7 @@ pub data Profile { name: Text, is_editor: Bool }
 // This is none for a visitor, who can still read the notice.
 export query profile(user: User?, db: State) -> Profile? by anyone {
   known = try user
-  Profile { name: name_of(db, known.id), is_editor: known.role >= Role.editor.rank() }
+  Profile { name: name_of(db, known.id), is_editor: access.is_editor(known) }
 }
 
 export query is_admin(user: User) -> Bool { user.role >= Role.admin.rank() }

@@ -59,6 +59,10 @@ pub fn State.terms_in(self, number: Int, purpose_id: Str) -> Terms? {
   @versions.get(number)?.wording.terms_of(purpose_id)
 }
 
+pub fn State.terms_on(self, receipt: Receipt) -> Terms {
+  @terms_in(receipt.version, receipt.purpose_id) else panic("a receipt's version has its purpose")
+}
+
 pub const database = saved_state.Database<State>.new()
 
 // Users sign in with an email address that they've shown is theirs. Their session is in a cookie.

@@ -1,0 +1,96 @@
+// The questions that the notice puts to a customer, and their answers.
+import calls { Seen }
+import server/backend { Tx, User }
+import server/private_rows { Private }
+import ../share/wording { Opening, Purpose, Terms }
+import ./access
+import ./access { Entry }
+import ./consent
+import ./consent { Standing }
+import ./state { Choice, Receipt, State }
+
+// What a customer's screen was drawn from. They send it back with their answer.
+pub data Question { version: Int, purpose_id: Text, last_receipt: Int? }
+
+pub data LastAnswer { receipt: Int, answered_at: Moment, terms: Terms }
+pub data Topic { question: Question, terms: Terms, standing: Standing, last_answer: LastAnswer? }
+pub data Choices { version: Int, opening: Opening, summary: Text, topics: List<Topic> }
+
+// This is none until a notice is published.
+export query mine(user: User, db: State) -> Choices? {
+  current = try db.versions.get(db.current_number())
+  Choices {
+    version: db.current_number(),
+    opening: current.wording.opening,
+    summary: current.summary,
+    topics: current.wording.purposes.map(purpose => topic(db, user, purpose)),
+  }
+}
+
+fn topic(db: State, user: User, purpose: Purpose) -> Topic {
+  latest = access.latest_entry(db, user, user.id, purpose.id)
+  Topic {
+    question: Question {
+      version: db.current_number(),
+      purpose_id: purpose.id,
+      last_receipt: latest?.number,
+    },
+    terms: purpose.terms,
+    standing: consent.standing(latest?.receipt, consent.last_grown_in(db, purpose.id)),
+    last_answer: latest.map(entry => last_answer(db, entry)),
+  }
+}
+
+fn last_answer(db: State, entry: Entry) -> LastAnswer {
+  LastAnswer {
+    receipt: entry.number,
+    answered_at: entry.receipt.answered_at,
+    terms: db.terms_on(entry.receipt),
+  }
+}
+
+const replaced_message = "The notice has been replaced, so your answer wasn't recorded. Please read the new version and answer again."
+
+const answered_elsewhere_message = "You've since answered this somewhere else, so this answer wasn't recorded. Please check and answer again."
+
+// Returns the receipt's number. If that answer already stands, so does its receipt.
+export mutation answer(
+  user: User,
+  edit db: State,
+  edit tx: Tx,
+  seen: Seen<Question>,
+  agrees: Bool,
+) -> Int {
+  spec is_current = seen.value.version == (old db).current_number()
+    and (old db).terms_in(seen.value.version, seen.value.purpose_id) is not none
+  claim if not is_current { fails }
+  claim if is_current and not agrees { succeeds }
+
+  Question { version, purpose_id, last_receipt } = seen.value
+  if version != db.current_number() { fail calls.invalid(replaced_message) }
+  if db.terms_in(version, purpose_id) is none {
+    fail calls.not_found("That purpose isn't in the notice.")
+  }
+
+  latest = access.latest_entry(db, user, user.id, purpose_id)
+  standing = consent.standing(latest?.receipt, consent.last_grown_in(db, purpose_id))
+  choice =
+    new_choice(standing, agrees) else return latest?.number else panic("an answer has a receipt")
+
+  // A yes that arrives late mustn't undo a no that was given meanwhile.
+  if agrees and last_receipt != latest?.number { fail calls.invalid(answered_elsewhere_message) }
+
+  number = db.receipts.size() + 1
+  receipt = Receipt { version, purpose_id, choice, answered_at: tx.now }
+  db.receipts.insert(number, Private(tx.user_id, receipt))
+  number
+}
+
+// This is none if the answer changes nothing.
+table new_choice(standing: Standing, agrees: Bool) -> Choice? {
+  :covered                | true  => none
+  _                       | true  => :agreed
+  :covered or :outgrown   | false => :withdrew
+  :unanswered             | false => :declined
+  :declined or :withdrawn | false => none
+}
