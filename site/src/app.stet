@@ -9,6 +9,7 @@ import ./home_screen
 import ./notice_screen
 import ./people_screen
 import ./purpose_screens
+import ./receipt_screens
 import ./reset_screens
 import ./sign_in { SignInForm }
 

@@ -25,8 +25,11 @@ pub view Shell(children: view()) in Layout {
 
   <div class="shell">
     <header>
-      <a class="brand" href="/"><Icon name={icons.receipt_text}/>"Consent Ledger"</a>
+      <a class="brand" href="/"><Icon name={icons.stamp}/>"Consent Ledger"</a>
       <nav>
+        if @profile?.is_editor == false {
+          <NavLink section="receipts"><Icon name={icons.receipt_text}/>"Receipts"</NavLink>
+        }
         <NavLink section="notice"><Icon name={icons.scroll_text}/>"Notice"</NavLink>
         if @profile?.is_editor == true {
           <NavLink section="draft"><Icon name={icons.pen_line}/>"Draft"</NavLink>

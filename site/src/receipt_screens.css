@@ -1,0 +1,20 @@
+.sheet-column { width: 100%; max-width: 44rem; margin-inline: auto }
+.outcome { flex: 1 }
+
+.paper { padding: clamp(1.25rem, 5vw, 2.5rem); border-top: 6px solid var(--primary) }
+.paper hgroup p { font-size: .8em; letter-spacing: .12em; text-transform: uppercase }
+.paper h2 { font-size: 1.35rem }
+
+.stamp {
+  padding: .3rem .9rem; border: 3px double; border-radius: .4rem; rotate: -5deg;
+  font-size: 1.1rem; letter-spacing: .12em; text-transform: uppercase;
+}
+
+.particulars {
+  display: grid; grid-template-columns: max-content 1fr; gap: .4rem 1.5rem;
+  margin: .5rem 0; padding-block: 1.25rem; border-block: 2px dashed var(--border);
+}
+.particulars dt { color: var(--muted-foreground) }
+.particulars dd { margin: 0 }
+
+@media print { .toolbar button { display: none } }

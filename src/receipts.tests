@@ -1,0 +1,90 @@
+import calls { Edit }
+import test_tabs { css }
+import server/scenarios { anonymous, kill, start }
+import ./account { joined }
+import ./choices { say_no, say_yes }
+import ./draft { seen_purpose }
+import ./main { play }
+import ./publishing { first_notice, publish_draft, republish }
+
+with scenarios
+
+test "a receipt keeps its wording through a rewrite, a removal and a restart" with test_tabs {
+  play(() => {
+    ((editor, id), ann) = (first_notice(), joined("ann"))
+    say_yes(ann, id)
+    opening = editor.send(Server.draft.overview()).opening
+    new_opening = Opening { title: "Your data", introduction: "Hello." }
+    _ = editor.send(Server.draft.update_opening(Edit.of(opening, new_opening)))
+    republish(editor, id, it => {
+      it = Terms {
+        title: "Ads",
+        explanation: "Ads.",
+        data_used: ["All"],
+        recipients: ["All"],
+        months: 99,
+      }
+    })
+
+    editor.send(Server.draft.remove_purpose(seen_purpose(editor, id)))
+    publish_draft(editor)
+    kill()
+    start([])
+
+    tab = ann.open_tab("/receipts/1")
+    expect tab.texts(css(".paper h1, .stamp, .paper h2")) == ["No. 000001", "Agreed", "Newsletter"]
+    expect tab.texts(css(".paper .written")) == [opening.introduction, "We send you our news."]
+    expect tab.texts(css(".terms li")) == ["Email address", "Name", "Our shop", "Mailroom Ltd"]
+    expect tab.is_visible("12 months") and tab.is_visible("Privacy notice, version 1")
+    expect tab.has_text(css(".particulars"), "March 1, 2027")
+    expect tab.is_visible("ann (ann@example.com)")
+  })
+}
+
+test "a receipt says what has become of its answer" {
+  play(() => {
+    ((editor, id), ann) = (first_notice(), joined("ann"))
+    say_yes(ann, id)
+    republish(editor, id, it => { it.months = 6 })
+    expect ann.send(Server.receipts.numbered(1)).outcome == :stands
+    republish(editor, id, it => { it.months = 7 })
+    expect ann.send(Server.receipts.numbered(1)).outcome == :outgrown
+    say_yes(ann, id)
+    expect editor.send(Server.receipts.numbered(1)).outcome == :replaced(2)
+    editor.send(Server.draft.remove_purpose(seen_purpose(editor, id)))
+    publish_draft(editor)
+    expect ann.send(Server.receipts.numbered(2)).outcome == :purpose_removed
+  })
+}
+
+test "a customer's list has just their own receipts, each with the title that it had"
+    with test_tabs {
+  play(() => {
+    ((editor, id), ann) = (first_notice(), joined("ann"))
+    tab = ann.open_tab("/receipts")
+    expect tab.is_visible("There are no receipts yet. Each answer gets one.")
+    say_no(ann, id)
+    say_yes(joined("bo"), id)
+    say_yes(ann, id)
+    republish(editor, id, it => { it.title = "News" })
+    say_no(ann, id)
+
+    tab.reload()
+    expect tab.texts(css("tbody tr > :not(:last-child)")).chunks(4).map(row => row.join(", ")) == [
+      "No. 000004, News, Withdrew, 2",
+      "No. 000003, Newsletter, Agreed, 1",
+      "No. 000001, Newsletter, Declined, 1",
+    ]
+  })
+}
+
+test "only its customer and the editors can open a receipt" {
+  play(() => {
+    (editor, id) = first_notice()
+    say_yes(joined("ann"), id)
+    expect editor.send(Server.receipts.numbered(1)).customer == "ann"
+    expect joined("bo").send(Server.receipts.numbered(each(1, 2))) fails e
+      and e.message == "That receipt can't be found."
+    expect anonymous().send(Server.receipts.numbered(1)) fails e and e.kind is :signed_out
+  })
+}
