@@ -9,6 +9,7 @@
 }
 
 main { overflow-wrap: anywhere }
+.reading-column { width: 100%; max-width: 48rem; margin-inline: auto }
 .short-form { max-width: 28rem }
 .long-form { max-width: 46rem }
 .names-field { display: grid; gap: .4rem }

@@ -2,19 +2,28 @@
 import calls { Seen }
 import server/backend { Tx, User }
 import server/private_rows { Private }
+import ../share/standing { Standing }
 import ../share/wording { Opening, Purpose, Terms }
 import ./access
 import ./access { Entry }
 import ./consent
-import ./consent { Standing }
 import ./state { Choice, Receipt, State }
 
 // What a customer's screen was drawn from. They send it back with their answer.
 pub data Question { version: Int, purpose_id: Text, last_receipt: Int? }
 
 pub data LastAnswer { receipt: Int, answered_at: Moment, terms: Terms }
-pub data Topic { question: Question, terms: Terms, standing: Standing, last_answer: LastAnswer? }
-pub data Choices { version: Int, opening: Opening, summary: Text, topics: List<Topic> }
+
+// If the customer is being asked again, `grew_from` has the terms that they were last covered for.
+pub data Topic {
+  question: Question,
+  terms: Terms,
+  standing: Standing,
+  last_answer: LastAnswer?,
+  grew_from: Terms?,
+}
+
+pub data Choices { version: Int, opening: Opening, topics: List<Topic> }
 
 // This is none until a notice is published.
 export query mine(user: User, db: State) -> Choices? {
@@ -22,13 +31,13 @@ export query mine(user: User, db: State) -> Choices? {
   Choices {
     version: db.current_number(),
     opening: current.wording.opening,
-    summary: current.summary,
     topics: current.wording.purposes.map(purpose => topic(db, user, purpose)),
   }
 }
 
 fn topic(db: State, user: User, purpose: Purpose) -> Topic {
   latest = access.latest_entry(db, user, user.id, purpose.id)
+  standing = consent.standing_of(latest?.receipt, consent.last_grown_in(db, purpose.id))
   Topic {
     question: Question {
       version: db.current_number(),
@@ -36,8 +45,13 @@ fn topic(db: State, user: User, purpose: Purpose) -> Topic {
       last_receipt: latest?.number,
     },
     terms: purpose.terms,
-    standing: consent.standing(latest?.receipt, consent.last_grown_in(db, purpose.id)),
+    standing,
     last_answer: latest.map(entry => last_answer(db, entry)),
+    grew_from: if standing is :outgrown and latest is some(entry) {
+      consent.last_covered_terms(db, entry.receipt)
+    } else {
+      none
+    },
   }
 }
 
@@ -66,19 +80,22 @@ export mutation answer(
   claim if not is_current { fails }
   claim if is_current and not agrees { succeeds }
 
-  Question { version, purpose_id, last_receipt } = seen.value
-  if version != db.current_number() { fail calls.invalid(replaced_message) }
+  Question { version, purpose_id, .. } = seen.value
+  seen.check_unchanged(Question { ..seen.value, version: db.current_number() }, replaced_message)
   if db.terms_in(version, purpose_id) is none {
     fail calls.not_found("That purpose isn't in the notice.")
   }
 
   latest = access.latest_entry(db, user, user.id, purpose_id)
-  standing = consent.standing(latest?.receipt, consent.last_grown_in(db, purpose_id))
+  standing = consent.standing_of(latest?.receipt, consent.last_grown_in(db, purpose_id))
   choice =
     new_choice(standing, agrees) else return latest?.number else panic("an answer has a receipt")
 
   // A yes that arrives late mustn't undo a no that was given meanwhile.
-  if agrees and last_receipt != latest?.number { fail calls.invalid(answered_elsewhere_message) }
+  if agrees {
+    current = Question { ..seen.value, last_receipt: latest?.number }
+    seen.check_unchanged(current, answered_elsewhere_message)
+  }
 
   number = db.receipts.size() + 1
   receipt = Receipt { version, purpose_id, choice, answered_at: tx.now }

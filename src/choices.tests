@@ -1,9 +1,11 @@
 import tasks
+import test_tabs { BrowserTab, css, open_tab }
 import server/scenarios { TestClient, anonymous, kill, start, wait }
-import ./account { joined, signed_in }
+import ./account { join_by_form, joined, signed_in }
 import ./draft { add_titled, rewrite, seen_purpose }
 import ./main { play }
 import ./publishing { first_notice, publish_draft, republish }
+import ./receipts
 
 with scenarios
 
@@ -107,5 +109,110 @@ test "a purpose that's removed and added again is asked afresh" {
     new_id = add_titled(editor, "Newsletter")
     publish_draft(editor)
     expect topic_of(ann, new_id).standing == :unanswered
+  })
+}
+
+// ## Through the page
+
+fn purposes_shown(tab: BrowserTab) -> List<Text> { tab.texts(css(".purpose h2")) }
+
+test "a newcomer agrees, withdraws, and gets a receipt for each" with test_tabs {
+  play(() => {
+    _ = first_notice()
+    tab = open_tab("/")
+    join_by_form(tab, "ann")
+    expect tab.is_visible("1 question for you")
+    tab.double_click("Agree: Newsletter")
+    expect tab.is_visible("That's everything") and tab.is_visible("Receipt No. 000001")
+    tab.reload()
+    expect tab.is_visible("You agree to 1 of 1 purpose.")
+
+    tab.click("Choices")
+    tab.click("Withdraw: Newsletter")
+    tab.click("Receipt No. 000002")
+    expect tab.texts(css(".stamp")) == ["Withdrew"]
+    tab.click("Questions")
+    expect tab.is_visible("You agree to 0 of 1 purpose.")
+  })
+}
+
+test "after a rewrite, a customer is asked only about what's new or has outgrown their yes"
+    with test_tabs {
+  play(() => {
+    (editor, ann) = (signed_in("admin"), joined("ann"))
+    titles = ["Data", "Recipient", "Time", "Narrower", "Reworded", "Same", "Declined"]
+    ids = titles.map(title => add_titled(editor, title))
+    publish_draft(editor)
+    for id in ids[..6] { say_yes(ann, id) }
+    say_no(ann, ids[6])
+
+    rewrite(editor, ids[0], it => { it.data_used = ["Email address", "Name", "Birthday"] })
+    rewrite(editor, ids[1], it => { it.recipients = ["Adverts Inc"] })
+    rewrite(editor, ids[2], it => { it.months = 13 })
+    rewrite(editor, ids[3], it => { it.data_used = ["Name"] })
+    rewrite(editor, ids[4], it => { it.explanation = "Our news, monthly." })
+    rewrite(editor, ids[6], it => { it.months = 13 })
+    _ = add_titled(editor, "New")
+    publish_draft(editor)
+
+    tab = ann.open_tab("/")
+    expect tab.is_visible("4 questions for you")
+    expect purposes_shown(tab) == ["Data", "Recipient", "Time", "New"]
+    expect tab.texts(css("ins")) == ["Birthday", "Adverts Inc", "13 months"]
+    expect tab.has_text(css(".alert"), "We've left out 4 purposes")
+    tab.click("Choices")
+    expect tab.texts(css(".given")) == ["Agreed", "Agreed", "Agreed", "Declined"]
+  })
+}
+
+test "a purpose that shrank and grew back shows what came back" with test_tabs {
+  play(() => {
+    ((editor, id), ann) = (first_notice(), joined("ann"))
+    say_yes(ann, id)
+    republish(editor, id, it => { it.recipients = ["Our shop"] })
+    republish(editor, id, it => { it.recipients = ["Our shop", "Mailroom Ltd"] })
+    expect ann.open_tab("/").texts(css("ins")) == ["Mailroom Ltd"]
+  })
+}
+
+test "a customer whose screen is out of date is told, and is shown the new wording" with test_tabs {
+  play(() => {
+    ((editor, id), ann) = (first_notice(), joined("ann"))
+    tab = ann.open_tab(each("/", "/choices"))
+    republish(editor, id, it => { it.months = 60 })
+    tab.click("Agree: Newsletter")
+    expect tab.has_text(css("body"), "The notice has been replaced") and tab.is_visible("60 months")
+    expect topic_of(ann, id).standing == :unanswered
+    tab.click("Agree: Newsletter")
+    tab.click("Receipt No. 000001")
+    expect tab.is_visible("60 months")
+  })
+}
+
+test "a press is stopped once if the wording changed while the customer was away" with test_tabs {
+  play(() => {
+    ((editor, id), ann) = (first_notice(), joined("ann"))
+    tab = ann.open_tab(each("/", "/choices"))
+    tab.hide()
+    republish(editor, id, it => {
+      it.months = 60
+      it.title = each("Newsletter", "Adverts")
+    })
+
+    tab.show()
+    tab.click(css(".answers button", text: "Agree"))
+    expect tab.has_text(css("body"), "has changed since")
+    expect topic_of(ann, id).standing == :unanswered
+  })
+}
+
+test "an answer gets one receipt, whatever the network does" with test_tabs {
+  play(() => {
+    (_, ann) = (first_notice(), joined("ann"))
+    tab = ann.open_tab("/")
+    tab.set_network(each(:lost_request(1), :lost_reply(1), :repeat(5s)))
+    tab.click("Agree: Newsletter")
+    wait(45s)
+    expect tab.is_visible("Receipt No. 000001") and ann.send(Server.receipts.mine()).size == 1
   })
 }

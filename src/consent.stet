@@ -1,10 +1,9 @@
 // Where a customer stands on a purpose. That's never saved, but worked out from their latest
 // receipt and the versions since.
 import ../share/growth
+import ../share/standing { Standing }
+import ../share/wording { Terms }
 import ./state { Choice, Receipt, State }
-
-// `outgrown` is an agreement to a purpose that has grown since.
-pub type Standing = covered | outgrown | unanswered | declined | withdrawn
 
 // Returns the version in which a purpose was added, or last grew.
 pub fn last_grown_in(db: State, purpose_id: Str) -> Int {
@@ -24,7 +23,7 @@ pub fn last_grown_in(db: State, purpose_id: Str) -> Int {
 }
 
 // `grown_in` is the purpose's `last_grown_in`, which is the same for every customer.
-pub fn standing(latest: Receipt?, grown_in: Int) -> Standing {
+pub fn standing_of(latest: Receipt?, grown_in: Int) -> Standing {
   receipt = latest else return :unanswered
   standing_after(receipt.choice, has_grown_since: grown_in > receipt.version)
 }
@@ -36,7 +35,17 @@ table standing_after(choice: Choice, has_grown_since: Bool) -> Standing {
   :withdrew | _     => :withdrawn
 }
 
-pub fn Standing.needs_answer(self) -> Bool { self is :unanswered | :outgrown }
+// Follows an agreement through the versions that carried it, and returns the last one's terms.
+pub fn last_covered_terms(db: State, receipt: Receipt) -> Terms {
+  var terms = db.terms_on(receipt)
+  for number in receipt.version + 1..=db.current_number() {
+    next = db.terms_in(number, receipt.purpose_id) else break
+    if growth.has_grown(terms, next) { break }
+    terms = next
+  }
+
+  terms
+}
 
 // ## What's proved
 
@@ -59,7 +68,7 @@ spec fn adds_nothing(db: State, number: Int, purpose_id: Str) -> Bool {
 pub proof fn agreement_carries_until_growth(db: State, receipt: Receipt) {
   require 1 <= receipt.version <= db.current_number()
 
-  spec now = standing(receipt, last_grown_in(db, receipt.purpose_id))
+  spec now = standing_of(receipt, last_grown_in(db, receipt.purpose_id))
   spec has_not_grown = every later in receipt.version + 1..=db.current_number() {
     adds_nothing(db, later, receipt.purpose_id)
   }
@@ -80,7 +89,7 @@ pub proof fn agreement_carries_until_growth(db: State, receipt: Receipt) {
 // beyond what their receipt shows.
 pub proof fn cover_never_exceeds_receipt(db: State, receipt: Receipt) {
   require 1 <= receipt.version < db.current_number()
-  claim if standing(receipt, last_grown_in(db, receipt.purpose_id)) == :covered {
+  claim if standing_of(receipt, last_grown_in(db, receipt.purpose_id)) == :covered {
     stays_within(db, receipt.version, db.current_number(), receipt.purpose_id)
   }
 

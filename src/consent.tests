@@ -17,7 +17,7 @@ fn standing_in(history: [Months?], version: Int, choice: Choice = :agreed) -> St
   }
 
   receipt = Receipt { version, purpose_id: "news", choice, answered_at: Moment.epoch() }
-  standing(receipt, last_grown_in(db, "news"))
+  standing_of(receipt, last_grown_in(db, "news"))
 }
 
 test "an agreement carries through any number of versions that add nothing" {

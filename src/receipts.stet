@@ -75,7 +75,7 @@ fn outcome(db: State, user: User, entry: Entry) -> Outcome {
   if latest is some(newer) and newer.number != entry.number { return :replaced(newer.number) }
   if db.terms_in(db.current_number(), purpose_id) is none { return :purpose_removed }
 
-  standing = consent.standing(entry.receipt, consent.last_grown_in(db, purpose_id))
+  standing = consent.standing_of(entry.receipt, consent.last_grown_in(db, purpose_id))
   if standing is :outgrown { :outgrown } else { :stands }
 }
 

@@ -4,8 +4,8 @@ import calls { CallError }
 import site
 import ./layout { Shell }
 import ./account_screen
+import ./choice_screens
 import ./draft_screen
-import ./home_screen
 import ./notice_screen
 import ./people_screen
 import ./purpose_screens

@@ -28,12 +28,14 @@ pub view Shell(children: view()) in Layout {
       <a class="brand" href="/"><Icon name={icons.stamp}/>"Consent Ledger"</a>
       <nav>
         if @profile?.is_editor == false {
-          <NavLink section="receipts"><Icon name={icons.receipt_text}/>"Receipts"</NavLink>
+          <NavLink to="/"><Icon name={icons.inbox}/>"Questions"</NavLink>
+          <NavLink to="/choices"><Icon name={icons.list_checks}/>"Choices"</NavLink>
+          <NavLink to="/receipts"><Icon name={icons.receipt_text}/>"Receipts"</NavLink>
         }
-        <NavLink section="notice"><Icon name={icons.scroll_text}/>"Notice"</NavLink>
+        <NavLink to="/notice"><Icon name={icons.scroll_text}/>"Notice"</NavLink>
         if @profile?.is_editor == true {
-          <NavLink section="draft"><Icon name={icons.pen_line}/>"Draft"</NavLink>
-          <NavLink section="people"><Icon name={icons.users}/>"People"</NavLink>
+          <NavLink to="/draft"><Icon name={icons.pen_line}/>"Draft"</NavLink>
+          <NavLink to="/people"><Icon name={icons.users}/>"People"</NavLink>
         }
       </nav>
       if @profile is some(profile) {
@@ -54,10 +56,10 @@ pub view EditorShell(children: view()) in Shell {
   children()
 }
 
-view NavLink(section: Str, children: view()) {
-  live is_current = (router.segments().first() else "") == section
+view NavLink(to: Href, children: view()) {
+  live is_current = "/{router.segments().first() else ""}" == "{to}"
 
-  <a href="/{section}" aria-current={if @is_current { "page" }}>
+  <a href={to} aria-current={if @is_current { "page" }}>
     children()
   </a>
 }
@@ -67,6 +69,10 @@ view AccountMenu(profile: Profile) {
     view label() {
       <Avatar name={profile.name}/>
       <span class="wide-only">{profile.name}</span>
+    }
+    if profile.is_editor {
+      <menus.MenuLink href="/choices">"Your own choices"</menus.MenuLink>
+      <menus.MenuLink href="/receipts">"Your own receipts"</menus.MenuLink>
     }
     <menus.MenuLink href="/account">"Your account"</menus.MenuLink>
     <menus.MenuItem on.click={Server.sign_out("/")}>"Sign out"</menus.MenuItem>

@@ -1,4 +1,3 @@
-.sheet-column { width: 100%; max-width: 44rem; margin-inline: auto }
 .outcome { flex: 1 }
 
 .paper { padding: clamp(1.25rem, 5vw, 2.5rem); border-top: 6px solid var(--primary) }

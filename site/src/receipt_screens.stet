@@ -24,7 +24,7 @@ view ReceiptScreen(number: Int) at "/receipts/{number}" in Shell {
   live receipt = await Server.receipts.numbered(number)
 
   <title>"Receipt {receipt_name(number)}"</title>
-  <div class="stack sheet-column">
+  <div class="stack reading-column">
     <div class="row toolbar">
       <p class="outcome"><OutcomeText receipt={@receipt}/></p>
       <button on.click={Window.print()}><Icon name={icons.printer}/>"Print"</button>

@@ -1,0 +1,89 @@
+// One purpose as it's put to a customer, with the buttons that answer it.
+import calls
+import icons { Icon }
+import locale
+import ../../src/choices { LastAnswer, Topic }
+import ../../share/standing { Standing }
+import ./receipt_table { receipt_name }
+import ./terms { TermsText }
+
+pub view TopicCard(topic: Topic, on.answer) {
+  live is_outgrown = topic.standing is :outgrown
+
+  <article class="card stack purpose" aria-label={topic.terms.title} tabindex="-1">
+    <header class="row">
+      <h2>{topic.terms.title}</h2>
+      if @is_outgrown {
+        <span class="badge warning end">"Has grown since you agreed"</span>
+      } else if topic.standing is :unanswered {
+        <span class="badge primary end">"Not answered yet"</span>
+      }
+    </header>
+    <TermsText terms={topic.terms} before={topic.grew_from}/>
+    <footer class="row">
+      <p class="muted" role="status">
+        if topic.last_answer is some(last) { <LastAnswerText last={last} topic={topic}/> }
+      </p>
+      <AnswerButtons topic={topic} on.answer={on.answer()}/>
+    </footer>
+  </article>
+}
+
+table past_tense(standing: Standing) -> Str {
+  :declined  => "declined"
+  :withdrawn => "withdrew"
+  else       => "agreed"
+}
+
+view LastAnswerText(last: LastAnswer, topic: Topic) {
+  "You {past_tense(topic.standing)} on {locale.moment_date(last.answered_at)}"
+  if topic.standing is :outgrown {
+    ", but that no longer counts. "
+  } else if last.terms != topic.terms {
+    ", when it was worded differently. "
+  } else {
+    ". "
+  }
+  <a href="/receipts/{last.receipt}">"Receipt {receipt_name(last.receipt)}"</a>
+}
+
+// Yes and no look alike, so that neither is pushed. Each keeps its place, so that a double click
+// can't undo itself.
+view AnswerButtons(topic: Topic, on.answer) {
+  live decision = calls.deciding_on(topic.question)
+  live refusal = if topic.standing is :unanswered { "Decline" } else { "Withdraw" }
+
+  action answer(agrees: Bool) {
+    skip if running
+
+    on.answer()
+    _ = await Server.choices.answer(@decision.seen, agrees)
+  }
+
+  <div class="answers">
+    match topic.standing {
+      :declined => <span class="given"><Icon name={icons.x}/>"Declined"</span>
+      :withdrawn => <span class="given"><Icon name={icons.x}/>"Withdrawn"</span>
+      else => {
+        <button
+          aria-label="{@refusal}: {topic.terms.title}"
+          disabled={answer.running}
+          on.click={answer(false)}
+        >
+          {@refusal}
+        </button>
+      }
+    }
+    if topic.standing is :covered {
+      <span class="given success"><Icon name={icons.check}/>"Agreed"</span>
+    } else {
+      <button
+        aria-label="Agree: {topic.terms.title}"
+        disabled={answer.running}
+        on.click={answer(true)}
+      >
+        "Agree"
+      </button>
+    }
+  </div>
+}
