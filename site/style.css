@@ -22,6 +22,16 @@ main { overflow-wrap: anywhere }
 .with-aside { display: grid; grid-template-columns: minmax(0, 1fr) 17rem; gap: 2.5rem; align-items: start }
 @media (max-width: 56rem) { .with-aside { grid-template-columns: minmax(0, 1fr) } }
 
+.card-grid { display: grid; grid-template-columns: repeat(auto-fill, minmax(min(100%, 26rem), 1fr)); gap: 1rem }
+
+.standing-covered { --standing: light-dark(#2c8560, #4cb88b) }
+.standing-outgrown { --standing: var(--growth) }
+.standing-unanswered { --standing: light-dark(#d3cfc8, #57534e) }
+.standing-declined { --standing: light-dark(#66759a, #8e9dc4) }
+.standing-withdrawn { --standing: light-dark(#a8405a, #de7891) }
+.standing { display: inline-flex; align-items: center; gap: .4rem; white-space: nowrap }
+.standing::before { content: ""; width: .65em; height: .65em; border-radius: 50%; background: var(--standing) }
+
 .sign-in { width: 100%; max-width: 24rem; margin-inline: auto }
 .signed-out { visibility: hidden }
 .sign-in-again { width: 26rem; border: 0; background: none; box-shadow: none }

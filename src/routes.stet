@@ -4,6 +4,7 @@ import server/http
 import ./account
 import ./account_mail
 import ./choices
+import ./coverage
 import ./draft
 import ./notice
 import ./people
@@ -23,6 +24,7 @@ pub fn config() -> http.Config {
 pub fn add(edit router: backend.Router) {
   account.add_routes(edit router)
   choices.add_routes(edit router)
+  coverage.add_routes(edit router)
   draft.add_routes(edit router)
   notice.add_routes(edit router)
   people.add_routes(edit router)

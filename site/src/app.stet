@@ -5,6 +5,7 @@ import site
 import ./layout { Shell }
 import ./account_screen
 import ./choice_screens
+import ./coverage_screens
 import ./draft_screen
 import ./notice_screen
 import ./people_screen

@@ -14,7 +14,7 @@ view Home() at "/" in Shell {
   task open_editors_work {
     run while @profile?.is_editor == true
 
-    router.replace("/draft")
+    router.replace("/coverage")
   }
 
   <title>"Questions for you"</title>

@@ -32,11 +32,12 @@ pub view Shell(children: view()) in Layout {
           <NavLink to="/choices"><Icon name={icons.list_checks}/>"Choices"</NavLink>
           <NavLink to="/receipts"><Icon name={icons.receipt_text}/>"Receipts"</NavLink>
         }
-        <NavLink to="/notice"><Icon name={icons.scroll_text}/>"Notice"</NavLink>
         if @profile?.is_editor == true {
+          <NavLink to="/coverage"><Icon name={icons.shield_check}/>"Coverage"</NavLink>
           <NavLink to="/draft"><Icon name={icons.pen_line}/>"Draft"</NavLink>
           <NavLink to="/people"><Icon name={icons.users}/>"People"</NavLink>
         }
+        <NavLink to="/notice"><Icon name={icons.scroll_text}/>"Notice"</NavLink>
       </nav>
       if @profile is some(profile) {
         <AccountMenu profile={profile}/>

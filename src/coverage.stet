@@ -1,0 +1,133 @@
+// Who is covered for each purpose of the current notice.
+import calls
+import fields
+import text_search
+import extra/data_table { Query, ServerPage }
+import extra/text_order
+import server/backend { Staff, User }
+import server/http { Request }
+import server/members { Member }
+import ../share/standing { Standing }
+import ../share/wording { Purpose }
+import ./access
+import ./account
+import ./consent
+import ./roles { Role }
+import ./state { State, database }
+
+pub data CustomerRow {
+  name: Text,
+  email: Text,
+  standing: Standing,
+  receipt: Int?,
+  answered_at: Moment?,
+}
+
+pub CustomerRow is fields.Fields
+
+pub data Share { key standing: Standing, count: Int }
+
+// `shares` has every standing, in order. Agreements count from version `grown_in` on.
+pub data Tally { purpose: Purpose, grown_in: Int, covered: Int, total: Int, shares: List<Share> }
+
+pub data Summary {
+  version: Int,
+  customer_count: Int,
+  waiting_count: Int,  // the customers who have a question to answer
+  receipt_count: Int,
+  tallies: List<Tally>,
+}
+
+pub data Roster { tally: Tally, page: ServerPage<CustomerRow> }
+
+// This is none until a notice is published.
+export query summary(staff: Staff, request: Request) -> Summary? {
+  (editor, accounts) = (User.of_staff(staff), database.members().list().items)
+  database.read(request, db => summarize(db, editor, accounts))
+}
+
+fn summarize(db: State, editor: User, accounts: [Member]) -> Summary? {
+  wording = try db.current_wording()
+  var tallies = List<Tally>(), waiting = Set<Text>()
+  for purpose in wording.purposes {
+    rows = customer_rows(db, editor, accounts, purpose.id)
+    tallies.push(tally(db, purpose, rows))
+    for row in rows {
+      if row.standing.needs_answer() { _ = waiting.add(row.email) }
+    }
+  }
+
+  Summary {
+    version: db.current_number(),
+    customer_count: accounts.count(member => is_counted(db, member)),
+    waiting_count: waiting.size,
+    receipt_count: db.receipts.size(),
+    tallies,
+  }
+}
+
+export query roster(staff: Staff, request: Request, id: Text, query: Query) -> Roster {
+  (editor, accounts) = (User.of_staff(staff), database.members().list().items)
+  database.read(request, db => {
+    terms = db.terms_in(db.current_number(), id)
+      else fail calls.not_found("That purpose isn't in the current notice.")
+    rows = customer_rows(db, editor, accounts, id)
+    Roster { tally: tally(db, Purpose { id, terms }, rows), page: page_of(rows, query) }
+  })
+}
+
+// Someone whose account is disabled can't sign in to withdraw, so their agreements aren't relied
+// on.
+fn is_counted(db: State, member: Member) -> Bool {
+  if member.invited or member.disabled { return false }
+  member.role < Role.editor.rank() or db.receipts.count_by(it => it.customer, member.id) > 0
+}
+
+pub fn customer_rows(
+  db: State,
+  editor: User,
+  accounts: [Member],
+  purpose_id: Str,
+) -> List<CustomerRow> {
+  grown_in = consent.last_grown_in(db, purpose_id)
+  accounts.filter(member => is_counted(db, member)).map(member => {
+    latest = access.latest_entry(db, editor, member.id, purpose_id)
+    CustomerRow {
+      name: account.name_of(db, member.id),
+      email: member.name,
+      standing: consent.standing_of(latest?.receipt, grown_in),
+      receipt: latest?.number,
+      answered_at: latest?.receipt.answered_at,
+    }
+  })
+}
+
+fn tally(db: State, purpose: Purpose, rows: [CustomerRow]) -> Tally {
+  Tally {
+    purpose,
+    grown_in: consent.last_grown_in(db, purpose.id),
+    covered: rows.count(row => row.standing is :covered),
+    total: rows.size,
+    shares: Standing.all.map(standing => Share {
+      standing,
+      count: rows.count(row => row.standing == standing),
+    }),
+  }
+}
+
+fn page_of(take rows: List<CustomerRow>, query: Query) -> ServerPage<CustomerRow> {
+  (words, standings) = (query.search_words(), query.filter_values("standing"))
+  rows.retain(row => standings.is_empty() or standings.has(row.standing.name))
+  rows.retain(row => words.all(word => text_search.contains("{row.name} {row.email}", word)))
+
+  order = query.order("name")
+  match order.field {
+    "standing" => rows.sort_by(row => Int(row.standing))
+    "receipt" | "answered_at" => rows.sort_by(row => row.receipt else 0)
+    "email" => text_order.sort_by(edit rows, row => row.email)
+    else => text_order.sort_by(edit rows, row => row.name)
+  }
+
+  if order.is_descending { rows.reverse() }
+  query.page_of(rows)
+}

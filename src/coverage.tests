@@ -1,0 +1,102 @@
+import test_tabs { BrowserTab, css }
+import server/scenarios { TestClient, becomes_true }
+import ./account { joined, signed_in }
+import ./choices { say_no, say_yes }
+import ./draft { add_titled }
+import ./main { play }
+import ./people { invited }
+import ./publishing { first_notice, publish_draft, republish }
+
+with scenarios
+
+// Newsletter grows in version 2, and Surveys doesn't. Returns an editor and Newsletter's id.
+//
+//   Customer  Newsletter (receipts)  Surveys (receipt)
+//   ann       covered (1, 8)         covered (5)
+//   bo        asked again (2)        covered (6)
+//   cy        withdrawn (3, 9)       covered (7)
+//   di        declined (4)           not answered
+//   ed        covered (10)           not answered
+//   flo       not answered           not answered
+pub fn six_customers() -> (TestClient, Text) {
+  editor = signed_in("admin")
+  (news, surveys) = (add_titled(editor, "Newsletter"), add_titled(editor, "Surveys"))
+  publish_draft(editor)
+  [_, ed, di, cy, bo, ann] =
+    ["flo", "ed", "di", "cy", "bo", "ann"].map(name => joined(name)) else never
+  for customer in [ann, bo, cy] { say_yes(customer, news) }
+  say_no(di, news)
+  for customer in [ann, bo, cy] { say_yes(customer, surveys) }
+
+  republish(editor, news, it => { it.months = 24 })
+  say_yes(ann, news)
+  say_no(cy, news)
+  say_yes(ed, news)
+  (editor, news)
+}
+
+pub fn column(tab: BrowserTab, position: Int) -> List<Text> {
+  tab.texts(css("tbody tr > :nth-child({position})"))
+}
+
+test "the summary counts each standing for each purpose" with test_tabs {
+  play(() => {
+    tab = six_customers().0.open_tab("/")
+    expect tab.address() == "/coverage"
+    expect tab.texts(css(".stats dd")) == ["2", "6", "4", "10"]
+    expect tab.texts(css(".headline")) == ["33% covered: 2 of 6", "50% covered: 3 of 6"]
+    expect tab.texts(css(".purpose hgroup p"))
+      == ["Agreements count from version 2 on", "Agreements count from version 1 on"]
+    expect tab.texts(css(".purpose:first-child li"))
+      == ["Covered 2", "Asked again 1", "Not answered 1", "Declined 1", "Withdrawn 1"]
+    expect tab.texts(css(".purpose:last-child li")) == ["Covered 3", "Not answered 3"]
+    style = tab.attribute(css(".purpose:first-child .bar .standing-covered"), "style")
+    expect style?.contains("flex-grow: 2") == true
+  })
+}
+
+test "a purpose's customers can be searched, filtered, sorted and paged" with test_tabs {
+  play(() => {
+    (editor, news) = six_customers()
+    tab = editor.open_tab("/coverage")
+    tab.click("Newsletter")
+    expect column(tab, 1) == ["ann", "bo", "cy", "di", "ed", "flo"]
+    expect column(tab, 3)
+      == ["Covered", "Asked again", "Withdrawn", "Declined", "Covered", "Not answered"]
+    expect tab.texts(css("tbody a")) == [8, 2, 9, 4, 10].map(number => "No. {number.zero_pad(6)}")
+
+    tab.visit("/coverage/{news}?filter=standing:covered&sort=-name")
+    expect column(tab, 1) == ["ed", "ann"] and tab.has_text(css(".headline"), "2 of 6")
+    tab.visit("/coverage/{news}?search=BO@")
+    expect column(tab, 1) == ["bo"]
+    tab.visit("/coverage/{news}?sort=receipt&page_size=4&page=2")
+    expect column(tab, 1) == ["cy", "ed"]
+  })
+}
+
+test "an open summary follows a withdrawal" with test_tabs {
+  play(() => {
+    (editor, id) = first_notice()
+    tab = editor.open_tab("/coverage")
+    expect tab.has_text(css(".headline"), "0% covered: 0 of 0")
+    ann = joined("ann")
+    say_yes(ann, id)
+    expect becomes_true(10s, () => tab.has_text(css(".headline"), "1 of 1"))
+    say_no(ann, id)
+    expect becomes_true(10s, () => tab.has_text(css(".headline"), "0 of 1"))
+  })
+}
+
+test "coverage leaves out disabled and invited accounts, and editors who haven't answered" {
+  play(() => {
+    (editor, id) = first_notice()
+    (ann, ann_id) = invited("ann")
+    say_yes(ann, id)
+    editor.send(Server.people.set_disabled(ann_id, true))
+    editor.send(Server.people.invite("bo", "bo@example.com", :customer))
+    say_yes(invited("ed", :editor).0, id)
+    rows = editor.send(Server.coverage.roster(id, Query {})).page.rows
+    expect rows.map(row => row.name) == ["ed"]
+    expect editor.send(Server.coverage.summary())?.customer_count == 1
+  })
+}
