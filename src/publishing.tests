@@ -1,7 +1,9 @@
 import tasks
-import server/scenarios { TestClient, anonymous }
+import test_tabs { css }
+import server/scenarios { TestClient, anonymous, becomes_true }
 import ../share/wording { Terms }
 import ./account { joined, signed_in }
+import ./coverage { six_customers }
 import ./draft { add_titled, rewrite, seen_purpose }
 import ./main { play }
 import ./people { invited }
@@ -90,5 +92,44 @@ test "a customer can't publish, even with an editor's review" {
     _ = add_titled(editor, "Newsletter")
     expect joined("ann").send(Server.publishing.publish(reviewed(editor), "Mine.")) fails e
       and e.kind is :forbidden
+  })
+}
+
+// ## Through the page
+
+test "an editor sees whose agreements will end, and then publishes" with test_tabs {
+  play(() => {
+    (editor, news) = six_customers()
+    surveys = editor.send(Server.draft.overview()).changes[1].purpose.id
+    rewrite(editor, news, it => { it.months = 1 })
+    rewrite(editor, surveys, it => { it.months = 99 })
+    _ = add_titled(editor, "Adverts")
+
+    tab = editor.open_tab("/draft")
+    tab.click("Review and publish")
+    expect tab.texts(css(".purpose .alert")) == [
+      "2 agreements will carry forward.",
+      "3 agreements will end, and whoever had agreed will be asked again.",
+      "Every customer will be asked.",
+    ]
+    tab.type("Summary of the changes", "We keep surveys for longer.")
+    tab.click("Publish")
+    expect tab.is_visible("Version 3 is published.")
+    expect tab.texts(css(".headline strong")) == ["33%", "0%", "0%"]
+  })
+}
+
+test "Publish is stopped once if another editor changes the draft during the review"
+    with test_tabs {
+  play(() => {
+    (editor, id) = first_notice()
+    rewrite(editor, id, it => { it.months = 6 })
+    tab = editor.open_tab("/draft/publish")
+    tab.type("Summary of the changes", "Shorter.")
+    rewrite(invited("ed", :editor).0, id, it => { it.months = 600 })
+    expect becomes_true(10s, () => tab.is_visible("600 months"))
+    tab.click("Publish")
+    expect tab.has_text(css("body"), "has changed since")
+    expect anonymous().send(Server.notice.history()).size == 1
   })
 }

@@ -9,6 +9,7 @@ import ./coverage_screens
 import ./draft_screen
 import ./notice_screen
 import ./people_screen
+import ./publish_screen
 import ./purpose_screens
 import ./receipt_screens
 import ./reset_screens

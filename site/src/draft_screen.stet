@@ -55,6 +55,9 @@ view DraftHeader(overview: Overview) {
         <p>"Nothing has changed since version {overview.current_number}."</p>
       }
     </hgroup>
+    if overview.is_changed {
+      <a class="button primary" href="/draft/publish">"Review and publish"</a>
+    }
   </header>
 }
 
