@@ -9,15 +9,18 @@
 }
 
 main { overflow-wrap: anywhere }
-.reading-column { width: 100%; max-width: 48rem; margin-inline: auto }
+.reading-column { width: 100%; max-width: 50rem; margin-inline: auto }
+.grow { flex-grow: 1 }
 .short-form { max-width: 28rem }
-.long-form { max-width: 46rem }
 .names-field { display: grid; gap: .4rem }
 
 /* An editor's own words keep their line breaks. */
 .written { white-space: pre-wrap; max-width: 70ch }
 
-.purpose h2 { font-size: 1.25rem }
+.card.stack > :is(p, header, hgroup, footer, h2) { margin-block: 0 }
+.card h2 { font-family: var(--font-heading); font-size: 1.35rem }
+.alert { max-width: none }
+.stats { margin-block: 1.75rem }
 
 .with-aside { display: grid; grid-template-columns: minmax(0, 1fr) 17rem; gap: 2.5rem; align-items: start }
 @media (max-width: 56rem) { .with-aside { grid-template-columns: minmax(0, 1fr) } }

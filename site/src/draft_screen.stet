@@ -15,27 +15,29 @@ view DraftScreen() at "/draft" in EditorShell {
   var is_ordering = false
 
   <title>"Draft"</title>
-  <DraftHeader overview={@overview}/>
-  <div class="card stack">
+  <div class="stack reading-column">
+    <DraftHeader overview={@overview}/>
+    <div class="card stack">
+      <header class="row">
+        <h2>{@overview.opening.title}</h2>
+        <button class="end" on.click={@is_editing_opening = true}>"Edit the opening"</button>
+      </header>
+      <p class="written">{@overview.opening.introduction}</p>
+    </div>
     <header class="row">
-      <h2>{@overview.opening.title}</h2>
-      <button class="end" on.click={@is_editing_opening = true}>"Edit the opening"</button>
+      <h2 class="grow">"Purposes"</h2>
+      if @purposes.size > 1 {
+        <button class="ghost" on.click={@is_ordering = true}>
+          <Icon name={icons.arrow_up_down}/>"Reorder"
+        </button>
+      }
+      <a class="button" href="/draft/new"><Icon name={icons.plus}/>"Add a purpose"</a>
     </header>
-    <p class="written">{@overview.opening.introduction}</p>
-  </div>
-  <header>
-    <h2>"Purposes"</h2>
-    if @purposes.size > 1 {
-      <button class="ghost" on.click={@is_ordering = true}>
-        <Icon name={icons.arrow_up_down}/>"Reorder"
-      </button>
+    if @overview.changes.is_empty() { <NoPurposes/> }
+    for change in @overview.changes key change.purpose.id {
+      <ChangeCard change={change}><PurposeButtons change={change}/></ChangeCard>
     }
-    <a class="button" href="/draft/new"><Icon name={icons.plus}/>"Add a purpose"</a>
-  </header>
-  if @overview.changes.is_empty() { <NoPurposes/> }
-  for change in @overview.changes key change.purpose.id {
-    <ChangeCard change={change}><PurposeButtons change={change}/></ChangeCard>
-  }
+  </div>
 
   if @is_editing_opening {
     <OpeningDialog opening={@overview.opening} on.close={@is_editing_opening = false}/>
@@ -46,8 +48,8 @@ view DraftScreen() at "/draft" in EditorShell {
 }
 
 view DraftHeader(overview: Overview) {
-  <header>
-    <hgroup>
+  <header class="row">
+    <hgroup class="grow">
       <h1>"Draft of version {overview.current_number + 1}"</h1>
       if overview.is_changed or overview.current_number == 0 {
         <p>"Only editors can see this until it's published."</p>
@@ -85,7 +87,7 @@ view PurposeButtons(change: Change) {
     }
   }
 
-  <footer class="row">
+  <div class="row">
     if change.kind is not :removed {
       <a class="button" href="/draft/purposes/{change.purpose.id}" aria-label="Edit {@title}">
         "Edit"
@@ -101,5 +103,5 @@ view PurposeButtons(change: Change) {
         <Icon name={icons.undo_2}/>"Restore as published"
       </button>
     }
-  </footer>
+  </div>
 }

@@ -14,9 +14,9 @@ view NewPurpose() at "/draft/new" in EditorShell {
   var typed = Draft<Terms>.blank()
 
   <title>"Add a purpose"</title>
-  <h1>"Add a purpose"</h1>
+  <h1 class="reading-column">"Add a purpose"</h1>
   <form
-    class="card long-form"
+    class="card reading-column"
     edits={edit @typed}
     key={1}
     on.submit={
@@ -36,9 +36,9 @@ view EditPurpose(id: Text) at "/draft/purposes/{id}" in EditorShell {
   var typed = Draft.of(@saved)
 
   <title>"Edit a purpose"</title>
-  <h1>"Edit a purpose"</h1>
+  <h1 class="reading-column">"Edit a purpose"</h1>
   <form
-    class="card long-form"
+    class="card reading-column"
     edits={edit @typed}
     key={id}
     on.submit={
@@ -119,5 +119,6 @@ view NamesField(id: HtmlName, label: Str, edit names: Draft<Names>, known: [Text
         for option in value { @names.add().set(option.value) }
       }
     />
+    <small class="muted">"If a name has a comma in it, put it in double quotes."</small>
   </div>
 }

@@ -1,8 +1,7 @@
-.outcome { flex: 1 }
+.outcome { flex: 1; max-width: none }
 
 .paper { padding: clamp(1.25rem, 5vw, 2.5rem); border-top: 6px solid var(--primary) }
 .paper hgroup p { font-size: .8em; letter-spacing: .12em; text-transform: uppercase }
-.paper h2 { font-size: 1.35rem }
 
 .stamp {
   padding: .3rem .9rem; border: 3px double; border-radius: .4rem; rotate: -5deg;
@@ -10,7 +9,7 @@
 }
 
 .particulars {
-  display: grid; grid-template-columns: max-content 1fr; gap: .4rem 1.5rem;
+  display: grid; grid-template-columns: max-content 1fr; gap: .4rem 1.5rem; align-items: baseline;
   margin: .5rem 0; padding-block: 1.25rem; border-block: 2px dashed var(--border);
 }
 .particulars dt { color: var(--muted-foreground) }

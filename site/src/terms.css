@@ -13,4 +13,4 @@ ins {
   padding: .05rem .3rem; margin-inline-start: -.3rem; border-radius: .25rem; text-decoration: none;
   color: inherit; background: color-mix(in oklab, var(--growth) 30%, transparent);
 }
-del, small { font-weight: 400; color: var(--muted-foreground) }
+del, small { display: inline; font-weight: 400; color: var(--muted-foreground) }
