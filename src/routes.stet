@@ -1,10 +1,12 @@
 // The server's routes.
 import server/backend
 import server/http
+import server/verbs { Verbs }
 import ./account
 import ./account_mail
 import ./choices
 import ./coverage
+import ./covered_sheet
 import ./draft
 import ./notice
 import ./people
@@ -31,6 +33,7 @@ pub fn add(edit router: backend.Router) {
   publishing.add_routes(edit router)
   receipts.add_routes(edit router)
   reset.add_routes(edit router)
+  router.read("GET /sheets/:id/covered.csv", covered_sheet.download)
   backend.add_sign_out(edit router, database)
   router.background(() => account_mail.send_codes(database))
   router.background(() => account_mail.send_links(database))

@@ -99,6 +99,9 @@ view RosterScreen(
   <title>"Coverage of {@terms.title}"</title>
   <header>
     <h1>{@terms.title}</h1>
+    <a class="button" href="/sheets/{id}/covered.csv" download="">
+      <Icon name={icons.download}/>"Download who is covered"
+    </a>
   </header>
   <div class="card-grid">
     <div class="card stack"><TermsText terms={@terms}/></div>
