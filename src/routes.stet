@@ -8,6 +8,7 @@ import ./choices
 import ./coverage
 import ./covered_sheet
 import ./draft
+import ./ledger
 import ./notice
 import ./people
 import ./publishing
@@ -28,6 +29,7 @@ pub fn add(edit router: backend.Router) {
   choices.add_routes(edit router)
   coverage.add_routes(edit router)
   draft.add_routes(edit router)
+  ledger.add_routes(edit router)
   notice.add_routes(edit router)
   people.add_routes(edit router)
   publishing.add_routes(edit router)

@@ -37,6 +37,7 @@ pub view Shell(children: view()) in Layout {
         if @profile?.is_editor == true {
           <NavLink to="/coverage"><Icon name={icons.shield_check}/>"Coverage"</NavLink>
           <NavLink to="/draft"><Icon name={icons.pen_line}/>"Draft"</NavLink>
+          <NavLink to="/ledger"><Icon name={icons.receipt_text}/>"Ledger"</NavLink>
           <NavLink to="/people"><Icon name={icons.users}/>"People"</NavLink>
         }
         <NavLink to="/notice"><Icon name={icons.scroll_text}/>"Notice"</NavLink>

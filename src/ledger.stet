@@ -1,0 +1,43 @@
+// Every customer's receipts, for editors.
+import text_search
+import extra/data_table { Query, ServerPage }
+import server/backend { Staff, User }
+import server/http { Request }
+import server/members { Member }
+import ./access
+import ./account
+import ./receipts { ReceiptRow }
+import ./state { State, database }
+
+export query list(staff: Staff, request: Request, query: Query) -> ServerPage<ReceiptRow> {
+  (editor, accounts) = (User.of_staff(staff), database.members().list().items)
+  database.read(request, db => {
+    var numbers = search(db, accounts, query)
+    choices = query.filter_values("choice")
+    if not choices.is_empty() {
+      numbers.retain(number => choices.has(access.entry(db, editor, number).receipt.choice.name))
+    }
+
+    if query.order("-number").is_descending { numbers.reverse() }
+    page = query.page_of(numbers)
+    rows = page.rows.map(number => receipts.as_row(db, access.entry(db, editor, number)))
+    ServerPage { rows, total: page.total, query: page.query }
+  })
+}
+
+// Finds receipts by their number, or by their customer's name or address. Gives the oldest first.
+fn search(db: State, accounts: [Member], query: Query) -> List<Int> {
+  words = query.search_words()
+  if words.is_empty() { return db.receipts.all().keys() }
+
+  digits = query.search.lower_ascii().replace("no.", "")
+  if digits.trim().to_int() is some(number) and db.receipts.has(number) { return [number] }
+
+  customers = accounts.filter(member => {
+    words.all(word => text_search.contains("{account.name_of(db, member.id)} {member.name}", word))
+  })
+
+  customers
+    .flat_map(member => db.receipts.all_with_key(it => it.customer, member.id).keys())
+    .sorted()
+}
