@@ -6,7 +6,9 @@ import ./publishing { first_notice, publish_draft }
 
 test "a visitor is told when there's no notice yet" with scenarios, test_tabs {
   play(() => {
-    expect open_tab("/notice").is_visible("No notice has been published yet")
+    tab = open_tab("/")
+    tab.click("Read the privacy notice first")
+    expect tab.is_visible("No notice has been published yet")
   })
 }
 

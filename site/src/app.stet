@@ -14,7 +14,7 @@ import ./publish_screen
 import ./purpose_screens
 import ./receipt_screens
 import ./reset_screens
-import ./sign_in { SignInForm }
+import ./welcome { Welcome }
 
 // The page's settings, which an ordinary app leaves as they are.
 const config = site.Config {}
@@ -24,9 +24,11 @@ const config = site.Config {}
 view ErrorPage(error: CallError) at else in Shell {
   // If a session has just ended, the layout is already offering a sign-in.
   if error.kind is :signed_out and not Server.session_ended {
-    <SignInForm/>
+    <Welcome/>
   } else {
-    <h1>{error.message}</h1>
-    <a href="/">"Go to the first page"</a>
+    <div class="empty">
+      <h1>{error.message}</h1>
+      <a href="/">"Go to the first page"</a>
+    </div>
   }
 }
