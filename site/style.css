@@ -19,6 +19,7 @@ main { overflow-wrap: anywhere }
 
 .card.stack > :is(p, header, hgroup, footer, h2) { margin-block: 0 }
 .card h2 { font-family: var(--font-heading); font-size: 1.35rem }
+a.row-link { color: var(--primary-text); font-weight: 600 }
 .alert { max-width: none }
 .stats { margin-block: 1.75rem }
 

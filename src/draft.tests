@@ -119,6 +119,10 @@ test "an editor is warned as they type that a purpose has grown, and can undo th
     tab.click("Save to the draft")
     expect tab.texts(css(".purpose .badge")) == ["Asks for more"]
 
+    tab.click("Restore Newsletter as published")
+    tab.click("Discard")
+    expect tab.texts(css(".purpose .badge")) == ["Unchanged"]
+
     tab.click("Remove Newsletter")
     tab.click("Remove")
     expect tab.texts(css(".purpose .badge")) == ["Removed"]

@@ -28,8 +28,8 @@ pub view ChangeCard(change: Change, children: view()) {
 
   <article class="card stack purpose" aria-label={@after.title}>
     <header class="row">
-      <h2>{@after.title}</h2>
-      <span class="badge end {kind_tone(change.kind)}">{kind_label(change.kind)}</span>
+      <h2 class="grow">{@after.title}</h2>
+      <span class="badge {kind_tone(change.kind)}">{kind_label(change.kind)}</span>
     </header>
     <FormerTitle before={@before.title} after={@after.title}/>
     <ComparedText before={@before.explanation} after={@after.explanation}/>

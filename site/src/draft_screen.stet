@@ -87,6 +87,19 @@ view PurposeButtons(change: Change) {
     }
   }
 
+  action restore() {
+    skip if running
+
+    if change.kind is :removed
+        or await dialog.confirm(
+          "Discard the changes to “{@title}”?",
+          accept: "Discard",
+          is_destructive: true,
+        ) {
+      await Server.draft.restore_purpose(@decision.seen)
+    }
+  }
+
   <div class="row">
     if change.kind is not :removed {
       <a class="button" href="/draft/purposes/{change.purpose.id}" aria-label="Edit {@title}">
@@ -95,11 +108,7 @@ view PurposeButtons(change: Change) {
       <button class="ghost" aria-label="Remove {@title}" on.click={remove()}>"Remove"</button>
     }
     if change.kind is not (:added | :unchanged) {
-      <button
-        class="ghost end"
-        aria-label="Restore {@title} as published"
-        on.click={await Server.draft.restore_purpose(@decision.seen)}
-      >
+      <button class="ghost end" aria-label="Restore {@title} as published" on.click={restore()}>
         <Icon name={icons.undo_2}/>"Restore as published"
       </button>
     }

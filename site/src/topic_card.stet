@@ -12,11 +12,11 @@ pub view TopicCard(topic: Topic, on.answer) {
 
   <article class="card stack purpose" aria-label={topic.terms.title} tabindex="-1">
     <header class="row">
-      <h2>{topic.terms.title}</h2>
+      <h2 class="grow">{topic.terms.title}</h2>
       if @is_outgrown {
-        <span class="badge warning end">"Has grown since you agreed"</span>
+        <span class="badge warning">"Has grown since you agreed"</span>
       } else if topic.standing is :unanswered {
-        <span class="badge primary end">"Not answered yet"</span>
+        <span class="badge primary">"Not answered yet"</span>
       }
     </header>
     <TermsText terms={topic.terms} before={topic.grew_from}/>
