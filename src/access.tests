@@ -2,8 +2,8 @@ import server/access_test { Customer }
 import server/scenarios { anonymous }
 import server/two_worlds
 import ./account { joined, signed_in }
-import ./choices { say_no, say_yes }
-import ./draft { add_titled, seen_purpose }
+import ./choices { question_for, say_no, say_yes }
+import ./draft { add_titled, rewrite, seen_purpose }
 import ./main { play }
 import ./people { invited }
 import ./publishing { first_notice }
@@ -33,6 +33,29 @@ test "only editors can tell what a customer's email address is" with scenarios {
       () => admin.post_call(Server.people.invite("Ann", "ann@example.com", :customer)),
       () => admin.post_call(Server.people.invite("Ann", "amy@example.com", :customer)),
     )
+    for outsider in [bo, anonymous()] { _ = outsider.post_call(Server.draft.start_from_example()) }
+  })
+}
+
+test "only editors can tell how someone else answered, or what's in the draft" with scenarios {
+  set_time_limit(5m)
+  two_worlds.run(play, worlds => {
+    ((editor, id), ann, bo) = (first_notice(), joined("ann"), joined("bo"))
+    question = question_for(ann, id)
+    _ = worlds.secretly_either(
+      owner: editor,
+      outsiders: [copy bo, anonymous()],
+      () => {
+        rewrite(editor, id, it => { it.title = "Adverts" })
+        ann.post_call(Server.choices.answer(question, true))
+      },
+      () => {
+        rewrite(editor, id, it => { it.title = "Surveys" })
+        ann.post_call(Server.choices.answer(question, false))
+      },
+    )
+    say_yes(bo, id)
+    for outsider in [bo, anonymous()] { _ = outsider.post_call(Server.draft.start_from_example()) }
   })
 }
 

@@ -4,7 +4,7 @@ import server/scenarios { TestClient, anonymous, kill, start, wait }
 import ./account { join_by_form, joined, signed_in }
 import ./draft { add_titled, rewrite, seen_purpose }
 import ./main { play }
-import ./publishing { first_notice, publish_draft, republish }
+import ./publishing { first_notice, publish_draft, republish, reviewed }
 import ./receipts
 
 with scenarios
@@ -72,6 +72,28 @@ test "customers who answer at once, each from two devices, get one receipt each"
     simulate(only: [], () => {
       numbers = tasks.map_index(6, i => customers[i % 3].send(call))
       expect numbers[..3].sorted() == [1, 2, 3] and numbers[3..] == numbers[..3]
+    })
+  })
+}
+
+test "a yes that races a wider version is either refused or asked again" {
+  play(() => {
+    ((editor, id), ann) = (first_notice(), joined("ann"))
+    rewrite(editor, id, it => { it.months = 60 })
+    agreeing = Server.choices.answer(question_for(ann, id), true)
+    widening = Server.publishing.publish(reviewed(editor), "Longer.")
+    simulate(only: [], () => {
+      replies = tasks.map_index(2, i => if i == 0 {
+        ann.post_call(agreeing)
+      } else {
+        editor.post_call(widening)
+      })
+
+      is_recorded = replies[0].status() == 200
+      expect topic_of(ann, id).standing == if is_recorded { :outgrown } else { :unanswered }
+      if is_recorded {
+        expect ann.send(Server.receipts.numbered(1)).terms.months == 12
+      }
     })
   })
 }
@@ -186,6 +208,18 @@ test "a customer whose screen is out of date is told, and is shown the new wordi
     tab.click("Agree: Newsletter")
     tab.click("Receipt No. 000001")
     expect tab.is_visible("60 months")
+  })
+}
+
+test "a customer is told if the purpose that they answer has just been removed" with test_tabs {
+  play(() => {
+    ((editor, id), ann) = (first_notice(), joined("ann"))
+    tab = ann.open_tab("/")
+    editor.send(Server.draft.remove_purpose(seen_purpose(editor, id)))
+    publish_draft(editor)
+    tab.click("Agree: Newsletter")
+    expect tab.has_text(css("body"), "The notice has been replaced")
+      and tab.is_visible("You're up to date")
   })
 }
 

@@ -11,7 +11,7 @@ import ./notice
 
 with scenarios
 
-fn reviewed(editor: TestClient) -> Seen<Proposal> {
+pub fn reviewed(editor: TestClient) -> Seen<Proposal> {
   Seen.of((editor.send(Server.publishing.review()) else panic("nothing to publish")).proposal)
 }
 
