@@ -3,7 +3,11 @@ import unicode
 import ./wording { Terms }
 
 pub fn is_listed(name: Str, names: [Text]) -> Bool {
-  names.any(other => other == name or unicode.name_key(other) == unicode.name_key(name))
+  // Nearly every name is spelled just as it was, and keys are slow to work out.
+  if names.any(other => other == name) { return true }
+
+  key = unicode.name_key(name)
+  names.any(other => unicode.name_key(other) == key)
 }
 
 // The names in `names` that `others` doesn't have.

@@ -56,7 +56,7 @@ pub fn State.current_number(self) -> Int { @versions.size() }
 pub fn State.current_wording(self) -> Wording? { @versions.get(@current_number())?.wording }
 
 pub fn State.terms_in(self, number: Int, purpose_id: Str) -> Terms? {
-  @versions.get(number)?.wording.terms_of(purpose_id)
+  try @versions.read(number, version => version.wording.terms_of(purpose_id))
 }
 
 pub fn State.terms_on(self, receipt: Receipt) -> Terms {
