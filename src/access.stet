@@ -33,6 +33,14 @@ pub fn own_entries(db: State, user: User) -> List<Entry> {
 
 // A customer's latest answer to a purpose.
 pub fn latest_entry(db: State, user: User, customer_id: Str, purpose_id: Str) -> Entry? {
+  spec answers_given =
+    db.receipts.rows_with(it => it.customer_and_purpose, (customer_id, purpose_id))
+  claim if result is some(latest) {
+    latest.customer_id == customer_id
+      and latest.receipt.purpose_id == purpose_id
+      and every number in answers_given.keys() { number <= latest.number }
+  }
+
   answers = db.receipts.all_with_key(it => it.customer_and_purpose, (customer_id, purpose_id))
   find_entry(db, user, try answers.reversed().limit(1).keys().first())
 }

@@ -88,8 +88,9 @@ export mutation answer(
 
   latest = access.latest_entry(db, user, user.id, purpose_id)
   standing = consent.standing_of(latest?.receipt, consent.last_grown_in(db, purpose_id))
-  choice =
-    new_choice(standing, agrees) else return latest?.number else panic("an answer has a receipt")
+  choice = new_choice(standing, agrees) else {
+    return latest?.number else panic("an answer that stands has a receipt")
+  }
 
   // A yes that arrives late mustn't undo a no that was given meanwhile.
   if agrees {
