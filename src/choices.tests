@@ -184,6 +184,13 @@ test "after a rewrite, a customer is asked only about what's new or has outgrown
     expect tab.has_text(css(".alert"), "We've left out 4 purposes")
     tab.click("Choices")
     expect tab.texts(css(".given")) == ["Agreed", "Agreed", "Agreed", "Declined"]
+    expect tab.texts(css(".purpose footer p"))[2..7] == [
+      "You agreed on Mar 1, 2027, but that no longer counts. Receipt No. 000003",
+      "You agreed on Mar 1, 2027, when it was worded differently. Receipt No. 000004",
+      "You agreed on Mar 1, 2027, when it was worded differently. Receipt No. 000005",
+      "You agreed on Mar 1, 2027. Receipt No. 000006",
+      "You declined on Mar 1, 2027, when it was worded differently. Receipt No. 000007",
+    ]
   })
 }
 

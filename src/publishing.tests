@@ -119,6 +119,16 @@ test "an editor sees whose agreements will end, and then publishes" with test_ta
   })
 }
 
+test "an editor is warned that removing a purpose ends its agreements" with test_tabs {
+  play(() => {
+    (editor, news) = six_customers()
+    editor.send(Server.draft.remove_purpose(seen_purpose(editor, news)))
+    tab = editor.open_tab("/draft/publish")
+    expect tab.texts(css(".purpose .alert")) == ["2 agreements will end."]
+    expect tab.is_visible("Agreements to 1 unchanged purpose will carry forward.")
+  })
+}
+
 test "Publish is stopped once if another editor changes the draft during the review"
     with test_tabs {
   play(() => {

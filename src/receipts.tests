@@ -1,6 +1,6 @@
 import calls { Edit }
 import test_tabs { css }
-import server/scenarios { anonymous, kill, start }
+import server/scenarios { TestClient, anonymous, kill, start }
 import ./account { joined }
 import ./choices { say_no, say_yes }
 import ./draft { seen_purpose }
@@ -41,19 +41,25 @@ test "a receipt keeps its wording through a rewrite, a removal and a restart" wi
   })
 }
 
-test "a receipt says what has become of its answer" {
+fn outcome_shown(reader: TestClient, number: Int) -> Text {
+  reader.open_tab("/receipts/{number}").texts(css(".outcome")).join("")
+}
+
+test "a receipt says what has become of its answer" with test_tabs {
   play(() => {
     ((editor, id), ann) = (first_notice(), joined("ann"))
     say_yes(ann, id)
     republish(editor, id, it => { it.months = 6 })
-    expect ann.send(Server.receipts.numbered(1)).outcome == :stands
+    expect outcome_shown(ann, 1) == "This answer still stands."
     republish(editor, id, it => { it.months = 7 })
-    expect ann.send(Server.receipts.numbered(1)).outcome == :outgrown
+    expect outcome_shown(ann, 1)
+      == "This agreement has ended, since its purpose has grown. Answer again"
     say_yes(ann, id)
-    expect editor.send(Server.receipts.numbered(1)).outcome == :replaced(2)
+    expect outcome_shown(editor, 1) == "A later answer has replaced this one: No. 000002"
     editor.send(Server.draft.remove_purpose(seen_purpose(editor, id)))
     publish_draft(editor)
-    expect ann.send(Server.receipts.numbered(2)).outcome == :purpose_removed
+    expect outcome_shown(ann, 2)
+      == "This answer has ended, since its purpose is no longer in the notice."
   })
 }
 
