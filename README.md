@@ -23,7 +23,7 @@ For every change that the server can make (src/state.stet):
 - Nobody answers for someone else, and an answer is only saved against a purpose in the current version.
 
 For the functions that decide:
-- A yes carries forward exactly when no version since has added data, a recipient or keeping time to its purpose. Otherwise it needs a fresh answer. A no never covers anyone, and never needs one (src/consent.stet, share/growth.stet).
+- A yes to a purpose that is still in the notice carries forward exactly when no version since has added data, a recipient or keeping time to it. Otherwise it needs a fresh answer. A no never covers anyone, and never needs one (src/consent.stet, share/growth.stet).
 - However many versions pass, a yes never covers data, a recipient or a keeping time beyond what its receipt has.
 - An answer that names any version but the current one is refused. A no to a purpose in the current version isn't (src/choices.stet).
 - The wording that's sent for a receipt is that of the version which was answered (src/receipts.stet).
