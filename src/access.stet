@@ -13,8 +13,8 @@ pub fn is_editor(user: User) -> Bool { user.role >= Role.editor.rank() }
 // Returns none if there's no such receipt, or `user` may not read it.
 pub fn find_entry(db: State, user: User, number: Int) -> Entry? {
   claim (result is not none)
-    == (db.receipts.row(number) is some(saved)
-      and (saved.owner == user.id or user.role >= Role.editor.rank()))
+    == (db.receipts.row(number) is some(saved) and may_read(user, saved.owner))
+  claim result is none or result == saved_entry(db, number)
 
   row = try db.receipts.get(number)
   if row.owner != user.id and not is_editor(user) { return none }
@@ -27,20 +27,59 @@ pub fn entry(db: State, user: User, number: Int) -> Entry {
 
 // Gives the newest first.
 pub fn own_entries(db: State, user: User) -> List<Entry> {
+  claim every own in result {
+    own == saved_entry(db, own.number) and own.customer_id == user.id
+  }
+
+  claim every number: Int {
+    if db.receipts.row(number)?.owner == user.id {
+      any own in result { own.number == number }
+    }
+  }
+
   numbers = db.receipts.all_with_key(it => it.customer, user.id).reversed().keys()
   numbers.filter_map(number => find_entry(db, user, number))
 }
 
 // A customer's latest answer to a purpose.
 pub fn latest_entry(db: State, user: User, customer_id: Str, purpose_id: Str) -> Entry? {
-  spec answers_given =
-    db.receipts.rows_with(it => it.customer_and_purpose, (customer_id, purpose_id))
-  claim if result is some(latest) {
-    latest.customer_id == customer_id
-      and latest.receipt.purpose_id == purpose_id
-      and every number in answers_given.keys() { number <= latest.number }
+  claim if may_read(user, customer_id) {
+    is_latest(db, result?.number, customer_id, purpose_id)
+  } else {
+    result is none
   }
+
+  claim if result is some(latest) { latest == saved_entry(db, latest.number) }
 
   answers = db.receipts.all_with_key(it => it.customer_and_purpose, (customer_id, purpose_id))
   find_entry(db, user, try answers.reversed().limit(1).keys().first())
+}
+
+// ## What's saved, in the terms that claims use
+// These read the rows themselves, and not the indexes that the code goes by.
+
+pub spec fn may_read(user: User, customer_id: Str) -> Bool {
+  user.id == customer_id or user.role >= Role.editor.rank()
+}
+
+pub spec fn saved_entry(db: State, number: Int) -> Entry? {
+  row = try db.receipts.row(number)
+  Entry { number, customer_id: row.owner, receipt: try row.read(private_rows.read_as(row.owner)) }
+}
+
+pub spec fn is_answer(db: State, number: Int, customer_id: Str, purpose_id: Str) -> Bool {
+  saved_entry(db, number) is some(saved)
+    and saved.customer_id == customer_id
+    and saved.receipt.purpose_id == purpose_id
+}
+
+// `latest` is the customer's last receipt for the purpose, or none if they've never answered it.
+pub spec fn is_latest(db: State, latest: Int?, customer_id: Str, purpose_id: Str) -> Bool {
+  if latest is some(last) {
+    is_answer(db, last, customer_id, purpose_id) and every number: Int {
+      if is_answer(db, number, customer_id, purpose_id) { number <= last }
+    }
+  } else {
+    every number: Int { not is_answer(db, number, customer_id, purpose_id) }
+  }
 }
