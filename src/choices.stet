@@ -2,6 +2,7 @@
 import calls { Seen }
 import server/backend { Tx, User }
 import server/private_rows { Private }
+import ../share/growth
 import ../share/standing { Standing }
 import ../share/wording { Opening, Purpose, Terms }
 import ./access
@@ -27,6 +28,19 @@ pub data Choices { version: Int, opening: Opening, topics: List<Topic> }
 
 // This is none until a notice is published.
 export query mine(user: User, db: State) -> Choices? {
+  claim succeeds
+    and if db.versions.row(db.current_number())?.wording is some(wording) {
+      result is some(sent)
+        and sent.version == db.current_number()
+        and sent.opening == wording.opening
+        and sent.topics.size == wording.purposes.size
+        and every i in 0..sent.topics.size {
+          is_topic_for(db, sent.topics[i], user.id, wording.purposes[i])
+        }
+    } else {
+      result is none
+    }
+
   current = try db.versions.get(db.current_number())
   Choices {
     version: db.current_number(),
@@ -35,7 +49,28 @@ export query mine(user: User, db: State) -> Choices? {
   }
 }
 
+// `sent` shows this purpose, and says where the customer's latest saved answer leaves them.
+spec fn is_topic_for(db: State, sent: Topic, customer_id: Str, purpose: Purpose) -> Bool {
+  latest = sent.question.last_receipt
+  sent.question.version == db.current_number()
+    and sent.question.purpose_id == purpose.id
+    and sent.terms == purpose.terms
+    and access.is_latest(db, latest, customer_id, purpose.id)
+    and sent.standing == consent.due_standing(db, latest)
+    and sent.last_answer?.receipt == latest
+    and (sent.grew_from is not none) == (sent.standing == :outgrown)
+    and if sent.last_answer is some(last) {
+      access.saved_entry(db, last.receipt)?.receipt is some(saved)
+        and last.answered_at == saved.answered_at
+        and last.terms == db.terms_in(saved.version, purpose.id)
+        // Whatever they haven't agreed to is therefore marked as an addition.
+        and if sent.grew_from is some(unmarked) { growth.is_within(unmarked, last.terms) }
+    }
+}
+
 fn topic(db: State, user: User, purpose: Purpose) -> Topic {
+  claim is_topic_for(db, result, user.id, purpose)
+
   latest = access.latest_entry(db, user, user.id, purpose.id)
   standing = consent.standing_of(latest?.receipt, consent.last_grown_in(db, purpose.id))
   Topic {

@@ -3,13 +3,14 @@
 import ../share/growth
 import ../share/standing { Standing }
 import ../share/wording { Terms }
+import ./access
 import ./state { Choice, Receipt, State }
 
 // Returns the version in which a purpose was added, or last grew.
 pub fn last_grown_in(db: State, purpose_id: Str) -> Int {
   claim result <= db.current_number()
   claim every later in result + 1..=db.current_number() { adds_nothing(db, later, purpose_id) }
-  claim result <= 1 or not adds_nothing(db, result, purpose_id)
+  claim not adds_nothing(db, result, purpose_id)
 
   var number = db.current_number()
   while number > 1 {
@@ -37,6 +38,8 @@ table standing_after(choice: Choice, has_grown_since: Bool) -> Standing {
 
 // Follows an agreement through the versions that carried it, and returns the last one's terms.
 pub fn last_covered_terms(db: State, receipt: Receipt) -> Terms {
+  claim growth.is_within(result, db.terms_on(receipt))
+
   var terms = db.terms_on(receipt)
   for number in receipt.version + 1..=db.current_number() {
     next = db.terms_in(number, receipt.purpose_id) else break
@@ -63,16 +66,32 @@ spec fn adds_nothing(db: State, number: Int, purpose_id: Str) -> Bool {
   stays_within(db, number - 1, number, purpose_id)
 }
 
+// No version since the receipt's own has added to its purpose, or been without it.
+pub spec fn carries_forward(db: State, receipt: Receipt) -> Bool {
+  every later in receipt.version + 1..=db.current_number() {
+    adds_nothing(db, later, receipt.purpose_id)
+  }
+}
+
+// Where a customer should stand if their latest receipt has this number. Each reply that gives a
+// standing claims to agree with this, so it mustn't call the code above.
+pub spec fn due_standing(db: State, latest: Int?) -> Standing {
+  number = latest else return :unanswered
+  receipt = access.saved_entry(db, number)?.receipt else return :unanswered
+  match receipt.choice {
+    :agreed => if carries_forward(db, receipt) { :covered } else { :outgrown }
+    :declined => :declined
+    :withdrew => :withdrawn
+  }
+}
+
 // A yes carries forward if no version since has added to its purpose, and otherwise the customer
 // is asked again. A no never covers anyone, and is never asked again.
 pub proof fn agreement_carries_until_growth(db: State, receipt: Receipt) {
   require 1 <= receipt.version <= db.current_number()
 
   spec now = standing_of(receipt, last_grown_in(db, receipt.purpose_id))
-  spec has_not_grown = every later in receipt.version + 1..=db.current_number() {
-    adds_nothing(db, later, receipt.purpose_id)
-  }
-
+  spec has_not_grown = carries_forward(db, receipt)
   claim (now == :covered) == (receipt.choice == :agreed and has_not_grown)
   claim now.needs_answer() == (receipt.choice == :agreed and not has_not_grown)
 
@@ -87,13 +106,17 @@ pub proof fn agreement_carries_until_growth(db: State, receipt: Receipt) {
 
 // However many versions have passed, nobody is covered for data, a recipient or a keeping time
 // beyond what their receipt shows.
-pub proof fn cover_never_exceeds_receipt(db: State, receipt: Receipt) {
-  require 1 <= receipt.version < db.current_number()
-  claim if standing_of(receipt, last_grown_in(db, receipt.purpose_id)) == :covered {
-    stays_within(db, receipt.version, db.current_number(), receipt.purpose_id)
+pub proof fn cover_never_exceeds_receipt(db: State, number: Int) {
+  claim if due_standing(db, number) == :covered {
+    access.saved_entry(db, number)?.receipt is some(saved)
+      and saved.choice == :agreed
+      and if saved.version < db.current_number() {
+        stays_within(db, saved.version, db.current_number(), saved.purpose_id)
+      }
   }
 
-  if last_grown_in(db, receipt.purpose_id) <= receipt.version {
+  receipt = access.saved_entry(db, number)?.receipt else return
+  if receipt.version < db.current_number() and carries_forward(db, receipt) {
     steps_stay_within(db, receipt.version, db.current_number(), receipt.purpose_id)
   }
 }

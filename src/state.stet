@@ -56,6 +56,9 @@ pub fn State.current_number(self) -> Int { @versions.size() }
 pub fn State.current_wording(self) -> Wording? { @versions.get(@current_number())?.wording }
 
 pub fn State.terms_in(self, number: Int, purpose_id: Str) -> Terms? {
+  // Both the code and its claims call this, so only this would notice a mistake.
+  claim result == @versions.row(number)?.wording.terms_of(purpose_id)
+
   try @versions.read(number, version => version.wording.terms_of(purpose_id))
 }
 
