@@ -44,3 +44,27 @@ pub fn Wording.terms_of(self, purpose_id: Str) -> Terms? {
 
   @purposes.first_where(purpose => purpose.id == purpose_id)?.terms
 }
+
+pub fn Wording.has_distinct_ids(self) -> Bool {
+  claim result == @ids_differ()
+
+  for index, purpose in @purposes {
+    if @purposes[..index].any(earlier => earlier.id == purpose.id) { return false }
+  }
+
+  true
+}
+
+pub spec fn Wording.ids_differ(self) -> Bool {
+  opaque
+
+  every i in 0..@purposes.size {
+    every j in 0..i { @purposes[j].id != @purposes[i].id }
+  }
+}
+
+// A question shows a purpose by its place, and its receipt finds it by its id.
+pub proof fn id_finds_the_same_terms(wording: Wording) {
+  require wording.ids_differ()
+  claim every purpose in wording.purposes { wording.terms_of(purpose.id) == purpose.terms }
+}

@@ -66,6 +66,32 @@ pub fn State.terms_on(self, receipt: Receipt) -> Terms {
   @terms_in(receipt.version, receipt.purpose_id) else panic("a receipt's version has its purpose")
 }
 
+// What's true of all the saved rows. `rules` proves that each change keeps it, and `invariants`
+// tests it of the rows that a release starts with.
+pub spec fn State.is_valid(self) -> Bool {
+  @draft.ids_differ() and @has_valid_versions() and @has_valid_receipts()
+}
+
+spec fn State.has_valid_versions(self) -> Bool {
+  every number: Int {
+    if @versions.row(number) is some(version) {
+      1 <= number <= @current_number() <= @versions.size() and version.wording.ids_differ()
+    }
+  }
+}
+
+spec fn State.has_valid_receipts(self) -> Bool {
+  every number: Int {
+    if @receipts.row(number) is some(row) {
+      1 <= number <= @receipts.size()
+        and row.read(private_rows.read_as(row.owner)) is some(receipt)
+        and @versions.row(receipt.version)?.wording.terms_of(receipt.purpose_id) is not none
+    }
+  }
+}
+
+pub proof fn new_state_is_valid() { claim State {}.is_valid() }
+
 pub const database = saved_state.Database<State>.new()
 
 // Users sign in with an email address that they've shown is theirs. Their session is in a cookie.
@@ -137,5 +163,50 @@ pub State is saved_state.Stored {
 
     kept_current = tx.keeps_rule("an answer is to a purpose in the current notice", answers_current)
     proved require kept_current
+
+    // Each change keeps the rows valid by itself, and doesn't wait for a guard below to refuse it.
+    if not tx.skips_proof {
+      proved require if before.is_valid() { after.is_valid() }
+    }
+  }
+
+  // This also runs on all the rows when a new release starts, as after restoring a backup.
+  fn invariants(before: State, after: State, edit checks: saved_state.Checks) {
+    State { names: _, versions, draft, receipts } = after
+
+    draft_ids_differ = draft.has_distinct_ids()
+    checks.guard_rule("the draft's purposes have different ids", draft_ids_differ)
+
+    ids_differ = versions.all_changes(
+      before.versions,
+      (_, _, version) => version?.wording.has_distinct_ids() != false,
+    )
+    checks.guard_rule("a version's purposes have different ids", ids_differ)
+
+    versions_in_series = versions.all_changes(
+      before.versions,
+      (number, old_row, _) => old_row is none and 1 <= number <= versions.size(),
+    )
+    checks.guard_rule("versions are numbered 1, 2, 3 and so on", versions_in_series)
+
+    receipts_in_series = receipts.all_changes(
+      before.receipts,
+      (number, old_row, _) => old_row is none and 1 <= number <= receipts.size(),
+    )
+    checks.guard_rule("receipts are numbered 1, 2, 3 and so on", receipts_in_series)
+
+    has_wording = receipts.all_changes(before.receipts, (_, _, new_row) => {
+      row = new_row else return true
+      row.read(private_rows.read_as(row.owner)) is some(receipt)
+        and after.terms_in(receipt.version, receipt.purpose_id) is not none
+    })
+
+    checks.guard_rule("a receipt's version has its purpose", has_wording)
+
+    // The prover only looks at the guards that a step names.
+    spec all_hold =
+      draft_ids_differ and ids_differ and versions_in_series and receipts_in_series and has_wording
+    proved require if before.is_valid() and checks.have_passed() { all_hold }
+    proved require if before.is_valid() and checks.have_passed() { after.is_valid() }
   }
 }

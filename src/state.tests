@@ -91,3 +91,12 @@ test "an answer is to a purpose in the current notice" {
     db.receipts.put(2, receipt_of("ed", version: 1))
   })
 }
+
+test "purposes have different ids, in the draft and in a version" {
+  (editor, id) = (Role.editor.rank(), each("news", "ads"))
+  var version = version_titled("Second")
+  version.wording.purposes.push(Purpose { id: "surveys", terms: newsletter })
+  version.wording.purposes.push(Purpose { id, terms: Terms { ..newsletter, months: 99 } })
+  expect is_allowed("ed", editor, db => { db.draft = version.wording }) == (id != "news")
+  expect is_allowed("ed", editor, db => db.versions.put(2, version)) == (id != "news")
+}
