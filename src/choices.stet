@@ -115,6 +115,41 @@ export mutation answer(
   claim if not is_current { fails }
   claim if is_current and not agrees { succeeds }
 
+  spec last = access.latest_entry(old db, user, user.id, seen.value.purpose_id)
+  spec was = consent.due_standing(old db, last?.number)
+  spec already_stands = if agrees { was == :covered } else { was is :declined | :withdrawn }
+  spec saw_last = seen.value.last_receipt == last?.number
+  claim if is_current and agrees { succeeds == (already_stands or saw_last) }
+
+  // It saves just one receipt, of just this answer, or else nothing.
+  claim if fails or already_stands {
+    identical(db, old db)
+  } else {
+    identical(db, State { ..old db, receipts: db.receipts })
+      and db.receipts.differs_only_at((old db).receipts, result)
+      and access.saved_entry(db, result) is some(saved)
+      and saved.customer_id == tx.user_id
+      and saved.receipt == Receipt {
+        version: seen.value.version,
+        purpose_id: seen.value.purpose_id,
+        choice: if agrees { :agreed } else if last is none { :declined } else { :withdrew },
+        answered_at: tx.now,
+      }
+  }
+
+  // The receipt that's returned is the one that counts: a yes covers them, and a no doesn't. Stet
+  // gives a mutation its own user's `tx`, though a proof doesn't know that.
+  claim if succeeds and (old db).is_valid() and tx.user_id == user.id {
+    access.is_latest(db, result, user.id, seen.value.purpose_id)
+      and (consent.due_standing(db, result) == :covered) == agrees
+      and consent.due_standing(db, result) is :covered | :declined | :withdrawn
+  }
+
+  // A no can't be undone from a screen that didn't show it.
+  claim if last?.receipt.choice is some(:declined | :withdrew) and not saw_last {
+    identical(db, old db)
+  }
+
   Question { version, purpose_id, .. } = seen.value
   seen.check_unchanged(Question { ..seen.value, version: db.current_number() }, replaced_message)
   if db.terms_in(version, purpose_id) is none {
