@@ -41,6 +41,13 @@ export query mine(user: User, db: State) -> Choices? {
       result is none
     }
 
+  // Each question has the very terms that a receipt for it will show.
+  claim if succeeds and db.is_valid() and result is some(sent) {
+    every asked in sent.topics {
+      asked.terms == db.terms_in(asked.question.version, asked.question.purpose_id)
+    }
+  }
+
   current = try db.versions.get(db.current_number())
   Choices {
     version: db.current_number(),

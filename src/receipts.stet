@@ -36,10 +36,25 @@ pub data ReceiptRow {
 pub ReceiptRow is fields.Fields
 
 export query mine(user: User, db: State) -> List<ReceiptRow> {
+  // It lists all of the customer's receipts, and nobody else's.
+  claim succeeds and every row in result {
+    access.saved_entry(db, row.number) is some(saved)
+      and saved.customer_id == user.id
+      and is_row_for(db, row, saved)
+  }
+
+  claim succeeds and every number: Int {
+    if db.receipts.row(number)?.owner == user.id {
+      any row in result { row.number == number }
+    }
+  }
+
   access.own_entries(db, user).map(entry => as_row(db, entry))
 }
 
 export query numbered(user: User, number: Int) -> FullReceipt {
+  claim if succeeds { in_full(_, user, number) returned result }
+
   in_full(database.state(), user, number)
 }
 
@@ -51,6 +66,21 @@ fn in_full(db: State, user: User, number: Int) -> FullReceipt {
       and result.opening == answered.opening
       and result.terms == answered.terms_of(saved.purpose_id)
   }
+
+  claim succeeds == (db.receipts.row(number) is some(row) and access.may_read(user, row.owner))
+  claim if succeeds {
+    access.saved_entry(db, number) is some(saved)
+      and result.number == number
+      and result.customer == (db.names.row(saved.customer_id) else "")
+      and result.is_own == (saved.customer_id == user.id)
+      and result.choice == saved.receipt.choice
+      and result.answered_at == saved.receipt.answered_at
+      and result.version == saved.receipt.version
+      and is_outcome_of(db, result.outcome, saved)
+  }
+
+  claim before account.email_of(id) { id == db.receipts.row(number)?.owner }
+  claim if succeeds { account.email_of returned result.email }
 
   entry = access.entry(db, user, number)
   receipt = entry.receipt
@@ -69,6 +99,20 @@ fn in_full(db: State, user: User, number: Int) -> FullReceipt {
   }
 }
 
+spec fn is_outcome_of(db: State, shown: Outcome, saved: Entry) -> Bool {
+  (customer_id, purpose_id) = (saved.customer_id, saved.receipt.purpose_id)
+  is_latest = access.is_latest(db, saved.number, customer_id, purpose_id)
+  is_in_notice = db.terms_in(db.current_number(), purpose_id) is not none
+  is_outgrown = consent.due_standing(db, saved.number) == :outgrown
+  match shown {
+    :replaced(newer) =>
+      newer > saved.number and access.is_latest(db, newer, customer_id, purpose_id)
+    :purpose_removed => is_latest and not is_in_notice
+    :outgrown => is_latest and is_in_notice and is_outgrown
+    :stands => is_latest and is_in_notice and not is_outgrown
+  }
+}
+
 fn outcome(db: State, user: User, entry: Entry) -> Outcome {
   purpose_id = entry.receipt.purpose_id
   latest = access.latest_entry(db, user, entry.customer_id, purpose_id)
@@ -79,7 +123,18 @@ fn outcome(db: State, user: User, entry: Entry) -> Outcome {
   if standing is :outgrown { :outgrown } else { :stands }
 }
 
+spec fn is_row_for(db: State, row: ReceiptRow, saved: Entry) -> Bool {
+  row.number == saved.number
+    and row.customer == (db.names.row(saved.customer_id) else "")
+    and row.purpose == db.terms_in(saved.receipt.version, saved.receipt.purpose_id)?.title
+    and row.choice == saved.receipt.choice
+    and row.version == saved.receipt.version
+    and row.answered_at == saved.receipt.answered_at
+}
+
 pub fn as_row(db: State, entry: Entry) -> ReceiptRow {
+  claim is_row_for(db, result, entry)
+
   ReceiptRow {
     number: entry.number,
     customer: account.name_of(db, entry.customer_id),
