@@ -47,10 +47,26 @@ export query summary(staff: Staff, request: Request) -> Summary? {
 }
 
 fn summarize(db: State, editor: User, accounts: [Member]) -> Summary? {
+  require access.is_editor(editor)
+  claim if db.versions.row(db.current_number())?.wording.purposes is some(purposes) {
+    result is some(sent)
+      and sent.version == db.current_number()
+      and sent.customer_count == customers_among(db, accounts).size
+      and sent.receipt_count == db.receipts.size()
+      and sent.tallies.size == purposes.size
+      and every i in 0..purposes.size { is_tally_for(db, sent.tallies[i], accounts, purposes[i]) }
+  } else {
+    result is none
+  }
+
   wording = try db.current_wording()
   var tallies = List<Tally>(), waiting = Set<Text>()
-  for purpose in wording.purposes {
+  for done, purpose in wording.purposes {
+    invariant tallies.size == done
+    invariant every i in 0..done { is_tally_for(db, tallies[i], accounts, wording.purposes[i]) }
+
     rows = customer_rows(db, editor, accounts, purpose.id)
+    proof rows_give_headcounts(db, rows, accounts, purpose.id)
     tallies.push(tally(db, purpose, rows))
     for row in rows {
       if row.standing.needs_answer() { _ = waiting.add(row.email) }
@@ -68,17 +84,31 @@ fn summarize(db: State, editor: User, accounts: [Member]) -> Summary? {
 
 export query roster(staff: Staff, request: Request, id: Text, query: Query) -> Roster {
   (editor, accounts) = (User.of_staff(staff), database.members().list().items)
-  database.read(request, db => {
-    terms = db.terms_in(db.current_number(), id)
-      else fail calls.not_found("That purpose isn't in the current notice.")
-    rows = customer_rows(db, editor, accounts, id)
-    Roster { tally: tally(db, Purpose { id, terms }, rows), page: page_of(rows, query) }
-  })
+  database.read(request, db => roster_of(db, editor, accounts, id, query))
+}
+
+fn roster_of(db: State, editor: User, accounts: [Member], id: Str, query: Query) -> Roster {
+  require access.is_editor(editor)
+  claim if db.terms_in(db.current_number(), id) is some(terms) {
+    succeeds and is_tally_for(db, result.tally, accounts, Purpose { id, terms })
+  } else {
+    fails
+  }
+
+  claim before page_of(listed, _) { lists_everyone(db, listed, accounts, id) }
+
+  terms = db.terms_in(db.current_number(), id)
+    else fail calls.not_found("That purpose isn't in the current notice.")
+  rows = customer_rows(db, editor, accounts, id)
+  proof rows_give_headcounts(db, rows, accounts, id)
+  Roster { tally: tally(db, Purpose { id, terms }, rows), page: page_of(rows, query) }
 }
 
 // Someone whose account is disabled can't sign in to withdraw, so their agreements aren't relied
 // on.
 fn is_counted(db: State, member: Member) -> Bool {
+  claim result == is_customer(db, member)
+
   if member.invited or member.disabled { return false }
   member.role < Role.editor.rank() or db.receipts.count_by(it => it.customer, member.id) > 0
 }
@@ -89,6 +119,10 @@ pub fn customer_rows(
   accounts: [Member],
   purpose_id: Str,
 ) -> List<CustomerRow> {
+  // Anyone else would find no answers but their own.
+  require access.is_editor(editor)
+  claim lists_everyone(db, result, accounts, purpose_id)
+
   grown_in = consent.last_grown_in(db, purpose_id)
   accounts.filter(member => is_counted(db, member)).map(member => {
     latest = access.latest_entry(db, editor, member.id, purpose_id)
@@ -130,4 +164,69 @@ fn page_of(take rows: List<CustomerRow>, query: Query) -> ServerPage<CustomerRow
 
   if order.is_descending { rows.reverse() }
   query.page_of(rows)
+}
+
+// ## What the claims above mean
+
+pub spec fn is_customer(db: State, member: Member) -> Bool {
+  has_answered = any number: Int { db.receipts.row(number)?.owner == member.id }
+  not member.invited and not member.disabled and (member.role < Role.editor.rank() or has_answered)
+}
+
+spec fn customers_among(db: State, accounts: [Member]) -> [Member] {
+  accounts.filter(member => is_customer(db, member))
+}
+
+spec fn is_row_for(db: State, row: CustomerRow, member: Member, purpose_id: Str) -> Bool {
+  row.name == (db.names.row(member.id) else "")
+    and row.email == member.name
+    and access.is_latest(db, row.receipt, member.id, purpose_id)
+    and row.standing == consent.due_standing(db, row.receipt)
+    and row.answered_at
+      == if row.receipt is some(number) {
+        access.saved_entry(db, number)?.receipt.answered_at
+      } else {
+        none
+      }
+}
+
+spec fn lists_everyone(
+  db: State,
+  rows: [CustomerRow],
+  accounts: [Member],
+  purpose_id: Str,
+) -> Bool {
+  customers = customers_among(db, accounts)
+  rows.size == customers.size
+    and every i in 0..rows.size { is_row_for(db, rows[i], customers[i], purpose_id) }
+}
+
+spec fn has_standing(db: State, member: Member, purpose_id: Str, standing: Standing) -> Bool {
+  any latest: Int? {
+    access.is_latest(db, latest, member.id, purpose_id)
+      and consent.due_standing(db, latest) == standing
+  }
+}
+
+spec fn headcount(db: State, accounts: [Member], purpose_id: Str, standing: Standing) -> Int {
+  customers_among(db, accounts).count(member => has_standing(db, member, purpose_id, standing))
+}
+
+spec fn is_tally_for(db: State, sent: Tally, accounts: [Member], purpose: Purpose) -> Bool {
+  opaque
+
+  sent.purpose == purpose
+    and sent.total == customers_among(db, accounts).size
+    and sent.covered == headcount(db, accounts, purpose.id, :covered)
+    and sent.shares.map(share => share.standing) == Standing.all
+    and every share in sent.shares {
+      share.count == headcount(db, accounts, purpose.id, share.standing)
+    }
+}
+
+proof fn rows_give_headcounts(db: State, rows: [CustomerRow], accounts: [Member], purpose_id: Str) {
+  require lists_everyone(db, rows, accounts, purpose_id)
+  claim every standing: Standing {
+    rows.count(row => row.standing == standing) == headcount(db, accounts, purpose_id, standing)
+  }
 }
