@@ -201,7 +201,7 @@ spec fn lists_everyone(
     and every i in 0..rows.size { is_row_for(db, rows[i], customers[i], purpose_id) }
 }
 
-spec fn has_standing(db: State, member: Member, purpose_id: Str, standing: Standing) -> Bool {
+pub spec fn has_standing(db: State, member: Member, purpose_id: Str, standing: Standing) -> Bool {
   any latest: Int? {
     access.is_latest(db, latest, member.id, purpose_id)
       and consent.due_standing(db, latest) == standing

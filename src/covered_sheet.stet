@@ -3,25 +3,74 @@ import csv
 import error
 import server/backend { Staff, User }
 import server/http { Request, Response }
+import server/members { Member }
 import server/sheets
+import ./access
+import ./consent
 import ./coverage
-import ./state { database }
+import ./state { State, database }
 
 pub fn download(staff: Staff, request: Request, id: Text) -> Response {
   (editor, accounts) = (User.of_staff(staff), database.members().list().items)
   database.read(request, db => {
-    version = db.current_number()
-    terms = error.found(db.terms_in(version, id))
     var sheet = csv.Writer.for_people(',', [:words, :words, :words])
     sheet.write_row(["Name", "Email", "Purpose", "Version in force", "Receipt", "Agreed at"])
-    for row in coverage.customer_rows(db, editor, accounts, id) {
-      if row.standing is :covered
-          and row.receipt is some(receipt)
-          and row.answered_at is some(moment) {
-        sheet.write_row([row.name, row.email, terms.title, "{version}", "{receipt}", "{moment}"])
-      }
-    }
-
+    for line in covered_lines(db, editor, accounts, id) { sheet.write_row(line) }
     sheets.download("covered-customers.csv", sheet)
   })
+}
+
+fn covered_lines(db: State, editor: User, accounts: [Member], id: Str) -> List<List<Text>> {
+  require access.is_editor(editor)
+  claim fails == (db.terms_in(db.current_number(), id) is none)
+
+  // Nobody is handed over unless they're covered.
+  claim if succeeds {
+    every line in result {
+      any member in accounts {
+        coverage.is_customer(db, member) and is_line_for(db, line, member, id)
+      }
+    }
+  }
+
+  claim if succeeds {
+    every member in accounts {
+      if coverage.is_customer(db, member) and coverage.has_standing(db, member, id, :covered) {
+        any line in result { is_line_for(db, line, member, id) }
+      }
+    }
+  }
+
+  version = db.current_number()
+  terms = error.found(db.terms_in(version, id))
+  coverage.customer_rows(db, editor, accounts, id).filter_map(row => {
+    if row.standing is not :covered { return none }
+    line: List<Text> = [
+      row.name,
+      row.email,
+      terms.title,
+      "{version}",
+      "{try row.receipt}",
+      "{try row.answered_at}",
+    ]
+    line
+  })
+}
+
+// The customer's latest answer is a yes that still covers them, and this line describes it.
+spec fn is_line_for(db: State, line: [Text], member: Member, id: Str) -> Bool {
+  any number: Int {
+    access.is_latest(db, number, member.id, id)
+      and consent.due_standing(db, number) == :covered
+      and access.saved_entry(db, number)?.receipt is some(saved)
+      and db.terms_in(db.current_number(), id) is some(terms)
+      and line == [
+        db.names.row(member.id) else "",
+        member.name,
+        terms.title,
+        "{db.current_number()}",
+        "{number}",
+        "{saved.answered_at}",
+      ]
+  }
 }
