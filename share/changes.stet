@@ -1,5 +1,5 @@
 // How one wording of the notice differs from another, purpose by purpose.
-import ./growth { has_grown }
+import ./growth { has_grown, is_within }
 import ./wording { Purpose, Terms, Wording }
 
 pub type ChangeKind = added | grown | narrowed | reworded | unchanged | removed
@@ -8,6 +8,11 @@ pub type ChangeKind = added | grown | narrowed | reworded | unchanged | removed
 pub data Change { purpose: Purpose, before: Terms?, kind: ChangeKind }
 
 pub fn kind_of_change(before: Terms?, after: Terms) -> ChangeKind {
+  // A review leaves out what's unchanged, and warns that what has grown will lose its agreements.
+  claim (result == :added) == (before is none) and result != :removed
+  claim (result == :unchanged) == (before == after)
+  claim (result == :grown) == (before is some(was) and not is_within(after, was))
+
   earlier = before else return :added
   if has_grown(earlier, after) { return :grown }
   if has_grown(after, earlier) { return :narrowed }
@@ -16,6 +21,28 @@ pub fn kind_of_change(before: Terms?, after: Terms) -> ChangeKind {
 
 // Gives each of `after`'s purposes in order, and then those that were removed.
 pub fn between(before: read Wording?, after: Wording) -> List<Change> {
+  spec kept = after.purposes.size
+  claim result.size >= kept and every i in 0..kept {
+    was = before?.terms_of(after.purposes[i].id)
+    result[i] == Change {
+      purpose: after.purposes[i],
+      before: was,
+      kind: kind_of_change(was, after.purposes[i].terms),
+    }
+  }
+
+  claim every i in kept..result.size {
+    result[i].kind == :removed and after.terms_of(result[i].purpose.id) is none
+  }
+
+  claim if before is some(was) {
+    every gone in was.purposes {
+      if after.terms_of(gone.id) is none {
+        any change in result { change.purpose == gone and change.kind == :removed }
+      }
+    }
+  }
+
   var changes = after.purposes.map(purpose => {
     terms = before?.terms_of(purpose.id)
     Change { purpose, before: terms, kind: kind_of_change(terms, purpose.terms) }

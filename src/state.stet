@@ -135,6 +135,14 @@ pub State is saved_state.Stored {
     kept_editors = tx.keeps_rule("only editors publish, each in their own name", editors_publish)
     proved require kept_editors
 
+    is_the_draft = versions.all_new_values(
+      before.versions,
+      version => version.wording,
+      wording => wording == before.draft,
+    )
+    kept_wording = tx.keeps_rule("a new version is the draft as it stood", is_the_draft)
+    proved require kept_wording
+
     is_next_version =
       versions.all_changes(before.versions, (number, _, _) => number == before.versions.size() + 1)
     kept_version_order = tx.keeps_rule("a new version takes the next number", is_next_version)

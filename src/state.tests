@@ -20,10 +20,15 @@ fn receipt_of(owner: Str, version: Int = 1, purpose_id: Str = "news") -> Private
   Private(owner, Receipt { version, purpose_id, choice: :agreed, answered_at: Moment.epoch() })
 }
 
-// Returns whether the rules let `user_id` make this edit, starting from one version and Ann's
-// receipt.
-fn is_allowed(user_id: Str, role: Int = 0, make_edit: fn(edit State)) -> Bool {
-  var before = State {}
+// Returns whether the rules let `user_id` make this edit, starting from one version, Ann's
+// receipt and a draft of the second version.
+fn is_allowed(
+  user_id: Str,
+  role: Int = 0,
+  make_edit: fn(edit State),
+  draft: Wording? = none,
+) -> Bool {
+  var before = State { draft: draft else version_titled("Second").wording }
   before.versions.insert(1, version_titled("First"))
   before.receipts.insert(1, receipt_of("ann"))
   var after = copy before, tx = saved_state.fake_tx(user_id, Moment.epoch(), role)
@@ -59,12 +64,19 @@ test "only editors publish, each in their own name" {
   )
 }
 
+test "a new version is the draft as it stood" {
+  expect not is_allowed("ed", Role.editor.rank(), db => {
+    if each(false, true) { db.draft = version_titled("Other").wording }
+    db.versions.put(2, version_titled("Other"))
+  })
+}
+
 test "a new version takes the next number" {
   number = each(0, 3)
   expect not is_allowed(
     "ed",
     Role.editor.rank(),
-    db => db.versions.put(number, version_titled("Next")),
+    db => db.versions.put(number, version_titled("Second")),
   )
 }
 
@@ -98,5 +110,12 @@ test "purposes have different ids, in the draft and in a version" {
   version.wording.purposes.push(Purpose { id: "surveys", terms: newsletter })
   version.wording.purposes.push(Purpose { id, terms: Terms { ..newsletter, months: 99 } })
   expect is_allowed("ed", editor, db => { db.draft = version.wording }) == (id != "news")
-  expect is_allowed("ed", editor, db => db.versions.put(2, version)) == (id != "news")
+
+  // The draft is emptied, so that only the version can be at fault.
+  is_published = is_allowed("ed", editor, db => {
+    db.versions.put(2, version)
+    db.draft.purposes.clear()
+  }, draft: version.wording)
+
+  expect is_published == (id != "news")
 }
