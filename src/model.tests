@@ -1,22 +1,56 @@
 // Plays generated histories through the real server, and compares it with a plain model. The server
 // works each standing out from receipts, where the model updates it at every step.
+import calls { Seen }
+import csv
+import random
 import extra/data_table { Query }
-import server/scenarios
+import server/scenarios { TestClient, anonymous, kill, start, wait }
 import ../share/standing { Standing }
-import ../share/wording { Terms }
-import ./account { joined }
-import ./choices { say_no, say_yes, topic_of }
+import ../share/wording { Purpose, Terms }
+import ./account { signed_in }
+import ./choices { Question }
 import ./coverage
+import ./draft { rewrite, seen_purpose }
+import ./ledger
 import ./main { play }
-import ./publishing { first_notice, republish }
-import ./receipts
+import ./notice
+import ./people { invited }
+import ./publishing { publish_draft }
+import ./receipts { Outcome }
+import ./state { Choice }
 
-// Which optional parts a version of the purpose has.
-data Reach { uses_name: Bool, tells_mailroom: Bool, keeps_a_year: Bool }
+with scenarios
+
+// ## Histories
+
+const names: List<Text> = ["ann", "bo"]
 
 type Who = Int where 0 <= it <= 1
-type Step = yes(Who) | no(Who) | publish(Reach)
-type History = List<Step> where it.size <= 16
+type Subject = news | surveys | adverts
+
+// Which optional parts a version of a purpose has, and whether its names are written another way.
+data Reach { uses_name: Bool, tells_mailroom: Bool, keeps_a_year: Bool, is_respelled: Bool }
+
+// `write` adds the purpose if the draft doesn't have it.
+type DraftChange = write(Reach) | remove | restore | move_to_end
+
+type Step =
+  | answer(Who, Subject, agrees: Bool)
+  | leave_screen_open(Who)
+  | answer_on_old_screen(Who, Subject, agrees: Bool)
+  | change(Subject, DraftChange)
+  | publish
+  | set_disabled(Who, Bool)
+  | restart
+
+type History = List<Step> where it.size <= 24
+
+const widest = Reach {
+  uses_name: true,
+  tells_mailroom: true,
+  keeps_a_year: true,
+  is_respelled: false,
+}
 
 fn asks_for_more(before: Reach, after: Reach) -> Bool {
   after.uses_name > before.uses_name
@@ -24,57 +58,367 @@ fn asks_for_more(before: Reach, after: Reach) -> Bool {
     or after.keeps_a_year > before.keeps_a_year
 }
 
-fn terms_for(reach: Reach, explanation: Str) -> Terms {
+fn names_for(always: Str, optional: Str, has_both: Bool, is_respelled: Bool) -> List<Text> {
+  plain: List<Text> = if has_both { [always, optional] } else { [always] }
+  if is_respelled { plain.reversed().map(name => " {name.upper_ascii()} ") } else { plain }
+}
+
+fn terms_for(subject: Subject, reach: Reach, explanation: Str) -> Terms {
   Terms {
-    title: "Newsletter",
+    title: subject.name,
     explanation,
-    data_used: if reach.uses_name { ["Email address", "Name"] } else { ["Email address"] },
-    recipients: if reach.tells_mailroom { ["Our shop", "Mailroom Ltd"] } else { ["Our shop"] },
+    data_used: names_for("Email address", "Name", reach.uses_name, reach.is_respelled),
+    recipients: names_for("Our shop", "Mailroom Ltd", reach.tells_mailroom, reach.is_respelled),
     months: if reach.keeps_a_year { 12 } else { 11 },
   }
 }
 
-table standing_after(standing: Standing, step: Step) -> Standing {
-  _                     | :yes(_) => :covered
-  :covered or :outgrown | :no(_)  => :withdrawn
-  :unanswered           | :no(_)  => :declined
-  _                     | _       => standing
+// ## The model
+
+data Part { subject: Subject, reach: Reach, purpose: Purpose }
+
+// Each step has a minute to itself, which starts at `sent_at`.
+data Slip {
+  number: Int,
+  who: Who,
+  purpose: Purpose,
+  version: Int,
+  choice: Choice,
+  sent_at: Moment,
+  outcome: Outcome = :stands,
 }
 
-test "customers, editors and receipts all agree with the model" (history: History) with scenarios {
-  set_time_limit(5m)
-  play(() => {
-    ((editor, id), customers) = (first_notice(), [joined("ann"), joined("bo")])
-    var reach = Reach { uses_name: true, tells_mailroom: true, keeps_a_year: true }
-    var terms = terms_for(reach, "We send you our news.")
-    var standings = List.filled(2, Standing.unanswered), answered = List<Terms>()
-    for index, step in history {
-      match step {
-        :yes(who) | :no(who) => {
-          if step is :yes(_) { say_yes(customers[who], id) } else { say_no(customers[who], id) }
-          next = standing_after(standings[who], step)
-          if next != standings[who] { answered.push(terms) }
-          standings[who] = next
-        }
-        :publish(next) => {
-          terms = terms_for(next, "Step {index}.")
-          republish(editor, id, it => { it = copy terms })
-          for edit standing in standings {
-            if standing is :covered and asks_for_more(reach, next) { standing = :outgrown }
-          }
+type Person {
+  client: TestClient,
+  id: Text,
+  is_disabled: Bool = false,
+  old_screen: List<(Subject, Question)> = [],
+}
 
-          reach = next
-        }
+type Model {
+  editor: TestClient,
+  people: List<Person>,
+  version: Int = 0,
+  drafted: List<Part> = [],
+  published: List<Part> = [],
+  slips: List<Slip> = [],
+}
+
+fn Model.latest(self, who: Who, id: Str) -> Slip? {
+  @slips.last_where(slip => slip.who == who and slip.purpose.id == id)
+}
+
+fn Model.standing(self, who: Who, id: Str) -> Standing {
+  slip = @latest(who, id) else return :unanswered
+  match slip.choice {
+    :agreed => if slip.outcome is :stands { :covered } else { :outgrown }
+    :declined => :declined
+    :withdrew => :withdrawn
+  }
+}
+
+fn Model.screen(self, who: Who) -> List<(Subject, Question)> {
+  @published.map(part => {
+    last_receipt = @latest(who, part.purpose.id)?.number
+    (part.subject, Question { version: @version, purpose_id: part.purpose.id, last_receipt })
+  })
+}
+
+fn Model.enabled(self) -> List<Who> {
+  everyone: List<Who> = [0, 1]
+  everyone.filter(who => not @people[who].is_disabled)
+}
+
+// ## Taking a step in both
+
+fn Model.take_step(edit self, step: Step, index: Int) {
+  match step {
+    :answer(who, subject, agrees) => @answer(who, @screen(who), subject, agrees)
+    :leave_screen_open(who) => @people[who].old_screen = @screen(who)
+    :answer_on_old_screen(who, subject, agrees) =>
+      @answer(who, copy @people[who].old_screen, subject, agrees)
+    :change(subject, change) => @change_draft(subject, change, "Step {index}.")
+    :publish => @publish()
+    :set_disabled(who, is_disabled) => {
+      @editor.send(Server.people.set_disabled(@people[who].id, is_disabled))
+      if @people[who].is_disabled and not is_disabled {
+        @people[who].client = signed_in(names[who])
       }
 
-      expect customers.map(customer => topic_of(customer, id).standing) == standings
+      @people[who].is_disabled = is_disabled
+    }
+    :restart => {
+      kill()
+      start([])
+    }
+  }
+}
+
+fn Model.answer(
+  edit self,
+  who: Who,
+  screen: [(Subject, Question)],
+  subject: Subject,
+  agrees: Bool,
+) {
+  (_, question) = screen.first_where(it => it.0 == subject) else return
+  (client, id) = (@people[who].client, question.purpose_id)
+  call = Server.choices.answer(Seen.of(question), agrees)
+  (was, last_receipt) = (@standing(who, id), @latest(who, id)?.number)
+  already_stands = if agrees { was is :covered } else { was is :declined | :withdrawn }
+
+  if @people[who].is_disabled {
+    expect client.send(call) fails e and e.kind is :signed_out
+  } else if question.version != @version {
+    expect client.send(call) fails e and e.message.starts_with("The notice has been replaced")
+  } else if already_stands {
+    expect client.send(call) == last_receipt
+  } else if agrees and question.last_receipt != last_receipt {
+    expect client.send(call) fails e and e.message.starts_with("You've since answered this")
+  } else {
+    (number, sent_at) = (@slips.size + 1, Clock.now())
+    expect client.send(call) == number
+    for edit slip in @slips {
+      if slip.who == who and slip.purpose.id == id { slip.outcome = :replaced(number) }
     }
 
-    rows = editor.send(Server.coverage.roster(id, Query {})).page.rows
-    expect rows.map(row => row.standing) == standings
-    expect editor.send(Server.coverage.summary())?.receipt_count == answered.size
-    for index, seen in answered {
-      expect editor.send(Server.receipts.numbered(index + 1)).terms == seen
+    part = @published.first_where(it => it.subject == subject) else never
+    choice: Choice = if agrees {
+      :agreed
+    } else if was is :unanswered {
+      :declined
+    } else {
+      :withdrew
     }
+
+    @slips.push(Slip { number, who, purpose: part.purpose, version: @version, choice, sent_at })
+  }
+}
+
+fn Model.change_draft(edit self, subject: Subject, change: DraftChange, explanation: Str) {
+  drafted = copy @drafted.first_where(part => part.subject == subject)
+  match (change, drafted) {
+    (:write(reach), _) => {
+      terms = terms_for(subject, reach, explanation)
+      id = drafted?.purpose.id else @editor.send(Server.draft.add_purpose(terms))
+      if drafted is not none {
+        rewrite(@editor, id, it => { it = copy terms })
+      }
+
+      @put(Part { subject, reach, purpose: Purpose { id, terms } })
+    }
+    (:restore, _) => {
+      part = @published.first_where(it => it.subject == subject) else return
+      shown = (drafted else part).purpose
+      if shown.id == part.purpose.id {
+        @editor.send(Server.draft.restore_purpose(Seen.of(shown)))
+        @put(part)
+      } else {
+        expect @editor.send(Server.draft.restore_purpose(Seen.of(part.purpose))) fails e
+          and e.message.contains("already has that title")
+      }
+    }
+    (:remove, some(part)) => {
+      @editor.send(Server.draft.remove_purpose(seen_purpose(@editor, part.purpose.id)))
+      @drafted.retain(it => it.subject != subject)
+    }
+    (:move_to_end, some(part)) => {
+      @editor.send(Server.draft.move_purpose(part.purpose.id, none))
+      @drafted.retain(it => it.subject != subject)
+      @drafted.push(part)
+    }
+    (:remove | :move_to_end, none) => {}
+  }
+}
+
+fn Model.put(edit self, take part: Part) {
+  if @drafted.find_where(it => it.subject == part.subject) is some(at) {
+    @drafted[at] = part
+  } else {
+    @drafted.push(part)
+  }
+}
+
+fn Model.publish(edit self) {
+  if @drafted == @published {
+    expect @editor.send(Server.publishing.review()) is none
+    return
+  }
+
+  publish_draft(@editor)
+  for edit slip in @slips {
+    if slip.outcome is :replaced(_) { continue }
+    before = @published.first_where(part => part.purpose.id == slip.purpose.id) else continue
+    if @drafted.first_where(part => part.purpose.id == slip.purpose.id) is some(after) {
+      if slip.choice is :agreed and asks_for_more(before.reach, after.reach) {
+        slip.outcome = :outgrown
+      }
+    } else {
+      slip.outcome = :purpose_removed
+    }
+  }
+
+  @published = @drafted
+  @version += 1
+}
+
+// ## Comparing them
+
+fn Model.compare_questions(self) {
+  purposes = @published.map(part => part.purpose)
+  expect anonymous().send(Server.notice.current())?.wording.purposes == purposes
+  for who in @enabled() {
+    topics = (@people[who].client.send(Server.choices.mine()) else never).topics
+    expect topics.map(it => it.question) == @screen(who).map(it => it.1)
+    expect topics.map(it => (it.terms, it.standing, it.last_answer?.terms))
+      == purposes.map(it => (it.terms, @standing(who, it.id), @latest(who, it.id)?.purpose.terms))
+  }
+}
+
+fn Model.compare_coverage(self) {
+  (summary, counted) = (@editor.send(Server.coverage.summary()) else never, @enabled())
+  expect (summary.version, summary.customer_count, summary.receipt_count)
+    == (@version, counted.size, @slips.size)
+  expect summary.waiting_count == counted.count(who => {
+    @published.any(part => @standing(who, part.purpose.id) is :unanswered | :outgrown)
   })
+
+  expect summary.tallies.map(tally => tally.purpose) == @published.map(part => part.purpose)
+  for tally in summary.tallies {
+    id = tally.purpose.id
+    expect tally.shares.map(share => share.count)
+      == Standing.all.map(standing => counted.count(who => @standing(who, id) == standing))
+
+    roster = @editor.send(Server.coverage.roster(id, Query {}))
+    expect roster.tally == tally
+    expect roster.page.rows.map(row => (row.name, row.standing, row.receipt))
+      == counted.map(who => (names[who], @standing(who, id), @latest(who, id)?.number))
+
+    @compare_sheet(tally.purpose, counted.filter(who => @standing(who, id) is :covered))
+  }
+}
+
+fn Model.compare_sheet(self, purpose: Purpose, covered: [Who]) {
+  sheet = @editor.get("/sheets/{purpose.id}/covered.csv").body.replace("\u{feff}", "")
+  lines = csv.rows(sheet, ',').map(cells => cells.join("|"))
+  expect lines[0] == "Name|Email|Purpose|Version in force|Receipt|Agreed at"
+  expect lines[1..] == covered.map(who => {
+    (name, number) = (names[who], @latest(who, purpose.id)?.number else never)
+    agreed_at = @editor.send(Server.receipts.numbered(number)).answered_at
+    "{name}|{name}@example.com|{purpose.terms.title}|{@version}|{number}|{agreed_at}"
+  })
+}
+
+fn Model.compare_receipts(self) {
+  for slip in @slips {
+    shown = @editor.send(Server.receipts.numbered(slip.number))
+    expect (shown.customer, shown.terms, shown.version, shown.choice, shown.outcome)
+      == (names[slip.who], slip.purpose.terms, slip.version, slip.choice, slip.outcome)
+    expect slip.sent_at.ms() <= shown.answered_at.ms() < (slip.sent_at + 1m).ms()
+  }
+
+  newest_first = @slips.reversed()
+  listed = @editor.send(Server.ledger.list(Query { page_size: 100 })).rows
+  expect listed.map(row => (row.number, row.customer, row.choice))
+    == newest_first.map(slip => (slip.number, names[slip.who], slip.choice))
+  for who in @enabled() {
+    expect @people[who].client.send(Server.receipts.mine()).map(row => row.number)
+      == newest_first.filter(slip => slip.who == who).map(slip => slip.number)
+  }
+}
+
+// Starts from a first version with two purposes, which each customer has on an open screen.
+fn compare_with_model(history: [Step]) {
+  play(() => {
+    people = names.map(name => invited(name)).map(((client, id)) => Person { client, id })
+    var model = Model { editor: signed_in("admin"), people }
+    for subject in [Subject.news, :surveys] {
+      model.change_draft(subject, :write(widest), "First.")
+    }
+
+    model.publish()
+    for who in model.enabled() { model.people[who].old_screen = model.screen(who) }
+
+    for index, step in history {
+      model.take_step(step, index)
+      model.compare_questions()
+      model.compare_coverage()
+      wait(1m)
+    }
+
+    model.compare_receipts()
+  })
+}
+
+test "customers, editors and receipts all agree with the model" (history: History) {
+  set_time_limit(5m)
+  compare_with_model(history)
+}
+
+// Short histories seldom answer a purpose, change it and publish that, so these favor those steps.
+fn likely_step(edit rng: random.Rng) -> Step {
+  who = Who.of(rng.below(2)) else never
+  subject = [Subject.news, :news, :surveys, :adverts][rng.below(4)]
+  agrees = rng.below(3) > 0
+  [uses_name, tells_mailroom, keeps_a_year, is_respelled] =
+    List.filled_by(4, _ => rng.below(3) > 0) else never
+  match rng.below(24) {
+    0..=5 => :answer(who, subject, agrees)
+    6..=7 => :leave_screen_open(who)
+    8..=10 => :answer_on_old_screen(who, subject, agrees)
+    11..=14 =>
+      :change(subject, :write(Reach { uses_name, tells_mailroom, keeps_a_year, is_respelled }))
+    15 => :change(subject, :remove)
+    16 => :change(subject, :restore)
+    17 => :change(subject, :move_to_end)
+    18 => :set_disabled(who, rng.below(3) == 0)
+    19 => :restart
+    else => :publish
+  }
+}
+
+test "they still agree after a long history" (seed: u32) {
+  set_time_limit(5m)
+  var rng = random.new(seed)
+  compare_with_model(List.filled_by(80, _ => likely_step(edit rng)))
+}
+
+test "they agree in the turns that chance seldom takes" {
+  shorter = Reach { ..widest, keeps_a_year: false }
+  compare_with_model([
+    // A late yes, a late no, and each when it already stands.
+    :answer(0, :news, true),
+    :answer_on_old_screen(0, :news, true),
+    :answer_on_old_screen(0, :news, false),
+    :answer_on_old_screen(0, :news, false),
+    :answer_on_old_screen(0, :news, true),
+    :answer(0, :news, true),
+    :answer(1, :surveys, true),
+    // A purpose that's removed and restored, and then respelled, keeps its agreements.
+    :change(:news, :remove),
+    :change(:news, :restore),
+    :publish,
+    :publish,
+    :change(:news, :write(Reach { ..shorter, is_respelled: true })),
+    :publish,
+    // One that's removed and written again doesn't, and is in the way of restoring the first.
+    :change(:surveys, :remove),
+    :change(:surveys, :write(widest)),
+    :change(:surveys, :restore),
+    :publish,
+    // Growth also ends the agreement of someone who is disabled at the time.
+    :answer(1, :surveys, true),
+    :set_disabled(0, true),
+    :set_disabled(1, true),
+    :answer(1, :surveys, false),
+    :change(:news, :write(widest)),
+    :publish,
+    :set_disabled(0, false),
+    :set_disabled(1, false),
+    // A notice can be left with no purposes.
+    :change(:news, :remove),
+    :change(:surveys, :remove),
+    :publish,
+    :restart,
+  ])
 }
