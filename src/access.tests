@@ -7,6 +7,7 @@ import ./draft { add_titled, rewrite, seen_purpose }
 import ./main { play }
 import ./people { invited }
 import ./publishing { first_notice }
+import ./reset
 
 // This fails if a user can see or change what's another's, or use what's only for staff. It finds
 // each export by itself. If the app is meant to share something, list that here.
@@ -55,7 +56,10 @@ test "only editors can tell how someone else answered, or what's in the draft" w
       },
     )
     say_yes(bo, id)
-    for outsider in [bo, anonymous()] { _ = outsider.post_call(Server.draft.start_from_example()) }
+    for outsider in [bo, anonymous()] {
+      _ = outsider.post_call(Server.draft.start_from_example())
+      _ = outsider.post_call(Server.reset.set_password("a-guess", "another-password"))
+    }
   })
 }
 
