@@ -64,6 +64,18 @@ test "a late yes doesn't undo a withdrawal, but a late no is accepted" {
   })
 }
 
+// This is open question 5 in NOTES.md.
+test "repeating a no leaves no trace, so it doesn't stop a yes that was sent after the first no" {
+  play(() => {
+    ((_, id), ann) = (first_notice(), joined("ann"))
+    stale = question_for(ann, id)
+    say_no(ann, id)
+    delayed_yes = Server.choices.answer(question_for(ann, id), true)
+    expect ann.send(Server.choices.answer(stale, false)) == 1
+    expect ann.send(delayed_yes) == 2
+  })
+}
+
 test "customers who answer at once, each from two devices, get one receipt each" {
   play(() => {
     (_, id) = first_notice()
@@ -72,6 +84,20 @@ test "customers who answer at once, each from two devices, get one receipt each"
     simulate(only: [], () => {
       numbers = tasks.map_index(6, i => customers[i % 3].send(call))
       expect numbers[..3].sorted() == [1, 2, 3] and numbers[3..] == numbers[..3]
+    })
+  })
+}
+
+test "a yes and a no that race from the same screen end in a no" {
+  play(() => {
+    ((_, id), ann) = (first_notice(), joined("ann"))
+    question = question_for(ann, id)
+    simulate(only: [], () => {
+      [yes, no] =
+        tasks.map_index(2, i => ann.post_call(Server.choices.answer(question, i == 0))) else never
+      is_yes_first = yes.status() == 200
+      expect no.status() == 200 and (is_yes_first or yes.contains("You've since answered this"))
+      expect topic_of(ann, id).standing == if is_yes_first { :withdrawn } else { :declined }
     })
   })
 }

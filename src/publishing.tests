@@ -74,6 +74,30 @@ test "of two editors who publish at once, only one makes a version" {
   })
 }
 
+test "an edit that races Publish never gets into the version" {
+  play(() => {
+    ((editor, id), (other, _)) = (first_notice(), invited("ed", :editor))
+    rewrite(editor, id, it => { it.months = 6 })
+    publishing = Server.publishing.publish(reviewed(editor), "Shorter.")
+    shorter = other.send(Server.draft.terms(id))
+    widening =
+      Server.draft.update_purpose(id, calls.Edit.of(shorter, Terms { ..shorter, months: 600 }))
+    simulate(only: [], () => {
+      replies = tasks.map_index(2, i => if i == 0 {
+        editor.post_call(publishing)
+      } else {
+        other.post_call(widening)
+      })
+
+      is_published = replies[0].status() == 200
+      expect is_published or replies[0].contains("Review it again")
+      months = anonymous().send(Server.notice.history()).map(it => published_months(it.number))
+      expect if is_published { months == [6, 12] } else { months == [12] }
+      expect editor.send(Server.draft.terms(id)).months == 600
+    })
+  })
+}
+
 test "there's nothing to publish in an empty draft, or once every change is undone" {
   play(() => {
     expect signed_in("admin").send(Server.publishing.review()) is none
