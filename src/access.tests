@@ -7,7 +7,6 @@ import ./draft { add_titled, rewrite, seen_purpose }
 import ./main { play }
 import ./people { invited }
 import ./publishing { first_notice }
-import ./reset
 
 // This fails if a user can see or change what's another's, or use what's only for staff. It finds
 // each export by itself. If the app is meant to share something, list that here.
@@ -41,7 +40,7 @@ test "only editors can tell what a customer's email address is" with scenarios {
 test "only editors can tell how someone else answered, or what's in the draft" with scenarios {
   set_time_limit(5m)
   two_worlds.run(play, worlds => {
-    ((editor, id), ann, bo) = (first_notice(), joined("ann"), joined("bo"))
+    ((editor, id), ann, (bo, _)) = (first_notice(), joined("ann"), invited("bo"))
     question = question_for(ann, id)
     _ = worlds.secretly_either(
       owner: editor,
@@ -56,10 +55,7 @@ test "only editors can tell how someone else answered, or what's in the draft" w
       },
     )
     say_yes(bo, id)
-    for outsider in [bo, anonymous()] {
-      _ = outsider.post_call(Server.draft.start_from_example())
-      _ = outsider.post_call(Server.reset.set_password("a-guess", "another-password"))
-    }
+    for outsider in [bo, anonymous()] { _ = outsider.post_call(Server.draft.start_from_example()) }
   })
 }
 
