@@ -100,3 +100,20 @@ test "coverage leaves out disabled and invited accounts, and editors who haven't
     expect editor.send(Server.coverage.summary())?.customer_count == 1
   })
 }
+
+// The claims take the list of accounts as given.
+test "the counts and the spreadsheet have every customer, and not just a page of them" {
+  set_time_limit(2m)
+  play(() => {
+    (editor, id) = first_notice()
+    for number in 1..=120 {
+      customer = joined("customer{number}")
+      if number % 12 == 0 { say_no(customer, id) } else { say_yes(customer, id) }
+    }
+
+    tally = editor.send(Server.coverage.roster(id, Query {})).tally
+    expect (tally.covered, tally.total) == (110, 120)
+    expect editor.send(Server.coverage.summary())?.tallies.first() == tally
+    expect editor.get("/sheets/{id}/covered.csv").body.lines().size == 1 + 110
+  })
+}
