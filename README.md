@@ -19,26 +19,51 @@ Open http://127.0.0.1:8081, sign in as that admin, and write the first version u
 ## What's proved
 For every change that the server can make (src/state.stet):
 - A published version or a receipt is never changed or removed, and a new one takes the next number.
-- Only editors change the draft or publish it.
+- Only editors change the draft or publish it, and a new version is the draft as it stood.
+- No two purposes in the draft or in a version have the same id.
 - Nobody answers for someone else, and an answer is only saved against a purpose in the current version.
 
-For the functions that decide:
-- A yes to a purpose that is still in the notice carries forward exactly when no version since has added data, a recipient or keeping time to it. Otherwise it needs a fresh answer. A no never covers anyone, and never needs one (src/consent.stet, share/growth.stet).
-- However many versions pass, a yes never covers data, a recipient or a keeping time beyond what its receipt has.
-- An answer that names any version but the current one is refused. A no to a purpose in the current version isn't (src/choices.stet).
-- The wording that's sent for a receipt is that of the version which was answered (src/receipts.stet).
-- Only its customer or an editor can open a receipt, and an answer that's looked up for a customer is their latest (src/access.stet).
+Answering (src/choices.stet):
+- An answer that names any version but the current one is refused.
+- A no to a purpose in the current version is accepted. So is a yes, unless the customer isn't covered and their screen didn't show their latest receipt. So a yes can't undo a no that its screen didn't show.
+- An accepted answer saves one receipt, with that yes or no, purpose, version and time. A refused one saves nothing, and nor does one that already stands.
+- After an accepted yes the customer is covered, and after a no they aren't.
 
-These take Stet's libraries on trust, including its store and its way of comparing names.
+Who is covered (src/consent.stet, and each reply's own file):
+- A customer is covered exactly when their latest saved answer is a yes, and no version since has added data, a recipient or keeping time to that purpose, or left it out. A no is never asked again.
+- However many versions pass, a yes never covers data, a recipient or a keeping time beyond what its receipt has.
+- The questions that a customer is sent, the editors' counts and list for each purpose, the spreadsheet's lines and what a receipt says became of its answer all agree with that. None leaves out a purpose or a customer that it should have, and coverage has no disabled or invited account.
+
+Receipts (src/receipts.stet, src/access.stet):
+- A receipt is sent with its saved answer, version and time, its customer's name and address, and the wording of the version that was answered. Those are the terms that its question was sent with.
+- Its customer and the editors can open it, and nobody else. A customer's list has all of their receipts and no others.
+
+Publishing (src/publishing.stet, share/changes.stet):
+- A review is sent with the whole draft, and says truly which purposes are new, grown, unchanged or removed.
+- Publishing succeeds exactly when there's something to publish, and neither the draft nor the current version differs from the review's. This assumes that no two drafts have the same SHA-256.
+
+Secrets (src/privacy.stet):
+- Neither the draft nor anyone else's answers make any difference to a customer's questions or to the public notice, even in a refusal.
+
+### Where the proofs stop
+- They end at what the server's functions return, and don't rule out a panic.
+- They take Stet's libraries on trust, including its store, its way of comparing names, and who it says is signed in.
+- Coverage is proved for the list of accounts that it's given, and before that's searched, sorted, paged or written as CSV.
+
+## What's checked at run time
+- Each change is checked against the rule that only editors set someone else's name.
+- A new release won't start on saved data that has a gap in its numbers, a repeated purpose id, or a receipt whose version lacks its purpose.
 
 ## What's only tested
-- That the yes or no which was pressed is the one that's saved, and that looking up an answer never misses one.
-- Putting those results together as questions, counts, lists and the spreadsheet. src/model.tests compares generated histories with a plain model.
-- That only editors can read the draft, the coverage, the ledger and the list of people.
-- Two people acting at once, a yes that arrives late, lost replies, crashes and restarts.
-- Everything on the page, including that it sends the number of the version that it shows.
+- Fetching the accounts, searching, sorting and paging, writing the CSV, which receipts the ledger lists, and the figures "With open questions" and "Agreements count from".
+- What each edit does to the draft, and that the public notice shows the version that was asked for.
+- That only editors can read the draft, the coverage, the ledger and the list of people, and that no other reply gives away the draft, an answer or an address.
+- Two people acting at once, lost replies, crashes and restarts.
+- Everything on the page, including that it sends the yes or no that was pressed, and the number of the version that it shows.
 
-test/largest.sh runs 50 versions of the largest notice. Nothing tests more than a few customers, and coverage is counted afresh on each request.
+src/model.tests plays generated histories through the whole server and a plain model. They write, respell, move, remove and restore three purposes, answer from old screens, disable accounts and restart.
+
+test/largest.sh runs 50 versions of the largest notice. Nothing tests more than 120 customers, and coverage is counted afresh on each request.
 
 ## The code
 src/ is the server, site/ is the page, and share/ is what both use. Start with share/wording.stet, src/state.stet and src/consent.stet.
