@@ -76,6 +76,30 @@ test "repeating a no leaves no trace, so it doesn't stop a yes that was sent aft
   })
 }
 
+test "a customer can't fill the ledger by changing their mind, but can always withdraw" {
+  play(() => {
+    ((editor, id), ann) = (first_notice(), joined("ann"))
+    surveys = add_titled(editor, "Surveys")
+    publish_draft(editor)
+    for _ in 0..50 {
+      say_no(ann, id)
+      say_yes(ann, id)
+    }
+
+    say_no(ann, id)
+    expect say_yes(ann, id) fails e and e.message.starts_with("You've answered this too many times")
+    say_no(ann, id)
+    expect topic_of(ann, id).standing == :withdrawn and ann.send(Server.receipts.mine()).size == 101
+
+    // Other purposes, customers and versions each have their own allowance.
+    say_yes(ann, surveys)
+    say_yes(joined("bo"), id)
+    republish(editor, surveys, it => { it.months = 6 })
+    say_yes(ann, id)
+    expect topic_of(ann, id).question.last_receipt == 104
+  })
+}
+
 test "customers who answer at once, each from two devices, get one receipt each" {
   play(() => {
     (_, id) = first_notice()
