@@ -20,16 +20,22 @@ pub type Choice = agreed | declined | withdrew
 // Versions never change, so `version` and `purpose_id` fix the exact wording that was answered.
 pub data Receipt { version: Int, purpose_id: Text, choice: Choice, answered_at: Moment }
 
+// Receipts are kept for good, and a full store couldn't save a withdrawal. So a customer gets this
+// many for one purpose in one version, and after that can only take back a yes.
+pub const max_answers = 100
+
 pub data ReceiptIndexes {
   customer: store.Index<Text>,
   customer_and_purpose: store.Index<(Text, Text)>,
+  customer_purpose_and_version: store.Index<(Text, Text, Int)>,
 }
 
 pub ReceiptIndexes is store.Indexes<Int, Private<Receipt>> {
   fn add_keys(edit self, _number: Int, row: Private<Receipt>) {
-    purpose_id = row.read_for_index(@customer_and_purpose).purpose_id
+    Receipt { purpose_id, version, .. } = row.read_for_index(@customer_and_purpose)
     @customer.add(row.owner)
     @customer_and_purpose.add((row.owner, purpose_id))
+    @customer_purpose_and_version.add((row.owner, purpose_id, version))
   }
 }
 
@@ -64,6 +70,19 @@ pub fn State.terms_in(self, number: Int, purpose_id: Str) -> Terms? {
 
 pub fn State.terms_on(self, receipt: Receipt) -> Terms {
   @terms_in(receipt.version, receipt.purpose_id) else panic("a receipt's version has its purpose")
+}
+
+// How many receipts a customer has for a purpose in the current version.
+pub fn State.answer_count(self, customer_id: Str, purpose_id: Str) -> Int {
+  key = (customer_id, purpose_id, @current_number())
+  @receipts.count_by(it => it.customer_purpose_and_version, key)
+}
+
+fn State.last_said_yes(self, customer_id: Str, purpose_id: Str) -> Bool {
+  answers = @receipts.all_with_key(it => it.customer_and_purpose, (customer_id, purpose_id))
+  answers.reversed().limit(1).keys().first() is some(number)
+    and @receipts.get(number) is some(row)
+    and row.read(private_rows.read_as(row.owner))?.choice == :agreed
 }
 
 // What's true of all the saved rows. `rules` proves that each change keeps it, and `invariants`
@@ -171,6 +190,16 @@ pub State is saved_state.Stored {
 
     kept_current = tx.keeps_rule("an answer is to a purpose in the current notice", answers_current)
     proved require kept_current
+
+    within_allowance = receipts.all_changes(before.receipts, (_, _, new_row) => {
+      row = new_row else return true
+      receipt = row.read(private_rows.read_as(row.owner)) else return false
+      before.answer_count(row.owner, receipt.purpose_id) < max_answers
+        or (receipt.choice is :withdrew and before.last_said_yes(row.owner, receipt.purpose_id))
+    })
+
+    kept_allowance = tx.keeps_rule("no customer can fill the ledger", within_allowance)
+    proved require kept_allowance
 
     // Each change keeps the rows valid by itself, and doesn't wait for a guard below to refuse it.
     if not tx.skips_proof {

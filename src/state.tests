@@ -16,21 +16,30 @@ fn version_titled(title: Str) -> Version {
   }
 }
 
-fn receipt_of(owner: Str, version: Int = 1, purpose_id: Str = "news") -> Private<Receipt> {
-  Private(owner, Receipt { version, purpose_id, choice: :agreed, answered_at: Moment.epoch() })
+fn receipt_of(
+  owner: Str,
+  version: Int = 1,
+  purpose_id: Str = "news",
+  choice: Choice = :agreed,
+) -> Private<Receipt> {
+  Private(owner, Receipt { version, purpose_id, choice, answered_at: Moment.epoch() })
 }
 
 // Returns whether the rules let `user_id` make this edit, starting from one version, Ann's
-// receipt and a draft of the second version.
+// receipts and a draft of the second version.
 fn is_allowed(
   user_id: Str,
   role: Int = 0,
   make_edit: fn(edit State),
   draft: Wording? = none,
+  answers: [Choice] = [:agreed],
 ) -> Bool {
   var before = State { draft: draft else version_titled("Second").wording }
   before.versions.insert(1, version_titled("First"))
-  before.receipts.insert(1, receipt_of("ann"))
+  for index, choice in answers {
+    before.receipts.insert(index + 1, receipt_of("ann", choice: choice))
+  }
+
   var after = copy before, tx = saved_state.fake_tx(user_id, Moment.epoch(), role)
   make_edit(edit after)
   saved_state.run_rules(before, after, edit tx)
@@ -102,6 +111,17 @@ test "an answer is to a purpose in the current notice" {
     db.versions.put(2, version_titled("Second"))
     db.receipts.put(2, receipt_of("ed", version: 1))
   })
+}
+
+test "after 100 answers, a customer can only take back a yes" {
+  (count, last, next) = (each(99, 100, 150), Choice.all[each(0..3)], Choice.all[each(0..3)])
+  is_saved = is_allowed(
+    "ann",
+    db => db.receipts.put(count + 1, receipt_of("ann", choice: next)),
+    answers: List.filled(count, last),
+  )
+
+  expect is_saved == (count == 99 or (last is :agreed and next is :withdrew))
 }
 
 test "purposes have different ids, in the draft and in a version" {
