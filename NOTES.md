@@ -31,6 +31,7 @@ Receipts:
 - Every recorded answer has a receipt, and receipts are numbered 1, 2, 3 and so on.
 - A receipt is never changed or removed.
 - A receipt always shows the exact wording that the customer saw.
+- No customer can fill the ledger. After 100 receipts for one purpose in one version, they can still withdraw, but can't agree until the next version.
 
 ## Other rules that a user would notice
 - A no stays a no. Someone who declined or withdrew isn't asked again when the purpose grows, and can agree whenever they like.

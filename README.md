@@ -22,10 +22,11 @@ For every change that the server can make (src/state.stet):
 - Only editors change the draft or publish it, and a new version is the draft as it stood.
 - No two purposes in the draft or in a version have the same id.
 - Nobody answers for someone else, and an answer is only saved against a purpose in the current version.
+- Once a customer has 100 receipts for one purpose in one version, all that's saved is the withdrawal of a yes. Counting them is only tested.
 
 Answering (src/choices.stet):
 - An answer that names any version but the current one is refused.
-- A no to a purpose in the current version is accepted. So is a yes, unless the customer isn't covered and their screen didn't show their latest receipt. So a yes can't undo a no that its screen didn't show.
+- A no to a purpose in the current version is accepted. So is a yes, unless the customer isn't covered and either their screen didn't show their latest receipt or they've had those 100. So a yes can't undo a no that its screen didn't show.
 - An accepted answer saves one receipt, with that yes or no, purpose, version and time. A refused one saves nothing, and nor does one that already stands.
 - After an accepted yes the customer is covered, and after a no they aren't.
 

@@ -8,7 +8,7 @@ import ../share/wording { Opening, Purpose, Terms }
 import ./access
 import ./access { Entry }
 import ./consent
-import ./state { Choice, Receipt, State }
+import ./state { Choice, Receipt, State, max_answers }
 
 // What a customer's screen was drawn from. They send it back with their answer.
 pub data Question { version: Int, purpose_id: Text, last_receipt: Int? }
@@ -109,6 +109,8 @@ const replaced_message = "The notice has been replaced, so your answer wasn't re
 
 const answered_elsewhere_message = "You've since answered this somewhere else, so this answer wasn't recorded. Please check and answer again."
 
+const too_many_message = "You've answered this too many times, so this answer wasn't recorded. You can agree again once the notice has a new version."
+
 // Returns the receipt's number. If that answer already stands, so does its receipt.
 export mutation answer(
   user: User,
@@ -126,7 +128,8 @@ export mutation answer(
   spec was = consent.due_standing(old db, last?.number)
   spec already_stands = if agrees { was == :covered } else { was is :declined | :withdrawn }
   spec saw_last = seen.value.last_receipt == last?.number
-  claim if is_current and agrees { succeeds == (already_stands or saw_last) }
+  spec had_room = (old db).answer_count(user.id, seen.value.purpose_id) < 100
+  claim if is_current and agrees { succeeds == (already_stands or (saw_last and had_room)) }
 
   // It saves just one receipt, of just this answer, or else nothing.
   claim if fails or already_stands {
@@ -173,6 +176,7 @@ export mutation answer(
   if agrees {
     current = Question { ..seen.value, last_receipt: latest?.number }
     seen.check_unchanged(current, answered_elsewhere_message)
+    if db.answer_count(user.id, purpose_id) >= max_answers { fail calls.invalid(too_many_message) }
   }
 
   number = db.receipts.size() + 1
