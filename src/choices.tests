@@ -1,7 +1,7 @@
 import tasks
 import test_tabs { BrowserTab, css, open_tab }
 import server/scenarios { TestClient, anonymous, kill, start, wait }
-import ./account { join_by_form, joined, signed_in }
+import ./account { join_by_form, joined, sign_in_by_form, signed_in }
 import ./draft { add_titled, rewrite, seen_purpose }
 import ./main { play }
 import ./publishing { first_notice, publish_draft, republish, reviewed }
@@ -294,6 +294,20 @@ test "a press is stopped once if the wording changed while the customer was away
     tab.click(css(".answers button", text: "Agree"))
     expect tab.has_text(css("body"), "has changed since")
     expect topic_of(ann, id).standing == :unanswered
+  })
+}
+
+test "a second no stops a yes that's still on its way" with test_tabs {
+  play(() => {
+    ((_, id), ann) = (first_notice(), joined("ann"))
+    (laptop, phone) = (ann.open_tab("/choices"), open_tab("/choices", browser: "phone"))
+    sign_in_by_form(phone, "ann", "a-password")
+    laptop.click("Decline: Newsletter")
+    laptop.set_network(:late_request(20s))
+    laptop.click("Agree: Newsletter")
+    phone.click("Decline: Newsletter")
+    wait(1m)
+    expect topic_of(ann, id).standing == :declined and phone.is_visible("Receipt No. 000002")
   })
 }
 
