@@ -193,3 +193,21 @@ table new_choice(standing: Standing, agrees: Bool) -> Choice? {
   :unanswered             | false => :declined
   :declined or :withdrawn | false => none
 }
+
+// Once a no is accepted, no yes from a screen that was drawn before it is. Nothing calls this.
+pub fn earlier_yes_is_refused(
+  user: User,
+  edit db: State,
+  edit tx: Tx,
+  no: Seen<Question>,
+  yes: Seen<Question>,
+) -> Bool fails nothing {
+  proved require db.is_valid() and tx.user_id == user.id
+  proved require yes.value.purpose_id == no.value.purpose_id
+  proved require (yes.value.last_receipt else 0) <= db.receipts.size()
+  claim result
+
+  _ = answer(user, edit db, edit tx, no, false) catch _ { return true }
+  _ = answer(user, edit db, edit tx, yes, true) catch _ { return true }
+  false
+}
