@@ -5,7 +5,6 @@
 2. **Should new words alone ask customers again?** For now, no, since the brief names only data, recipients and keeping time. An editor could therefore reword a purpose into a different one and keep its agreements. The page tells editors to add a new purpose instead, and tells customers when the wording differs from their receipt.
 3. **Is a withdrawal from a replaced notice refused too?** For now, yes, as the brief says of any answer. The customer is told that nothing was recorded, and can withdraw from the new notice at once.
 4. **May receipt numbers show how many answers others have given?** For now, yes. There is one series for the whole ledger, so a number names just one receipt.
-5. **Should repeating a no stop a yes that's still on its way?** For now, no, since a repeated answer saves nothing. Say a customer who has declined presses Agree, that request is delayed, and they decline again on a second screen that's out of date. The yes then arrives and covers them. To stop it, the repeated no would need a receipt of its own.
 
 ## Rules that must always hold
 Who may see and do what:
@@ -35,7 +34,7 @@ Receipts:
 
 ## Other rules that a user would notice
 - A no stays a no. Someone who declined or withdrew isn't asked again when the purpose grows, and can agree whenever they like.
-- Giving the answer that already stands makes no second receipt.
+- Repeating a yes that stands makes no second receipt. Repeating a no does, so that it stops any yes that's still on its way.
 - A yes is refused if the customer has had a receipt for that purpose since their screen was drawn, unless they're already covered. So a yes can't undo a no that its screen didn't show.
 - The months say how long data is kept. An agreement doesn't run out by itself.
 - Names of data and recipients are compared ignoring case, order and spaces at their ends. Any other change to a name counts as an addition.

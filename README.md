@@ -27,8 +27,8 @@ For every change that the server can make (src/state.stet):
 Answering (src/choices.stet):
 - An answer that names any version but the current one is refused.
 - A no to a purpose in the current version is accepted. So is a yes, unless the customer isn't covered and either their screen didn't show their latest receipt or they've had those 100. So a yes can't undo a no that its screen didn't show.
-- An accepted answer saves one receipt, with that yes or no, purpose, version and time. A refused one saves nothing, and nor does one that already stands.
-- After an accepted yes the customer is covered, and after a no they aren't.
+- An accepted answer saves one receipt, with that yes or no, purpose, version and time. A refused one saves nothing, and nor does a yes that already stands, or a no that's repeated after those 100.
+- After an accepted yes the customer is covered, and after a no they aren't. A yes that comes next, from a screen that was drawn before that no, is refused.
 
 Who is covered (src/consent.stet, and each reply's own file):
 - A customer is covered exactly when their latest saved answer is a yes, and no version since has added data, a recipient or keeping time to that purpose, or left it out. A no is never asked again.

@@ -111,7 +111,7 @@ const answered_elsewhere_message = "You've since answered this somewhere else, s
 
 const too_many_message = "You've answered this too many times, so this answer wasn't recorded. You can agree again once the notice has a new version."
 
-// Returns the receipt's number. If that answer already stands, so does its receipt.
+// Returns the number of the receipt that now stands, which may be an earlier one.
 export mutation answer(
   user: User,
   edit db: State,
@@ -126,13 +126,18 @@ export mutation answer(
 
   spec last = access.latest_entry(old db, user, user.id, seen.value.purpose_id)
   spec was = consent.due_standing(old db, last?.number)
-  spec already_stands = if agrees { was == :covered } else { was is :declined | :withdrawn }
-  spec saw_last = seen.value.last_receipt == last?.number
   spec had_room = (old db).answer_count(user.id, seen.value.purpose_id) < 100
-  claim if is_current and agrees { succeeds == (already_stands or (saw_last and had_room)) }
+  spec needs_no_receipt = if agrees {
+    was == :covered
+  } else {
+    was is :declined | :withdrawn and not had_room
+  }
+
+  spec saw_last = seen.value.last_receipt == last?.number
+  claim if is_current and agrees { succeeds == (needs_no_receipt or (saw_last and had_room)) }
 
   // It saves just one receipt, of just this answer, or else nothing.
-  claim if fails or already_stands {
+  claim if fails or needs_no_receipt {
     identical(db, old db)
   } else {
     identical(db, State { ..old db, receipts: db.receipts })
@@ -142,7 +147,13 @@ export mutation answer(
       and saved.receipt == Receipt {
         version: seen.value.version,
         purpose_id: seen.value.purpose_id,
-        choice: if agrees { :agreed } else if last is none { :declined } else { :withdrew },
+        choice: if agrees {
+          :agreed
+        } else if was is :unanswered | :declined {
+          :declined
+        } else {
+          :withdrew
+        },
         answered_at: tx.now,
       }
   }
@@ -156,7 +167,7 @@ export mutation answer(
   }
 
   // A no can't be undone from a screen that didn't show it.
-  claim if last?.receipt.choice is some(:declined | :withdrew) and not saw_last {
+  claim if agrees and last?.receipt.choice is some(:declined | :withdrew) and not saw_last {
     identical(db, old db)
   }
 
@@ -168,7 +179,8 @@ export mutation answer(
 
   latest = access.latest_entry(db, user, user.id, purpose_id)
   standing = consent.standing_of(latest?.receipt, consent.last_grown_in(db, purpose_id))
-  choice = new_choice(standing, agrees) else {
+  has_room = db.answer_count(user.id, purpose_id) < max_answers
+  choice = new_choice(standing, agrees, has_room) else {
     return latest?.number else panic("an answer that stands has a receipt")
   }
 
@@ -176,7 +188,7 @@ export mutation answer(
   if agrees {
     current = Question { ..seen.value, last_receipt: latest?.number }
     seen.check_unchanged(current, answered_elsewhere_message)
-    if db.answer_count(user.id, purpose_id) >= max_answers { fail calls.invalid(too_many_message) }
+    if not has_room { fail calls.invalid(too_many_message) }
   }
 
   number = db.receipts.size() + 1
@@ -185,13 +197,14 @@ export mutation answer(
   number
 }
 
-// This is none if the answer changes nothing.
-table new_choice(standing: Standing, agrees: Bool) -> Choice? {
-  :covered                | true  => none
-  _                       | true  => :agreed
-  :covered or :outgrown   | false => :withdrew
-  :unanswered             | false => :declined
-  :declined or :withdrawn | false => none
+// This is none if the answer needs no receipt. A repeated no gets one, to stop a yes that's still
+// on its way, unless there's no room for that yes anyway.
+table new_choice(standing: Standing, agrees: Bool, has_room: Bool) -> Choice? {
+  :covered                 | true  | _     => none
+  _                        | true  | _     => :agreed
+  :declined or :withdrawn  | false | false => none
+  :unanswered or :declined | false | _     => :declined
+  _                        | false | _     => :withdrew
 }
 
 // Once a no is accepted, no yes from a screen that was drawn before it is. Nothing calls this.

@@ -64,15 +64,14 @@ test "a late yes doesn't undo a withdrawal, but a late no is accepted" {
   })
 }
 
-// This is open question 5 in NOTES.md.
-test "repeating a no leaves no trace, so it doesn't stop a yes that was sent after the first no" {
+test "a repeated no gets its own receipt, and stops a yes that was sent after the first no" {
   play(() => {
     ((_, id), ann) = (first_notice(), joined("ann"))
     stale = question_for(ann, id)
     say_no(ann, id)
     delayed_yes = Server.choices.answer(question_for(ann, id), true)
-    expect ann.send(Server.choices.answer(stale, false)) == 1
-    expect ann.send(delayed_yes) == 2
+    expect ann.send(Server.choices.answer(stale, false)) == 2
+    expect ann.send(delayed_yes) fails e and e.message.starts_with("You've since answered this")
   })
 }
 
@@ -316,7 +315,7 @@ test "an answer gets one receipt, whatever the network does" with test_tabs {
     (_, ann) = (first_notice(), joined("ann"))
     tab = ann.open_tab("/")
     tab.set_network(each(:lost_request(1), :lost_reply(1), :repeat(5s)))
-    tab.click("Agree: Newsletter")
+    tab.click(each("Agree: Newsletter", "Decline: Newsletter"))
     wait(45s)
     expect tab.is_visible("Receipt No. 000001") and ann.send(Server.receipts.mine()).size == 1
   })

@@ -165,13 +165,12 @@ fn Model.answer(
   (client, id) = (@people[who].client, question.purpose_id)
   call = Server.choices.answer(Seen.of(question), agrees)
   (was, last_receipt) = (@standing(who, id), @latest(who, id)?.number)
-  already_stands = if agrees { was is :covered } else { was is :declined | :withdrawn }
 
   if @people[who].is_disabled {
     expect client.send(call) fails e and e.kind is :signed_out
   } else if question.version != @version {
     expect client.send(call) fails e and e.message.starts_with("The notice has been replaced")
-  } else if already_stands {
+  } else if agrees and was is :covered {
     expect client.send(call) == last_receipt
   } else if agrees and question.last_receipt != last_receipt {
     expect client.send(call) fails e and e.message.starts_with("You've since answered this")
@@ -185,7 +184,7 @@ fn Model.answer(
     part = @published.first_where(it => it.subject == subject) else never
     choice: Choice = if agrees {
       :agreed
-    } else if was is :unanswered {
+    } else if was is :unanswered | :declined {
       :declined
     } else {
       :withdrew

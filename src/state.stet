@@ -14,7 +14,7 @@ pub type UserName = Text
 // `summary` is the editor's own account of what changed.
 pub data Version { wording: Wording, summary: Explanation, published_at: Moment, editor_id: Text }
 
-// A no is `withdrew` if the answer before it was a yes, and otherwise `declined`.
+// A no is `withdrew` if the customer has ever agreed to the purpose, and otherwise `declined`.
 pub type Choice = agreed | declined | withdrew
 
 // Versions never change, so `version` and `purpose_id` fix the exact wording that was answered.
@@ -74,6 +74,15 @@ pub fn State.terms_on(self, receipt: Receipt) -> Terms {
 
 // How many receipts a customer has for a purpose in the current version.
 pub fn State.answer_count(self, customer_id: Str, purpose_id: Str) -> Int {
+  // Nobody starts a purpose or a version with any of their allowance used.
+  claim result == 0 or any number: Int {
+    @receipts.row(number) is some(row)
+      and row.owner == customer_id
+      and row.read(private_rows.read_as(row.owner)) is some(receipt)
+      and receipt.purpose_id == purpose_id
+      and receipt.version == @current_number()
+  }
+
   key = (customer_id, purpose_id, @current_number())
   @receipts.count_by(it => it.customer_purpose_and_version, key)
 }
