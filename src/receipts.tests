@@ -5,6 +5,7 @@ import ./account { joined }
 import ./choices { say_no, say_yes }
 import ./draft { seen_purpose }
 import ./main { play }
+import ./people { invited }
 import ./publishing { first_notice, publish_draft, republish }
 
 with scenarios
@@ -60,6 +61,17 @@ test "a receipt says what has become of its answer" with test_tabs {
     publish_draft(editor)
     expect outcome_shown(ann, 2)
       == "This answer has ended, since its purpose is no longer in the notice."
+  })
+}
+
+test "a receipt doesn't say that a yes stands while its account is disabled" with test_tabs {
+  play(() => {
+    ((editor, id), (ann, ann_id)) = (first_notice(), invited("ann"))
+    say_yes(ann, id)
+    editor.send(Server.people.set_disabled(ann_id, true))
+    expect outcome_shown(editor, 1) == "This agreement doesn't count while its account is disabled."
+    editor.send(Server.people.set_disabled(ann_id, false))
+    expect outcome_shown(editor, 1) == "This answer still stands."
   })
 }
 
