@@ -308,6 +308,18 @@ fn Model.compare_sheet(self, purpose: Purpose, covered: [Who]) {
   })
 }
 
+// This asks only the server, so it would notice a mistake that the model shares.
+fn Model.compare_receipts_with_coverage(self) {
+  covered = @published
+    .flat_map(part => @editor.send(Server.coverage.roster(part.purpose.id, Query {})).page.rows)
+    .filter(row => row.standing is :covered)
+  for slip in @slips {
+    shown = @editor.send(Server.receipts.numbered(slip.number))
+    expect (shown.choice is :agreed and shown.outcome is :stands)
+      == covered.any(row => row.receipt == slip.number)
+  }
+}
+
 fn Model.compare_receipts(self) {
   for slip in @slips {
     shown = @editor.send(Server.receipts.numbered(slip.number))
@@ -342,6 +354,7 @@ fn compare_with_model(history: [Step]) {
       model.take_step(step, index)
       model.compare_questions()
       model.compare_coverage()
+      if step is :publish | :set_disabled(_, _) { model.compare_receipts_with_coverage() }
       wait(1m)
     }
 
