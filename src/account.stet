@@ -11,8 +11,6 @@ pub type UserName = state.UserName
 
 pub fn name_of(db: State, user_id: Str) -> Text { db.names.get(user_id) else "" }
 
-pub fn email_of(user_id: Str) -> Text { database.members().get(user_id)?.name else "" }
-
 export query my_name(user: User, db: State) -> Text { name_of(db, user.id) }
 
 pub data Profile { name: Text, is_editor: Bool }

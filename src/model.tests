@@ -323,8 +323,11 @@ fn Model.compare_receipts_with_coverage(self) {
 fn Model.compare_receipts(self) {
   for slip in @slips {
     shown = @editor.send(Server.receipts.numbered(slip.number))
+    is_suspended =
+      slip.choice is :agreed and slip.outcome is :stands and @people[slip.who].is_disabled
+    outcome: Outcome = if is_suspended { :account_disabled } else { slip.outcome }
     expect (shown.customer, shown.terms, shown.version, shown.choice, shown.outcome)
-      == (names[slip.who], slip.purpose.terms, slip.version, slip.choice, slip.outcome)
+      == (names[slip.who], slip.purpose.terms, slip.version, slip.choice, outcome)
     expect slip.sent_at.ms() <= shown.answered_at.ms() < (slip.sent_at + 1m).ms()
   }
 

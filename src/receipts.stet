@@ -1,6 +1,7 @@
 // Reading receipts.
 import fields
 import server/backend { User }
+import server/members { Member, Members }
 import ../share/wording { Opening, Terms }
 import ./access
 import ./access { Entry }
@@ -9,7 +10,7 @@ import ./consent
 import ./state { Choice, State, database }
 
 // What has become of a receipt's answer. `replaced` has the number of the latest receipt.
-pub type Outcome = stands | outgrown | purpose_removed | replaced(Int)
+pub type Outcome = stands | outgrown | account_disabled | purpose_removed | replaced(Int)
 
 pub data FullReceipt {
   number: Int,
@@ -53,12 +54,12 @@ export query mine(user: User, db: State) -> List<ReceiptRow> {
 }
 
 export query numbered(user: User, number: Int) -> FullReceipt {
-  claim if succeeds { in_full(_, user, number) returned result }
+  claim if succeeds { in_full(_, _, user, number) returned result }
 
-  in_full(database.state(), user, number)
+  in_full(database.state(), database.members(), user, number)
 }
 
-fn in_full(db: State, user: User, number: Int) -> FullReceipt {
+fn in_full(db: State, accounts: Members, user: User, number: Int) -> FullReceipt {
   // The wording is that of the version which was answered, whatever has been published since.
   claim if succeeds {
     access.find_entry(db, user, number)?.receipt is some(saved)
@@ -70,57 +71,62 @@ fn in_full(db: State, user: User, number: Int) -> FullReceipt {
   claim succeeds == (db.receipts.row(number) is some(row) and access.may_read(user, row.owner))
   claim if succeeds {
     access.saved_entry(db, number) is some(saved)
+      and accounts.get(saved.customer_id) is some(member)
       and result.number == number
       and result.customer == (db.names.row(saved.customer_id) else "")
+      and result.email == member.name
       and result.is_own == (saved.customer_id == user.id)
       and result.choice == saved.receipt.choice
       and result.answered_at == saved.receipt.answered_at
       and result.version == saved.receipt.version
-      and is_outcome_of(db, result.outcome, saved)
+      and is_outcome_of(db, result.outcome, saved, member)
   }
-
-  claim before account.email_of(id) { id == db.receipts.row(number)?.owner }
-  claim if succeeds { account.email_of returned result.email }
 
   entry = access.entry(db, user, number)
   receipt = entry.receipt
   version = db.versions.get(receipt.version) else panic("versions are never removed")
+  customer = accounts.get(entry.customer_id) else panic("only invitations are ever removed")
   FullReceipt {
     number,
     customer: account.name_of(db, entry.customer_id),
-    email: account.email_of(entry.customer_id),
+    email: customer.name,
     is_own: entry.customer_id == user.id,
     choice: receipt.choice,
     answered_at: receipt.answered_at,
     version: receipt.version,
     opening: version.wording.opening,
     terms: db.terms_on(receipt),
-    outcome: outcome(db, user, entry),
+    outcome: outcome(db, user, entry, customer),
   }
 }
 
-spec fn is_outcome_of(db: State, shown: Outcome, saved: Entry) -> Bool {
+spec fn is_outcome_of(db: State, shown: Outcome, saved: Entry, customer: Member) -> Bool {
   (customer_id, purpose_id) = (saved.customer_id, saved.receipt.purpose_id)
   is_latest = access.is_latest(db, saved.number, customer_id, purpose_id)
   is_in_notice = db.terms_in(db.current_number(), purpose_id) is not none
   is_outgrown = consent.due_standing(db, saved.number) == :outgrown
+  is_suspended = customer.disabled and consent.due_standing(db, saved.number) == :covered
   match shown {
     :replaced(newer) =>
       newer > saved.number and access.is_latest(db, newer, customer_id, purpose_id)
     :purpose_removed => is_latest and not is_in_notice
     :outgrown => is_latest and is_in_notice and is_outgrown
-    :stands => is_latest and is_in_notice and not is_outgrown
+    :account_disabled => is_latest and is_in_notice and is_suspended
+    :stands => is_latest and is_in_notice and not is_outgrown and not is_suspended
   }
 }
 
-fn outcome(db: State, user: User, entry: Entry) -> Outcome {
+fn outcome(db: State, user: User, entry: Entry, customer: Member) -> Outcome {
   purpose_id = entry.receipt.purpose_id
   latest = access.latest_entry(db, user, entry.customer_id, purpose_id)
   if latest is some(newer) and newer.number != entry.number { return :replaced(newer.number) }
   if db.terms_in(db.current_number(), purpose_id) is none { return :purpose_removed }
 
-  standing = consent.standing_of(entry.receipt, consent.last_grown_in(db, purpose_id))
-  if standing is :outgrown { :outgrown } else { :stands }
+  match consent.standing_of(entry.receipt, consent.last_grown_in(db, purpose_id)) {
+    :outgrown => :outgrown
+    :covered if customer.disabled => :account_disabled
+    else => :stands
+  }
 }
 
 spec fn is_row_for(db: State, row: ReceiptRow, saved: Entry) -> Bool {

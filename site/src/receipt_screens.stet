@@ -36,6 +36,7 @@ view ReceiptScreen(number: Int) at "/receipts/{number}" in Shell {
 view OutcomeText(receipt: FullReceipt) {
   match receipt.outcome {
     :stands => "This answer still stands."
+    :account_disabled => "This agreement doesn't count while its account is disabled."
     :purpose_removed => "This answer has ended, since its purpose is no longer in the notice."
     :outgrown => {
       "This agreement has ended, since its purpose has grown. "
