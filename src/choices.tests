@@ -2,7 +2,7 @@ import tasks
 import test_tabs { BrowserTab, css, open_tab }
 import server/scenarios { TestClient, anonymous, kill, start, wait }
 import ./account { join_by_form, joined, sign_in_by_form, signed_in }
-import ./draft { add_titled, rewrite, seen_purpose }
+import ./draft { add_titled, rewrite, rewrite_opening, seen_purpose }
 import ./main { play }
 import ./publishing { first_notice, publish_draft, republish, reviewed }
 import ./receipts
@@ -240,6 +240,17 @@ test "after a rewrite, a customer is asked only about what's new or has outgrown
       "You agreed on Mar 1, 2027. Receipt No. 000006",
       "You declined on Mar 1, 2027, when it was worded differently. Receipt No. 000007",
     ]
+  })
+}
+
+test "a customer is told if the introduction on their receipt has been rewritten" with test_tabs {
+  play(() => {
+    ((editor, id), ann) = (first_notice(), joined("ann"))
+    say_yes(ann, id)
+    rewrite_opening(editor, it => { it.introduction = "Our shop means our whole group." })
+    publish_draft(editor)
+    expect ann.open_tab("/choices").texts(css(".purpose footer p"))
+      == ["You agreed on Mar 1, 2027, when it was worded differently. Receipt No. 000001"]
   })
 }
 

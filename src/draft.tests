@@ -16,6 +16,13 @@ pub fn rewrite(editor: TestClient, id: Str, change: fn(edit Terms)) {
   _ = editor.send(Server.draft.update_purpose(id, Edit.of(before, after)))
 }
 
+pub fn rewrite_opening(editor: TestClient, change: fn(edit Opening)) {
+  before = editor.send(Server.draft.overview()).opening
+  var after = copy before
+  change(edit after)
+  _ = editor.send(Server.draft.update_opening(Edit.of(before, after)))
+}
+
 pub fn add_titled(editor: TestClient, title: Str) -> Text {
   editor.send(Server.draft.add_purpose(Terms { ..newsletter, title }))
 }
