@@ -254,6 +254,33 @@ test "a customer is told if the introduction on their receipt has been rewritten
   })
 }
 
+// Marks show what has grown, and so would lead a customer to skip the words that have none.
+test "a customer is told of any words that differ from their receipt, with or without growth"
+    with test_tabs {
+  play(() => {
+    ((editor, id), ann) = (first_notice(), joined("ann"))
+    say_yes(ann, id)
+    (part, grows) =
+      (each("heading", "introduction", "title", "explanation", "none"), each(false, true))
+    match part {
+      "heading" => rewrite_opening(editor, it => { it.title = "Other" })
+      "introduction" => rewrite_opening(editor, it => { it.introduction = "Other." })
+      "title" => rewrite(editor, id, it => { it.title = "Other" })
+      "explanation" => rewrite(editor, id, it => { it.explanation = "Other." })
+      else => _ = add_titled(editor, "Surveys")
+    }
+
+    if grows {
+      rewrite(editor, id, it => { it.months = 13 })
+    }
+
+    publish_draft(editor)
+    note = ann.open_tab("/choices").texts(css(".purpose footer p"))[0]
+    expect note.contains("worded differently") == (part != "none")
+    expect note.contains("no longer counts") == grows
+  })
+}
+
 test "a purpose that shrank and grew back shows what came back" with test_tabs {
   play(() => {
     ((editor, id), ann) = (first_notice(), joined("ann"))
