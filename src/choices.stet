@@ -13,7 +13,8 @@ import ./state { Choice, Receipt, State, max_answers }
 // What a customer's screen was drawn from. They send it back with their answer.
 pub data Question { version: Int, purpose_id: Text, last_receipt: Int? }
 
-pub data LastAnswer { receipt: Int, answered_at: Moment, terms: Terms }
+// `is_reworded` says that its opening, title or explanation has since been changed.
+pub data LastAnswer { receipt: Int, answered_at: Moment, terms: Terms, is_reworded: Bool }
 
 // If the customer is being asked again, `grew_from` has the terms that they were last covered for.
 pub data Topic {
@@ -88,7 +89,7 @@ fn topic(db: State, user: User, purpose: Purpose) -> Topic {
     },
     terms: purpose.terms,
     standing,
-    last_answer: latest.map(entry => last_answer(db, entry)),
+    last_answer: latest.map(entry => last_answer(db, entry, purpose.terms)),
     grew_from: if standing is :outgrown and latest is some(entry) {
       consent.last_covered_terms(db, entry.receipt)
     } else {
@@ -97,12 +98,20 @@ fn topic(db: State, user: User, purpose: Purpose) -> Topic {
   }
 }
 
-fn last_answer(db: State, entry: Entry) -> LastAnswer {
+fn last_answer(db: State, entry: Entry, current: Terms) -> LastAnswer {
+  terms = db.terms_on(entry.receipt)
   LastAnswer {
     receipt: entry.number,
     answered_at: entry.receipt.answered_at,
-    terms: db.terms_on(entry.receipt),
+    terms,
+    is_reworded: terms.title != current.title
+      or terms.explanation != current.explanation
+      or opening_of(db, entry.receipt.version) != opening_of(db, db.current_number()),
   }
+}
+
+fn opening_of(db: State, number: Int) -> Opening? {
+  db.versions.read(number, version => copy version.wording.opening)
 }
 
 const replaced_message = "The notice has been replaced, so your answer wasn't recorded. Please read the new version and answer again."

@@ -37,13 +37,11 @@ table past_tense(standing: Standing) -> Str {
 
 view LastAnswerText(last: LastAnswer, topic: Topic) {
   "You {past_tense(topic.standing)} on {locale.moment_date(last.answered_at)}"
-  if topic.standing is :outgrown {
-    ", but that no longer counts. "
-  } else if last.terms != topic.terms {
-    ", when it was worded differently. "
-  } else {
-    ". "
+  // A purpose that has grown has marks on its data, recipients and keeping time instead.
+  if last.is_reworded or (last.terms != topic.terms and topic.standing is not :outgrown) {
+    ", when it was worded differently"
   }
+  if topic.standing is :outgrown { ", but that no longer counts. " } else { ". " }
   <a href="/receipts/{last.receipt}">"Receipt {receipt_name(last.receipt)}"</a>
 }
 
