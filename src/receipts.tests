@@ -1,6 +1,6 @@
 import calls { Edit }
-import test_tabs { css }
-import server/scenarios { TestClient, anonymous, kill, start }
+import test_tabs { BrowserTab, css }
+import server/scenarios { TestClient, anonymous, kill, start, wait }
 import ./account { joined }
 import ./choices { say_no, say_yes }
 import ./draft { seen_purpose }
@@ -93,6 +93,21 @@ test "a customer's list has just their own receipts, each with the title that it
       "No. 000003, Newsletter, Agreed, 1",
       "No. 000001, Newsletter, Declined, 1",
     ]
+  })
+}
+
+pub fn receipts_found(tab: BrowserTab, search: Str) -> List<Text> {
+  tab.type(css("input[type=search]"), search)
+  wait(2s)
+  tab.texts(css("tbody a"))
+}
+
+test "a customer finds a receipt by the number that's printed on it" with test_tabs {
+  play(() => {
+    ((_, id), ann) = (first_notice(), joined("ann"))
+    say_yes(ann, id)
+    say_no(ann, id)
+    expect receipts_found(ann.open_tab("/receipts"), "No. 000002") == ["No. 000002"]
   })
 }
 
