@@ -1,7 +1,11 @@
 import test_tabs
 import server/scenarios
+import ./account { joined }
+import ./choices { say_yes }
 import ./coverage { column, six_customers }
 import ./main { play }
+import ./publishing { first_notice }
+import ./receipts { receipts_found }
 
 test "editors find receipts by customer, number and answer" with scenarios, test_tabs {
   play(() => {
@@ -19,5 +23,30 @@ test "editors find receipts by customer, number and answer" with scenarios, test
     expect column(tab, 2) == ["di"]
     tab.click("No. 000004")
     expect tab.is_visible("di (di@example.com)")
+  })
+}
+
+test "each receipt is found by anything that names it" with scenarios, test_tabs {
+  play(() => {
+    // Some addresses are all digits, or start as a receipt's number does.
+    ((editor, id), names) = (first_notice(), ["ann", "1", "no.2"])
+    customers = names.map(name => joined(name))
+    for customer in customers { say_yes(customer, id) }
+    ledger = editor.open_tab("/ledger")
+    for index, name in names {
+      (own, digits) = (customers[index].open_tab("/receipts"), (index + 1).zero_pad(6))
+      printed: Text = "No. {digits}"
+      for search in [printed, digits, "{index + 1}"] {
+        expect receipts_found(ledger, search).has(printed)
+        expect receipts_found(own, search) == [printed]
+      }
+
+      expect receipts_found(ledger, name).has(printed)
+      expect receipts_found(ledger, "{name}@example.com") == [printed]
+    }
+
+    // Here the number and the customer's name find the same receipt.
+    say_yes(joined("cy4"), id)
+    expect receipts_found(ledger, "4") == ["No. 000004"]
   })
 }
