@@ -30,14 +30,16 @@ fn search(db: State, accounts: [Member], query: Query) -> List<Int> {
   words = query.search_words()
   if words.is_empty() { return db.receipts.all().keys() }
 
-  digits = query.search.lower_ascii().replace("no.", "")
-  if digits.trim().to_int() is some(number) and db.receipts.has(number) { return [number] }
-
   customers = accounts.filter(member => {
     words.all(word => text_search.contains("{account.name_of(db, member.id)} {member.name}", word))
   })
 
-  customers
-    .flat_map(member => db.receipts.all_with_key(it => it.customer, member.id).keys())
-    .sorted()
+  var found =
+    customers.flat_map(member => db.receipts.all_with_key(it => it.customer, member.id).keys())
+  digits = query.search.lower_ascii().replace("no.", "")
+  if digits.trim().to_int() is some(number) and db.receipts.has(number) and not found.has(number) {
+    found.push(number)
+  }
+
+  found.sorted()
 }

@@ -2,6 +2,7 @@
 import fields
 import server/backend { User }
 import server/members { Member, Members }
+import ../share/numbering { receipt_name }
 import ../share/wording { Opening, Terms }
 import ./access
 import ./access { Entry }
@@ -27,6 +28,7 @@ pub data FullReceipt {
 
 pub data ReceiptRow {
   number: Int,
+  name: Text,  // so that a table's search finds the number as it's printed
   customer: Text,
   purpose: Text,
   choice: Choice,
@@ -143,6 +145,7 @@ pub fn as_row(db: State, entry: Entry) -> ReceiptRow {
 
   ReceiptRow {
     number: entry.number,
+    name: receipt_name(entry.number),
     customer: account.name_of(db, entry.customer_id),
     purpose: db.terms_on(entry.receipt).title,
     choice: entry.receipt.choice,

@@ -2,11 +2,11 @@
 import icons { Icon }
 import locale
 import extra/data_table { DataTable, FilterOption, Query }
+import ../../share/numbering { receipt_name }
 import ../../share/standing { Standing }
 import ../../src/coverage { CustomerRow, Summary }
 import ./coverage_bar { CoverageBar }
 import ./layout { EditorShell }
-import ./receipt_table { receipt_name }
 import ./terms { TermsText }
 
 view CoverageScreen() at "/coverage" in EditorShell {

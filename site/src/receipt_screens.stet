@@ -2,9 +2,10 @@
 import icons { Icon }
 import locale
 import extra/data_table
+import ../../share/numbering { receipt_name }
 import ../../src/receipts { FullReceipt }
 import ./layout { Shell }
-import ./receipt_table { ReceiptTable, choice_label, receipt_columns, receipt_name }
+import ./receipt_table { ReceiptTable, choice_label, receipt_columns }
 import ./terms { TermsText }
 
 view MyReceipts() at "/receipts" in Shell {

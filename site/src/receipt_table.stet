@@ -1,10 +1,9 @@
-// The table of receipts, and how a receipt is named.
+// The table of receipts.
 import locale
 import extra/data_table { DataTable }
+import ../../share/numbering { receipt_name }
 import ../../src/receipts { ReceiptRow }
 import ../../src/state { Choice }
-
-pub fn receipt_name(number: Int) -> Text { "No. {number.zero_pad(6)}" }
 
 pub table choice_label(choice: Choice) -> Str {
   :agreed   => "Agreed"
@@ -16,7 +15,7 @@ pub fn receipt_columns() -> List<data_table.Column> {
   choices =
     Choice.all.map(it => data_table.FilterOption { value: it.name, label: choice_label(it) })
   [
-    data_table.column("number", "Receipt", cell_class: "card-top"),
+    data_table.column("number", "Receipt", cell_class: "card-top", also_shows: ["name"]),
     data_table.column("customer", "Customer", sortable: false),
     data_table.column("purpose", "Purpose", sortable: false, cell_class: "wrap"),
     data_table.column("choice", "Answer", sortable: false, options: choices),

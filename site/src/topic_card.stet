@@ -3,8 +3,8 @@ import calls
 import icons { Icon }
 import locale
 import ../../src/choices { LastAnswer, Topic }
+import ../../share/numbering { receipt_name }
 import ../../share/standing { Standing }
-import ./receipt_table { receipt_name }
 import ./terms { TermsText }
 
 pub view TopicCard(topic: Topic, on.answer) {
