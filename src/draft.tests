@@ -1,5 +1,5 @@
 import test_tabs { BrowserTab, css }
-import server/scenarios { TestClient }
+import server/scenarios { TestClient, wait }
 import ../share/growth { newsletter }
 import ./account { joined, signed_in }
 import ./main { play }
@@ -112,6 +112,19 @@ test "an editor writes a purpose, and is told what it lacks" with test_tabs {
     tab.click("Save to the draft")
     expect tab.texts(css(".terms li")) == ["Email address", "Orders", "Support"]
     expect tab.is_visible("1 month") and tab.texts(css(".purpose .badge")) == ["New"]
+  })
+}
+
+test "a recipient that's been entered is still there after a reload" with test_tabs {
+  play(() => {
+    (editor, id) = first_notice()
+    tab = editor.open_tab("/draft/purposes/{id}")
+    add_name(tab, "Who receives it", "Adverts Inc")
+    wait(3s)
+    tab.reload()
+    tab.click("Save to the draft")
+    expect editor.send(Server.draft.terms(id)).recipients
+      == ["Our shop", "Mailroom Ltd", "Adverts Inc"]
   })
 }
 
