@@ -128,6 +128,63 @@ test "a recipient that's been entered is still there after a reload" with test_t
   })
 }
 
+test "all of a purpose that's being written is kept, until it's saved or canceled" with test_tabs {
+  play(() => {
+    ((editor, id), is_new) = (first_notice(), each(false, true))
+    path: Text = if is_new { "/draft/new" } else { "/draft/purposes/{id}" }
+    var tab = editor.open_tab(path)
+    untouched = tab.screen()
+    tab.type("Title", "Surveys")
+    tab.type("What you do, and why", "We ask how we did.")
+    add_name(tab, "Data used", "Orders")
+    add_name(tab, "Who receives it", "Support")
+    tab.type("Months it's kept", "3")
+    wait(3s)
+
+    match each("reload", "link", "close", "cancel") {
+      "reload" => tab.reload()
+      "link" => {
+        tab.click("Notice")
+        tab.back()
+      }
+      "close" => {
+        tab.close()
+        tab = editor.open_tab(path)
+      }
+      else => {
+        tab.click("Cancel")
+        tab.visit(path)
+        expect tab.screen() == untouched
+        return
+      }
+    }
+
+    tab.click("Save to the draft")
+    expect editor.send(Server.draft.overview()).changes.last()?.purpose.terms == Terms {
+      title: "Surveys",
+      explanation: "We ask how we did.",
+      data_used: if is_new { ["Orders"] } else { ["Email address", "Name", "Orders"] },
+      recipients: if is_new { ["Support"] } else { ["Our shop", "Mailroom Ltd", "Support"] },
+      months: 3,
+    }
+
+    tab.click("Add a purpose")
+    expect tab.value("Title") == ""
+  })
+}
+
+test "what's being written can still be read if someone removes its purpose" with test_tabs {
+  play(() => {
+    (editor, id) = first_notice()
+    tab = invited("ed", :editor).0.open_tab("/draft/purposes/{id}")
+    add_name(tab, "Who receives it", "Adverts Inc")
+    editor.send(Server.draft.remove_purpose(seen_purpose(editor, id)))
+    wait(10s)
+    expect tab.is_visible("That purpose is no longer in the draft.")
+    expect tab.screen().contains("Adverts Inc")
+  })
+}
+
 test "an editor is warned as they type that a purpose has grown, and can undo that" with test_tabs {
   play(() => {
     tab = first_notice().0.open_tab("/draft")
