@@ -40,4 +40,5 @@ Receipts:
 - Names of data and recipients are compared ignoring case, order and spaces at their ends. Any other change to a name counts as an addition.
 - Taking a purpose out of the notice ends its agreements. If it's added again later, it's a new purpose.
 - Editors share one draft. It can't be published if it has changed since the editor reviewed it, or if it says the same as the current version.
+- A purpose that an editor is writing stays on their device until they save or cancel it, even through a sign-out. If someone removes that purpose meanwhile, their text is shown for them to copy, but not its lists of data and recipients.
 - Coverage counts every customer, and any editor who has answered something. It leaves out invitations that haven't been accepted, and disabled accounts, whose owners can't sign in to withdraw. Their agreements count again once they're enabled.

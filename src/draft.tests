@@ -173,15 +173,15 @@ test "all of a purpose that's being written is kept, until it's saved or cancele
   })
 }
 
-test "what's being written can still be read if someone removes its purpose" with test_tabs {
+test "an unsaved explanation can still be read if someone removes its purpose" with test_tabs {
   play(() => {
     (editor, id) = first_notice()
     tab = invited("ed", :editor).0.open_tab("/draft/purposes/{id}")
-    add_name(tab, "Who receives it", "Adverts Inc")
+    tab.type("What you do, and why", "We ask how we did.")
     editor.send(Server.draft.remove_purpose(seen_purpose(editor, id)))
     wait(10s)
     expect tab.is_visible("That purpose is no longer in the draft.")
-    expect tab.screen().contains("Adverts Inc")
+    expect tab.screen().contains("We ask how we did.")
   })
 }
 

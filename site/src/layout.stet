@@ -1,5 +1,6 @@
 // The frame around the screens, and the small parts that they share.
 import avatar { Avatar }
+import drafts
 import icons { Icon }
 import router
 import widgets/dialog
@@ -48,7 +49,10 @@ pub view Shell(children: view()) in Layout {
         <a class="button" href="/">"Sign in"</a>
       }
     </header>
-    <main class="flow">children()</main>
+    <main class="flow">
+      children()
+      <drafts.UnsavedDrafts/>
+    </main>
   </div>
 }
 

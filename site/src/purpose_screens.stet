@@ -1,4 +1,5 @@
 // The screens on which an editor writes one purpose.
+import drafts
 import editing { Draft }
 import router
 import text_search
@@ -25,7 +26,8 @@ view NewPurpose() at "/draft/new" in EditorShell {
     }
   >
     <TermsFields terms={edit @typed} changes={@overview.changes}/>
-    <FormButtons/>
+    <drafts.Autosave name="purpose"/>
+    <FormButtons on.click={form.reset(); router.push("/draft")}/>
   </form>
 }
 
@@ -50,7 +52,8 @@ view EditPurpose(id: Text) at "/draft/purposes/{id}" in EditorShell {
     if @published is some(before) and @typed.value() is some(after) {
       <Forecast has_grown={growth.has_grown(before, after)}/>
     }
-    <FormButtons/>
+    <drafts.Autosave name="purpose"/>
+    <FormButtons on.click={form.reset(); router.push("/draft")}/>
   </form>
 }
 
@@ -64,9 +67,10 @@ view Forecast(has_grown: Bool) {
   </p>
 }
 
-view FormButtons() {
+// The attributes are Cancel's.
+view FormButtons(...button) {
   <footer>
-    <button type="button" on.click={router.push("/draft")}>"Cancel"</button>
+    <button type="button" ...>"Cancel"</button>
     <button class="primary">"Save to the draft"</button>
   </footer>
 }
