@@ -110,6 +110,18 @@ test "there's nothing to publish in an empty draft, or once every change is undo
   })
 }
 
+test "a purpose that's removed and restored goes back to its place" {
+  play(() => {
+    (editor, id) = first_notice()
+    _ = add_titled(editor, "Surveys")
+    publish_draft(editor)
+    seen = seen_purpose(editor, id)
+    editor.send(Server.draft.remove_purpose(seen))
+    editor.send(Server.draft.restore_purpose(seen))
+    expect editor.send(Server.publishing.review()) is none
+  })
+}
+
 test "a customer can't publish, even with an editor's review" {
   play(() => {
     editor = signed_in("admin")
