@@ -122,6 +122,30 @@ test "a purpose that's removed and restored goes back to its place" {
   })
 }
 
+type Place = Int where 0 <= it <= 3
+type Presses = List<Place> where it.size <= 12
+
+// Each press removes a purpose, or restores it if it's been removed.
+test "removals that are all undone, in any order, leave nothing to publish" (presses: Presses) {
+  play(() => {
+    editor = signed_in("admin")
+    purposes = ["A", "B", "C", "D"].map(title => seen_purpose(editor, add_titled(editor, title)))
+    publish_draft(editor)
+    var removed = Set<Place>()
+    for place in presses {
+      if removed.swap_remove(place) {
+        editor.send(Server.draft.restore_purpose(purposes[place]))
+      } else {
+        editor.send(Server.draft.remove_purpose(purposes[place]))
+        _ = removed.add(place)
+      }
+    }
+
+    for place in removed { editor.send(Server.draft.restore_purpose(purposes[place])) }
+    expect editor.send(Server.publishing.review()) is none
+  })
+}
+
 test "a customer can't publish, even with an editor's review" {
   play(() => {
     editor = signed_in("admin")
