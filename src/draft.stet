@@ -56,10 +56,20 @@ export mutation remove_purpose(_: Staff, edit db: State, seen: Seen<Purpose>) {
 // Puts a purpose back as the current version has it, whether it was edited or removed.
 export mutation restore_purpose(_: Staff, edit db: State, seen: Seen<Purpose>) {
   id = seen.value.id
-  published = db.current_wording()?.terms_of(id)
+  published = db.current_wording()?.purposes else []
+  place = published.find_where(purpose => purpose.id == id)
     else fail calls.not_found("That purpose isn't in the published notice.")
-  if db.draft.terms_of(id) is some(drafted) { seen.check_unchanged(Purpose { id, terms: drafted }) }
-  put_purpose(edit db.draft, Purpose { id, terms: published })
+  drafted = db.draft.terms_of(id)
+  if drafted is some(edited) { seen.check_unchanged(Purpose { id, terms: edited }) }
+  put_purpose(edit db.draft, published[place])
+  if drafted is none { move_last_after(edit db.draft, published[..place]) }
+}
+
+// Moves the last purpose to just after all of `earlier`, or to the front if the draft has none.
+fn move_last_after(edit draft: Wording, earlier: [Purpose]) {
+  moved = draft.purposes.pop() else panic("a purpose has just been added")
+  previous = draft.purposes.find_last_where(purpose => earlier.any(it => it.id == purpose.id))
+  draft.purposes.insert(previous.map(position => position + 1) else 0, moved)
 }
 
 // Moves a purpose in front of another, or to the end if `next_id` is none.

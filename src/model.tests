@@ -211,7 +211,7 @@ fn Model.change_draft(edit self, subject: Subject, change: DraftChange, explanat
       shown = (drafted else part).purpose
       if shown.id == part.purpose.id {
         @editor.send(Server.draft.restore_purpose(Seen.of(shown)))
-        @put(part)
+        if drafted is none { @put_back(part) } else { @put(part) }
       } else {
         expect @editor.send(Server.draft.restore_purpose(Seen.of(part.purpose))) fails e
           and e.message.contains("already has that title")
@@ -236,6 +236,15 @@ fn Model.put(edit self, take part: Part) {
   } else {
     @drafted.push(part)
   }
+}
+
+// It passes each purpose, from the end, until it meets one that it was published after.
+fn Model.put_back(edit self, take part: Part) {
+  order = @published.map(it => copy it.purpose.id)
+  place = order.find(part.purpose.id) else never
+  var at = @drafted.size
+  while at > 0 and not order[..place].has(@drafted[at - 1].purpose.id) { at -= 1 }
+  @drafted.insert(at, part)
 }
 
 fn Model.publish(edit self) {
