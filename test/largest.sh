@@ -1,6 +1,7 @@
 #!/bin/sh
 # Publishes 50 versions of the largest notice through the built server, and checks that agreements
-# to the first are still counted. It prints how long the slowest call of each kind took.
+# to the first are still counted. Each version changes the case of every name, which is the most work
+# to compare. It prints how long the slowest call of each kind took.
 exec python3 - <<'PYTHON'
 import http.client, json, os, subprocess, tempfile, time, uuid
 
@@ -33,7 +34,7 @@ def sign_in():
 
 
 def largest_terms(index, months):
-    names = [f"{number}".rjust(100, "É") for number in range(30)]
+    names = [f"{number}".rjust(100, "Éé"[months % 2]) for number in range(30)]
     title = f"{index}".rjust(100, "é")
     return dict(title=title, explanation="é" * 2000, data_used=names, recipients=names, months=months)
 
@@ -50,8 +51,9 @@ def check():
         call("choices/answer", seen=topic["question"], agrees=True)
 
     for months in range(1200, 1151, -1):
-        change = {"was": largest_terms(0, months), "now": largest_terms(0, months - 1)}
-        call("draft/update_purpose", id=ids[0], change=change)
+        for index, id in enumerate(ids):
+            change = {"was": largest_terms(index, months), "now": largest_terms(index, months - 1)}
+            call("draft/update_purpose", id=id, change=change)
         publish()
 
     mine = call("choices/mine")
