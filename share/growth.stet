@@ -32,6 +32,14 @@ pub fn has_grown(before: Terms, after: Terms) -> Bool {
   claim result == not is_within(after, before)
 
   after.months > before.months
-    or after.data_used.any(name => not is_listed(name, before.data_used))
-    or after.recipients.any(name => not is_listed(name, before.recipients))
+    or adds_a_name(before.data_used, after.data_used)
+    or adds_a_name(before.recipients, after.recipients)
+}
+
+// A request may ask this of every version, so it works out each key just once.
+fn adds_a_name(before: [Text], after: [Text]) -> Bool {
+  if after.all(name => before.has(name)) { return false }
+
+  keys = before.map(name => unicode.name_key(name))
+  after.any(name => not keys.has(unicode.name_key(name)))
 }

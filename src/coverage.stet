@@ -65,9 +65,9 @@ fn summarize(db: State, editor: User, accounts: [Member]) -> Summary? {
     invariant tallies.size == done
     invariant every i in 0..done { is_tally_for(db, tallies[i], accounts, wording.purposes[i]) }
 
-    rows = customer_rows(db, editor, accounts, purpose.id)
+    (rows, grown_in) = customer_rows(db, editor, accounts, purpose.id)
     proof rows_give_headcounts(db, rows, accounts, purpose.id)
-    tallies.push(tally(db, purpose, rows))
+    tallies.push(tally(purpose, grown_in, rows))
     for row in rows {
       if row.standing.needs_answer() { _ = waiting.add(row.email) }
     }
@@ -99,9 +99,9 @@ fn roster_of(db: State, editor: User, accounts: [Member], id: Str, query: Query)
 
   terms = db.terms_in(db.current_number(), id)
     else fail calls.not_found("That purpose isn't in the current notice.")
-  rows = customer_rows(db, editor, accounts, id)
+  (rows, grown_in) = customer_rows(db, editor, accounts, id)
   proof rows_give_headcounts(db, rows, accounts, id)
-  Roster { tally: tally(db, Purpose { id, terms }, rows), page: page_of(rows, query) }
+  Roster { tally: tally(Purpose { id, terms }, grown_in, rows), page: page_of(rows, query) }
 }
 
 // Someone whose account is disabled can't sign in to withdraw, so their agreements aren't relied
@@ -113,18 +113,19 @@ fn is_counted(db: State, member: Member) -> Bool {
   member.role < Role.editor.rank() or db.receipts.count_by(it => it.customer, member.id) > 0
 }
 
+// Also gives the purpose's `last_grown_in`, which may have to read every version.
 pub fn customer_rows(
   db: State,
   editor: User,
   accounts: [Member],
   purpose_id: Str,
-) -> List<CustomerRow> {
+) -> (List<CustomerRow>, Int) {
   // Anyone else would find no answers but their own.
   require access.is_editor(editor)
-  claim lists_everyone(db, result, accounts, purpose_id)
+  claim lists_everyone(db, result.0, accounts, purpose_id)
 
   grown_in = consent.last_grown_in(db, purpose_id)
-  accounts.filter(member => is_counted(db, member)).map(member => {
+  rows = accounts.filter(member => is_counted(db, member)).map(member => {
     latest = access.latest_entry(db, editor, member.id, purpose_id)
     CustomerRow {
       name: account.name_of(db, member.id),
@@ -134,12 +135,14 @@ pub fn customer_rows(
       answered_at: latest?.receipt.answered_at,
     }
   })
+
+  (rows, grown_in)
 }
 
-fn tally(db: State, purpose: Purpose, rows: [CustomerRow]) -> Tally {
+fn tally(purpose: Purpose, grown_in: Int, rows: [CustomerRow]) -> Tally {
   Tally {
     purpose,
-    grown_in: consent.last_grown_in(db, purpose.id),
+    grown_in,
     covered: rows.count(row => row.standing is :covered),
     total: rows.size,
     shares: Standing.all.map(standing => Share {

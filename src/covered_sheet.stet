@@ -43,7 +43,8 @@ fn covered_lines(db: State, editor: User, accounts: [Member], id: Str) -> List<L
 
   version = db.current_number()
   terms = error.found(db.terms_in(version, id))
-  coverage.customer_rows(db, editor, accounts, id).filter_map(row => {
+  (rows, _) = coverage.customer_rows(db, editor, accounts, id)
+  rows.filter_map(row => {
     if row.standing is not :covered { return none }
     line: List<Text> = [
       row.name,
