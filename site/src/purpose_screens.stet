@@ -27,7 +27,12 @@ view NewPurpose() at "/draft/new" in EditorShell {
   >
     <TermsFields terms={edit @typed} changes={@overview.changes}/>
     <drafts.Autosave name="purpose"/>
-    <FormButtons on.click={form.reset(); router.push("/draft")}/>
+    <FormButtons
+      on.click={
+        form.reset()
+        router.push("/draft")
+      }
+    />
   </form>
 }
 
@@ -53,7 +58,12 @@ view EditPurpose(id: Text) at "/draft/purposes/{id}" in EditorShell {
       <Forecast has_grown={growth.has_grown(before, after)}/>
     }
     <drafts.Autosave name="purpose"/>
-    <FormButtons on.click={form.reset(); router.push("/draft")}/>
+    <FormButtons
+      on.click={
+        form.reset()
+        router.push("/draft")
+      }
+    />
   </form>
 }
 

@@ -37,6 +37,7 @@ table past_tense(standing: Standing) -> Str {
 
 view LastAnswerText(last: LastAnswer, topic: Topic) {
   "You {past_tense(topic.standing)} on {locale.moment_date(last.answered_at)}"
+
   // A purpose that has grown has marks on its data, recipients and keeping time instead.
   if last.is_reworded or (last.terms != topic.terms and topic.standing is not :outgrown) {
     ", when it was worded differently"
