@@ -33,14 +33,14 @@ Answering (src/choices.stet):
 Who is covered (src/consent.stet, and each reply's own file):
 - A customer is covered exactly when their latest saved answer is a yes, and no version since has added data, a recipient or keeping time to that purpose, or left it out. A no is never asked again.
 - However many versions pass, a yes never covers data, a recipient or a keeping time beyond what its receipt has.
-- The questions that a customer is sent, the editors' counts and list for each purpose, the spreadsheet's lines and what a receipt says became of its answer all agree with that. None leaves out a purpose or a customer that it should have, and coverage has no disabled or invited account. Nor does a receipt say that a disabled account's yes stands.
+- The questions that a customer is sent, the editors' counts and list for each purpose, the spreadsheet's lines and what a receipt says became of its answer all agree with that. None leaves out a purpose or a customer that it should have, the spreadsheet has as many lines as there are customers covered, and coverage has no disabled or invited account. Nor does a receipt say that a disabled account's yes stands.
 
 Receipts (src/receipts.stet, src/access.stet):
 - A receipt is sent with its saved answer, version and time, its customer's name and address, and the wording of the version that was answered. Those are the terms that its question was sent with.
 - Its customer and the editors can open it, and nobody else. A customer's list has all of their receipts and no others.
 
 Publishing (src/publishing.stet, share/changes.stet):
-- A review is sent with the whole draft, and says truly which purposes are new, grown, unchanged or removed.
+- A review is sent with the whole draft, and says truly which purposes are new, grown, narrowed, reworded, unchanged or removed.
 - Publishing succeeds exactly when there's something to publish, and neither the draft nor the current version differs from the review's. This assumes that no two drafts have the same SHA-256.
 
 Secrets (src/privacy.stet):

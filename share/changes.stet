@@ -12,6 +12,8 @@ pub fn kind_of_change(before: Terms?, after: Terms) -> ChangeKind {
   claim (result == :added) == (before is none) and result != :removed
   claim (result == :unchanged) == (before == after)
   claim (result == :grown) == (before is some(was) and not is_within(after, was))
+  claim (result == :narrowed)
+    == (before is some(was) and is_within(after, was) and not is_within(was, after))
 
   earlier = before else return :added
   if has_grown(earlier, after) { return :grown }
@@ -32,7 +34,11 @@ pub fn between(before: read Wording?, after: Wording) -> List<Change> {
   }
 
   claim every i in kept..result.size {
-    result[i].kind == :removed and after.terms_of(result[i].purpose.id) is none
+    result[i].kind == :removed
+      and after.terms_of(result[i].purpose.id) is none
+      and result[i].before == result[i].purpose.terms
+      and before is some(was)
+      and was.purposes.has(result[i].purpose)
   }
 
   claim if before is some(was) {

@@ -10,6 +10,9 @@ pub data Entry { number: Int, customer_id: Text, receipt: Receipt }
 
 pub fn is_editor(user: User) -> Bool { user.role >= Role.editor.rank() }
 
+// The code and its claims both go by these ranks. Whoever joins is given rank 0.
+claim Role.customer.rank() == 0 and 0 < Role.editor.rank() < Role.admin.rank()
+
 // Returns none if there's no such receipt, or `user` may not read it.
 pub fn find_entry(db: State, user: User, number: Int) -> Entry? {
   claim (result is not none)

@@ -211,7 +211,7 @@ pub spec fn has_standing(db: State, member: Member, purpose_id: Str, standing: S
   }
 }
 
-spec fn headcount(db: State, accounts: [Member], purpose_id: Str, standing: Standing) -> Int {
+pub spec fn headcount(db: State, accounts: [Member], purpose_id: Str, standing: Standing) -> Int {
   customers_among(db, accounts).count(member => has_standing(db, member, purpose_id, standing))
 }
 
@@ -227,7 +227,12 @@ spec fn is_tally_for(db: State, sent: Tally, accounts: [Member], purpose: Purpos
     }
 }
 
-proof fn rows_give_headcounts(db: State, rows: [CustomerRow], accounts: [Member], purpose_id: Str) {
+pub proof fn rows_give_headcounts(
+  db: State,
+  rows: [CustomerRow],
+  accounts: [Member],
+  purpose_id: Str,
+) {
   require lists_everyone(db, rows, accounts, purpose_id)
   claim every standing: Standing {
     rows.count(row => row.standing == standing) == headcount(db, accounts, purpose_id, standing)

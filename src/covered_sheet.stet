@@ -41,9 +41,15 @@ fn covered_lines(db: State, editor: User, accounts: [Member], id: Str) -> List<L
     }
   }
 
+  // Nobody has two lines.
+  claim if succeeds {
+    result.size == coverage.headcount(db, accounts, id, :covered)
+  }
+
   version = db.current_number()
   terms = error.found(db.terms_in(version, id))
   (rows, _) = coverage.customer_rows(db, editor, accounts, id)
+  proof coverage.rows_give_headcounts(db, rows, accounts, id)
   rows.filter_map(row => {
     if row.standing is not :covered { return none }
     line: List<Text> = [
