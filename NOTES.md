@@ -1,10 +1,13 @@
 # Notes
 
 ## Open questions
-1. **Does an agreement come back if a purpose grows and then shrinks again?** For now, no. Each version is compared with the one just before it, and one growth ends the agreement for good. So a purpose that shrinks and then grows back is asked again too. A customer may have relied on either version in between.
+1. **Does an agreement come back if a purpose grows and then shrinks again?** For now, no. Each version is compared with the one just before it, and one growth ends the agreement for good. So a purpose that shrinks and then grows back is asked again too. A customer may have relied on either version in between. The cost is that after 12, 24 and then 12 months, they're told that it has grown, with the terms that they agreed to and nothing marked. The alternative is to compare the current version with their receipt alone.
 2. **Should new words alone ask customers again?** For now, no, since the brief names only data, recipients and keeping time. An editor could therefore reword a purpose into a different one and keep its agreements. The page tells editors to add a new purpose instead, and tells customers when the wording differs from their receipt.
 3. **Is a withdrawal from a replaced notice refused too?** For now, yes, as the brief says of any answer. The customer is told that nothing was recorded, and can withdraw from the new notice at once.
-4. **May receipt numbers show how many answers others have given?** For now, yes. There is one series for the whole ledger, so a number names just one receipt.
+4. **May receipt numbers show how many answers others have given?** For now, yes. There is one series for the whole ledger, so a number names just one receipt. A customer who answers twice can therefore tell how many answers came in between.
+5. **Should disabling or demoting someone end the invitations that they sent?** For now, no. So a disabled admin can still accept an admin's invitation that they sent to another address of their own, for up to a week, unless it's canceled under People. Ending those would mean saving who sent each one.
+6. **May someone who has been invited create their own account instead?** For now, no, even once the invitation has expired. They're told to ask for another, and can't answer anything until an editor sends one or cancels the first. The alternative is to remove invitations as they expire.
+7. **Is a limit for each account enough, and is 100 answers the right one?** The brief sets none. Someone with many addresses could still fill the server's memory, with some 4,000 receipts an account in each version of the largest notice, and then no withdrawal could be saved. The alternatives are to keep receipts on disk, or to limit joining further.
 
 ## Rules that must always hold
 Who may see and do what:
@@ -39,6 +42,8 @@ Receipts:
 - The months say how long data is kept. An agreement doesn't run out by itself.
 - Names of data and recipients are compared ignoring case, order and spaces at their ends. Any other change to a name counts as an addition.
 - Taking a purpose out of the notice ends its agreements. If it's added again later, it's a new purpose.
+- Restoring a removed purpose puts it back after those that it was published after.
 - Editors share one draft. It can't be published if it has changed since the editor reviewed it, or if it says the same as the current version.
 - A purpose that an editor is writing stays on their device until they save or cancel it, even through a sign-out. If someone removes that purpose meanwhile, their text is shown for them to copy, but not its lists of data and recipients.
+- In the ledger, a search for 4 finds that receipt, and also those of anyone with a 4 in their name or address.
 - Coverage counts every customer, and any editor who has answered something. It leaves out invitations that haven't been accepted, and disabled accounts, whose owners can't sign in to withdraw. Their agreements count again once they're enabled.

@@ -12,7 +12,7 @@ NOTES.md has the rules and the open questions.
 
     ADMIN_EMAIL=you@example.com ADMIN_PASSWORD=choose-one stet run --watch
 
-Open http://127.0.0.1:8081, sign in as that admin, and write the first version under Draft, which offers an example. Customers create their own accounts with a mailed code, and `stet run` prints that mail. An admin invites editors under People, and can demote or disable any other admin. The server also starts with no settings, but then has nobody to publish a notice.
+Open http://127.0.0.1:8081, sign in as that admin, and write the first version under Draft, which offers an example. Customers create their own accounts with a mailed code, and `stet run` prints that mail. An admin invites editors under People, and can demote or disable any other admin. Cancel that person's open invitations too, since those still work. The server also starts with no settings, but then has nobody to publish a notice.
 
 `stet test` runs the tests, and `stet prove` the proofs. The tests and `--watch` need Node 22.15 or later.
 
@@ -57,14 +57,14 @@ Secrets (src/privacy.stet):
 
 ## What's only tested
 - Fetching the accounts, searching, sorting and paging, writing the CSV, which receipts the ledger lists, and the figures "With open questions" and "Agreements count from".
-- What each edit does to the draft, and that the public notice shows the version that was asked for.
+- What each edit does to the draft, whether a customer is told that the words have changed, and that the public notice shows the version that was asked for.
 - That only editors can read the draft, the coverage, the ledger and the list of people, and that no other reply gives away the draft, an answer or an address.
 - Two people acting at once, lost replies, crashes and restarts.
 - Everything on the page, including that it sends the yes or no that was pressed, and the number of the version that it shows.
 
 src/model.tests plays generated histories through the whole server and a plain model. They write, respell, move, remove and restore three purposes, answer from old screens, disable accounts and restart.
 
-test/largest.sh runs 50 versions of the largest notice. Nothing tests more than 120 customers, and coverage is counted afresh on each request.
+test/largest.sh runs 50 versions of the largest notice, each with every name respelled. Growth and coverage are worked out afresh on each request, so there a customer's questions take about 3 s. No test has more than 120 customers. Measured by hand with 10 purposes, coverage takes 0.25 s for 10,000 and 2.5 s for 100,000.
 
 ## The code
 src/ is the server, site/ is the page, and share/ is what both use. Start with share/wording.stet, src/state.stet and src/consent.stet.
