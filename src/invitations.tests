@@ -24,6 +24,19 @@ pub fn accept(link: Str) -> Bool {
   true
 }
 
+// Creates an account with a mailed code. Returns false if its address isn't free.
+pub fn join_as(name: Str, typed_name: Str) -> Bool {
+  (email, since) = ("{name}@example.com", checkpoint())
+  anonymous().send(Server.account.join(typed_name, email, "a-password", none))
+  code = mailed_code(name, since)
+  anonymous().send(Server.account.join(typed_name, email, "a-password", code)) catch e {
+    expect e.code == "invited" or e.code == "taken"
+    return false
+  }
+
+  true
+}
+
 fn listed(staff: TestClient) -> List<Text> {
   staff.send(Server.people.list()).map(person => "{person.name}: {person.role.name}")
 }
