@@ -5,7 +5,6 @@
 2. **Should new words alone ask customers again?** For now, no, since the brief names only data, recipients and keeping time. An editor could therefore reword a purpose into a different one and keep its agreements. The page tells editors to add a new purpose instead, and tells customers when the wording differs from their receipt.
 3. **Is a withdrawal from a replaced notice refused too?** For now, yes, as the brief says of any answer. The customer is told that nothing was recorded, and can withdraw from the new notice at once.
 4. **May receipt numbers show how many answers others have given?** For now, yes. There is one series for the whole ledger, so a number names just one receipt. A customer who answers twice can therefore tell how many answers came in between.
-5. **Should disabling or demoting someone end the invitations that they sent?** For now, no. So a disabled admin can still accept an admin's invitation that they sent to another address of their own, for up to a week, unless it's canceled under People. Ending those would mean saving who sent each one.
 6. **May someone who has been invited create their own account instead?** For now, no, even once the invitation has expired. They're told to ask for another, and can't answer anything until an editor sends one or cancels the first. The alternative is to remove invitations as they expire.
 7. **Is a limit for each account enough, and is 100 answers the right one?** The brief sets none. Someone with many addresses could still fill the server's memory, with some 4,000 receipts an account in each version of the largest notice, and then no withdrawal could be saved. The alternatives are to keep receipts on disk, or to limit joining further.
 
@@ -15,6 +14,10 @@ Who may see and do what:
 - A customer answers only for themselves, and sees only their own answers and receipts.
 - Only editors see or change the draft, publish it, see who is covered and read other people's receipts. They can't answer for anyone else.
 - An admin is an editor who also gives out roles.
+
+Invitations:
+- Nobody becomes an editor or an admin by an invitation that rests on someone who has since been disabled or demoted. It rests on the admin who last sent it or last set its role.
+- Ending an invitation never removes an accepted account, or changes a receipt or who is covered.
 
 The notice:
 - A published version is never changed or removed.
@@ -47,3 +50,5 @@ Receipts:
 - A purpose that an editor is writing stays on their device until they save or cancel it, even through a sign-out. If someone removes that purpose meanwhile, their text is shown for them to copy, but not its lists of data and recipients.
 - In the ledger, a search for 4 finds that receipt, and also those of anyone with a 4 in their name or address.
 - Coverage counts every customer, and any editor who has answered something. It leaves out invitations that haven't been accepted, and disabled accounts, whose owners can't sign in to withdraw. Their agreements count again once they're enabled.
+- Disabling or demoting an admin cancels, in the same step and for good, the open invitations as an editor or an admin that rest on them, even disabled ones. Invitations as a customer stay.
+- An editor's or admin's invitation with no known sender is canceled when any admin is disabled or demoted. Someone who has only been invited as an admin isn't one yet.

@@ -12,7 +12,7 @@ NOTES.md has the rules and the open questions.
 
     ADMIN_EMAIL=you@example.com ADMIN_PASSWORD=choose-one stet run --watch
 
-Open http://127.0.0.1:8081, sign in as that admin, and write the first version under Draft, which offers an example. Customers create their own accounts with a mailed code, and `stet run` prints that mail. An admin invites editors under People, and can demote or disable any other admin. Cancel that person's open invitations too, since those still work. The server also starts with no settings, but then has nobody to publish a notice.
+Open http://127.0.0.1:8081, sign in as that admin, and write the first version under Draft, which offers an example. Customers create their own accounts with a mailed code, and `stet run` prints that mail. An admin invites editors under People, and can demote or disable any other admin. That cancels the open invitations as an editor or an admin that this person last sent or gave a role. The server also starts with no settings, but then has nobody to publish a notice.
 
 `stet test` runs the tests, and `stet prove` the proofs. The tests and `--watch` need Node 22.15 or later.
 

@@ -1,9 +1,17 @@
+import tasks
+import test_tabs { css }
+import server/members
+import server/password_reset
+import server/rules
+import server/saved_state
 import server/scenarios { TestClient, anonymous, checkpoint, kill, start }
+import server/store
 import ./account { joined, mailed_code, signed_in }
-import ./main { play }
+import ./main { play, play_with }
 import ./people { id_of, invited }
 import ./reset
 import ./roles { Role }
+import ./state
 
 with scenarios
 
@@ -80,5 +88,122 @@ test "an invitation that's sent again rests on its new sender" {
     second = send_invitation(first, "di", role)
     first.send(Server.people.set_disabled(bea_id, true))
     expect accept(second) and listed(signed_in("di")).last() == "di: {role.name}"
+  })
+}
+
+test "People tells admins the rule, and drops an invitation as its admin is demoted"
+    with test_tabs {
+  play(() => {
+    ((bea, _), tab) = (invited("bea", :admin), signed_in("admin").open_tab("/account"))
+    _ = send_invitation(bea, "cy", :admin)
+    tab.click("People")
+    expect tab.has_text(css(".alert"), "is canceled for good") and tab.is_visible("cy@example.com")
+    tab.click("Change bea@example.com")
+    tab.click("Make editor")
+    expect not tab.is_visible("cy@example.com")
+    expect bea.open_tab("/people").count(css(".alert")) == 0
+  })
+}
+
+test "no invitation is left open by an admin who sends it as they're removed" {
+  play(() => {
+    (first, (bea, bea_id)) = (signed_in("admin"), invited("bea", :admin))
+    calls = [
+      bea.new_call(Server.people.invite("cy", "cy@example.com", :admin)),
+      first.new_call(
+        each(Server.people.set_disabled(bea_id, true), Server.people.set_role(bea_id, :editor))
+      ),
+    ]
+
+    simulate(only: [], () => {
+      expect tasks.map_index(2, i => calls[i].send())[1].status() == 200
+      expect listed(first).size == 2
+    })
+  })
+}
+
+test "a link that races its admin's removal either gives a lasting account or fails" {
+  play(() => {
+    (first, (bea, bea_id)) = (signed_in("admin"), invited("bea", :admin))
+    link = send_invitation(bea, "cy", :editor)
+    calls = [
+      anonymous().new_call(Server.reset.set_password(link, "a-password")),
+      first.new_call(Server.people.set_disabled(bea_id, true)),
+    ]
+
+    simulate(only: [], () => {
+      [accepting, disabling] = tasks.map_index(2, i => calls[i].send()) else never
+      is_accepted = accepting.status() == 200
+      expect disabling.status() == 200 and (is_accepted or accepting.contains("bad-link"))
+      expect listed(first).has("cy: editor") == is_accepted
+    })
+  })
+}
+
+test "a demotion and its cancellations are saved together, even if the server crashes" {
+  play(() => {
+    (first, (bea, bea_id)) = (signed_in("admin"), invited("bea", :admin))
+    _ = send_invitation(bea, "cy", :admin)
+    _ = simulate(() => first.post_call(Server.people.set_role(bea_id, :editor)))
+    expect listed(first).has("cy: admin") == listed(first).has("bea: admin")
+  })
+}
+
+// ## Invitations from before their senders were saved
+
+type EarlierState { names: store.Table<Text, state.UserName> = store.Table() }
+
+EarlierState is store.Tables
+
+EarlierState is saved_state.Stored {
+  keeps_members = true
+  keeps_jobs = true
+  fn rules(_before: EarlierState, _after: EarlierState, edit _tx: saved_state.Tx) {}
+}
+
+const earlier_database = saved_state.Database<EarlierState>.new()
+
+// Invites Di as an editor and Eve as a customer.
+fn save_earlier_invitations() {
+  with saved_state.Store = earlier_database.open(state.store_options) {
+    earlier_database.change(rules.no_caller(), (db, tx) => {
+      for (name, role) in [("di", Role.editor), ("eve", Role.customer)] {
+        by_app = members.allowed_by_app()
+        member = password_reset.invite(edit tx, "{name}@example.com", by_app, earlier_database)
+        members.set_role(edit tx, member.id, role.rank(), by_app, earlier_database)
+        db.names.insert(member.id, name)
+      }
+    })
+  }
+}
+
+fn start_on_earlier_data() -> u8 {
+  save_earlier_invitations() catch _ { return 1 }
+  main.main()
+}
+
+test "an editor's invitation with no known sender goes when any admin does, and no sooner" {
+  play_with(start_on_earlier_data, () => {
+    (first, (_, bea_id), (_, flo_id)) =
+      (signed_in("admin"), invited("bea", :admin), invited("flo", :editor))
+    _ = send_invitation(first, "cy", :admin)
+    for id in [flo_id, id_of(first, "cy")] {
+      first.send(Server.people.set_disabled(id, true))
+      first.send(Server.people.set_role(id, :customer))
+    }
+
+    first.send(Server.people.set_role(bea_id, :admin))
+    first.send(Server.people.set_disabled(bea_id, false))
+    expect listed(first).has("di: editor") and listed(first).has("eve: customer")
+
+    is_taken_over = each(false, true)
+    if is_taken_over {
+      first.send(Server.people.set_role(id_of(first, "di"), :editor))
+    }
+
+    first.send(
+      each(Server.people.set_disabled(bea_id, true), Server.people.set_role(bea_id, :editor))
+    )
+    expect listed(first).has("di: editor") == is_taken_over and listed(first).has("eve: customer")
   })
 }

@@ -11,6 +11,9 @@ import ./roles { Role }
 pub type UserName = Text
   where not it.is_blank() and it.char_count() <= 100, "Enter a name of up to 100 characters."
 
+// `backer_id` is whoever last sent it or set its role.
+pub data OpenInvitation { backer_id: Text }
+
 // `summary` is the editor's own account of what changed.
 pub data Version { wording: Wording, summary: Explanation, published_at: Moment, editor_id: Text }
 
@@ -52,6 +55,9 @@ pub type State {
 
   // By number. Each row's owner is the customer who answered.
   pub receipts: store.Table<Int, Private<Receipt>, store.InMemory, ReceiptIndexes> = store.Table(),
+
+  // By user id. An invitation that's older than this table has no row until it's changed.
+  pub invitations: store.Table<Text, OpenInvitation> = store.Table(),
 }
 
 pub State is store.Tables
@@ -142,11 +148,28 @@ pub State is saved_state.Stored {
   // nothing is saved. To add a rule, copy one of these, and test it in state.tests.
   fn rules(before: State, after: State, edit tx: saved_state.Tx) {
     // A new table won't compile until it's listed here. Give it a rule, or write `name: _`.
-    State { names, versions, draft, receipts } = after
+    State { names, versions, draft, receipts, invitations } = after
     is_editor = tx.role >= Role.editor.rank()
 
     only_own_name = names.all_changes(before.names, (member_id, _, _) => member_id == tx.user_id)
     tx.guard_rule("only editors can set someone else's name", only_own_name or is_editor)
+
+    has_backers = tx.members.new_roles().all(given => {
+      tx.members.get(given.id)?.invited != true
+        or invitations.get(given.id)?.backer_id == tx.user_id
+    })
+
+    tx.guard_rule("an invitation rests on whoever last set its role", has_backers)
+
+    backers_serve = invitations.all_changes(before.invitations, (id, old_row, _) => {
+      (some(invitation), some(member)) = (old_row, tx.members.get(id)) else return true
+      if member.invited or member.role < Role.editor.rank() { return true }
+      tx.members.get(invitation.backer_id) is some(backer)
+        and backer.role >= Role.admin.rank()
+        and not backer.disabled
+    })
+
+    tx.guard_rule("nobody accepts a role from an admin who has left", backers_serve)
 
     kept_draft = tx.keeps_rule("only editors change the draft", is_editor or draft == before.draft)
     proved require kept_draft
@@ -218,7 +241,7 @@ pub State is saved_state.Stored {
 
   // This also runs on all the rows when a new release starts, as after restoring a backup.
   fn invariants(before: State, after: State, edit checks: saved_state.Checks) {
-    State { names: _, versions, draft, receipts } = after
+    State { names: _, versions, draft, receipts, invitations: _ } = after
 
     draft_ids_differ = draft.has_distinct_ids()
     checks.guard_rule("the draft's purposes have different ids", draft_ids_differ)

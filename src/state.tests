@@ -1,6 +1,7 @@
 // These tests break each rule in `State.rules` on purpose. The mutations never do, so nothing else
 // would notice if a rule were weakened or removed. The same works for a rule that you add.
 
+import server/scenarios
 import ../share/growth { newsletter }
 import ../share/wording { Opening, Purpose }
 
@@ -50,6 +51,45 @@ test "only editors can set someone else's name" {
   expect is_allowed("ann", current => current.names.put("ann", "Ann"))
   expect not is_allowed("bo", current => current.names.put("ann", "Ann"))
   expect is_allowed("bo", Role.editor.rank(), current => current.names.put("ann", "Ann"))
+}
+
+fn add_member(
+  edit tx: saved_state.Tx,
+  name: Str,
+  role: Role,
+  password: members.PasswordHash,
+) -> Text {
+  member = members.add_account(edit tx, name, password, database)
+  members.set_role(edit tx, member.id, role.rank(), members.allowed_by_app(), database)
+  member.id
+}
+
+test "an invitation rests on whoever last set its role" {
+  var after = State {}, tx = saved_state.fake_tx("bea", Moment.epoch(), Role.admin.rank())
+  (id, backer_id) =
+    (add_member(edit tx, "cy", :admin, members.no_password()), each("bea", "al", ""))
+  if backer_id != "" { after.invitations.put(id, OpenInvitation { backer_id }) }
+  saved_state.run_rules(State {}, after, edit tx)
+  expect (tx.broken_rule is none) == (backer_id == "bea")
+}
+
+test "nobody accepts a role from an admin who has left" with scenarios {
+  (offered, backers_role, is_disabled) =
+    (Role.all[each(0..3)], Role.all[each(0..3)], each(false, true))
+  var before = State {}, tx = saved_state.fake_tx("", Moment.epoch())
+  password = with saved_state.Store = database.open(store_options) {
+    members.hash_password("a-password", database)
+  }
+
+  backer_id = add_member(edit tx, "bea", backers_role, password)
+  if is_disabled {
+    members.disable(edit tx, backer_id, members.allowed_by_app(), database)
+  }
+
+  before.invitations.put(add_member(edit tx, "cy", offered, password), OpenInvitation { backer_id })
+  saved_state.run_rules(before, State {}, edit tx)
+  expect (tx.broken_rule is none)
+    == (offered is :customer or (backers_role is :admin and not is_disabled))
 }
 
 test "a published version is never changed or removed, even by an admin" {

@@ -29,6 +29,11 @@ view PeopleScreen() at "/people" in Shell {
     </hgroup>
     <button class="primary" on.click={@is_inviting = true}>"Invite someone"</button>
   </header>
+  if @is_admin {
+    <p class="alert">
+      "An open invitation as an editor or an admin is canceled for good if the admin who last sent it or set its role is disabled or demoted."
+    </p>
+  }
   <DataTable table={@table} label="People">
     view cell(person, field) {
       if field == "actions" {
