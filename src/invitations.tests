@@ -4,11 +4,13 @@ import server/members
 import server/password_reset
 import server/rules
 import server/saved_state
-import server/scenarios { TestClient, anonymous, checkpoint, kill, start }
+import server/scenarios { TestClient, anonymous, checkpoint, day, kill, start, wait }
 import server/store
 import ./account { joined, mailed_code, signed_in }
+import ./coverage
 import ./main { play, play_with }
 import ./people { id_of, invited }
+import ./publishing { first_notice }
 import ./reset
 import ./roles { Role }
 import ./state
@@ -146,6 +148,33 @@ test "a demotion and its cancellations are saved together, even if the server cr
     _ = send_invitation(bea, "cy", :admin)
     _ = simulate(() => first.post_call(Server.people.set_role(bea_id, :editor)))
     expect listed(first).has("cy: admin") == listed(first).has("bea: admin")
+  })
+}
+
+// ## Expiry
+
+test "once an invitation has expired, its addressee joins as a customer under their own name" {
+  play(() => {
+    (first, _) = first_notice()
+    di = send_invitation(first, "di", :editor)
+    expect accept(send_invitation(first, "flo", :editor))
+    wait(day * 6)
+    expect not join_as("di", "Diana")
+    wait(day + 2h)
+    expect join_as("di", "Diana") and not accept(di)
+    expect listed(signed_in("flo")) == ["Admin: admin", "flo: editor", "Diana: customer"]
+    expect first.send(Server.coverage.summary())?.customer_count == 1
+  })
+}
+
+test "sending an invitation again starts its week afresh" {
+  play(() => {
+    first = signed_in("admin")
+    _ = send_invitation(first, "eve", :customer)
+    wait(day * 5)
+    second = send_invitation(first, "eve", :customer)
+    wait(day * 4)
+    expect not join_as("eve", "Eve") and accept(second)
   })
 }
 
