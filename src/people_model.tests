@@ -1,7 +1,7 @@
 // Plays generated histories of invitations and roles through the real server. After each step,
 // People has to list just what a plain model does, and a link has to work just when the model says.
 import random
-import server/scenarios { kill, start, wait }
+import server/scenarios { day, kill, start, wait }
 import ./account { signed_in }
 import ./invitations { accept, join_as, send_invitation }
 import ./main { play }
@@ -16,10 +16,10 @@ type Who = Int where 0 <= it <= 4
 
 type StaffStep = invite(Role) | set_role(Role) | set_disabled(Bool) | cancel
 
-type Step = staff(actor: Who, Who, StaffStep) | use_link(Who) | join(Who) | restart
+type Step = staff(actor: Who, Who, StaffStep) | use_link(Who) | join(Who) | restart | pass_time
 
 // `backer` last sent it or set its role. Disabling an invitation ends its link for good.
-data Offer { backer: Who, has_link: Bool = true }
+data Offer { backer: Who, has_link: Bool = true, age: Duration = 0s }
 
 // `offer` is none once they've accepted.
 data Seat { name: Text, role: Role, is_disabled: Bool = false, offer: Offer? = none }
@@ -45,6 +45,7 @@ fn Model.take_step(edit self, step: Step) {
       kill()
       start([])
     }
+    :pass_time => @pass_time()
   }
 
   // Whatever the step was, only a serving admin's word keeps the offer of a role open.
@@ -53,6 +54,23 @@ fn Model.take_step(edit self, step: Step) {
     offer = seat.offer else return true
     seat.role is :customer or admins.has(offer.backer)
   })
+
+  // Nobody is kept out by an invitation that's over a week old, unless it's disabled.
+  @seats.retain((_, seat) => {
+    offer = seat.offer else return true
+    offer.age < day * 7 or seat.is_disabled
+  })
+
+  wait(5s)  // for what the server does in the background
+}
+
+// Two of these make a week and an hour.
+fn Model.pass_time(edit self) {
+  span = (day * 7 + 1h) / 2
+  wait(span, jumps: 2)
+  for _, edit seat in @seats {
+    if edit seat.offer is some(offer) { offer.age += span }
+  }
 }
 
 // This skips what the actor isn't allowed to do, which people.tests covers.
@@ -126,7 +144,7 @@ fn Model.likely_step(self, edit rng: random.Rng) -> Step {
   (admins, role) = (@admins(), Role.all[rng.below(3)])
   actor = if rng.below(6) == 0 { anyone } else { admins[rng.below(admins.size)] }
   founder = Who.of(rng.below(2)) else never
-  match rng.below(30) {
+  match rng.below(34) {
     0..=8 => :staff(actor, who, :invite(role))
     9..=13 => :staff(actor, who, :set_role(role))
     14..=18 => :staff(actor, who, :set_disabled(rng.below(2) == 0))
@@ -135,6 +153,7 @@ fn Model.likely_step(self, edit rng: random.Rng) -> Step {
     25 => :staff(actor, who, :cancel)
     26..=27 => :use_link(who)
     28 => :join(who)
+    29..=32 => :pass_time
     else => :restart
   }
 }
