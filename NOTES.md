@@ -5,7 +5,6 @@
 2. **Should new words alone ask customers again?** For now, no, since the brief names only data, recipients and keeping time. An editor could therefore reword a purpose into a different one and keep its agreements. The page tells editors to add a new purpose instead, and tells customers when the wording differs from their receipt.
 3. **Is a withdrawal from a replaced notice refused too?** For now, yes, as the brief says of any answer. The customer is told that nothing was recorded, and can withdraw from the new notice at once.
 4. **May receipt numbers show how many answers others have given?** For now, yes. There is one series for the whole ledger, so a number names just one receipt. A customer who answers twice can therefore tell how many answers came in between.
-6. **May someone who has been invited create their own account instead?** For now, no, even once the invitation has expired. They're told to ask for another, and can't answer anything until an editor sends one or cancels the first. The alternative is to remove invitations as they expire.
 7. **Is a limit for each account enough, and is 100 answers the right one?** The brief sets none. Someone with many addresses could still fill the server's memory, with some 4,000 receipts an account in each version of the largest notice, and then no withdrawal could be saved. The alternatives are to keep receipts on disk, or to limit joining further.
 
 ## Rules that must always hold
@@ -52,3 +51,5 @@ Receipts:
 - Coverage counts every customer, and any editor who has answered something. It leaves out invitations that haven't been accepted, and disabled accounts, whose owners can't sign in to withdraw. Their agreements count again once they're enabled.
 - Disabling or demoting an admin cancels, in the same step and for good, the open invitations as an editor or an admin that rest on them, even disabled ones. Invitations as a customer stay.
 - An editor's or admin's invitation with no known sender is canceled when any admin is disabled or demoted. Someone who has only been invited as an admin isn't one yet.
+- An invitation is removed a week after it was last sent, and a new role doesn't restart that week. Until then its addressee can't create an account. Afterwards they join like anyone else, as a customer under the name that they type.
+- A disabled invitation holds its address past its week, and is removed once it's enabled.

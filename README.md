@@ -14,6 +14,8 @@ NOTES.md has the rules and the open questions.
 
 Open http://127.0.0.1:8081, sign in as that admin, and write the first version under Draft, which offers an example. Customers create their own accounts with a mailed code, and `stet run` prints that mail. An admin invites editors under People, and can demote or disable any other admin. That cancels the open invitations as an editor or an admin that this person last sent or gave a role. The server also starts with no settings, but then has nobody to publish a notice.
 
+An invitation that isn't accepted in a week is removed, unless it's disabled, and its addressee can then create a customer's account.
+
 `stet test` runs the tests, and `stet prove` the proofs. The tests and `--watch` need Node 22.15 or later.
 
 ## What's proved
@@ -73,6 +75,8 @@ The page uses Stet's look, data_table, sortable, diff_view, MultiSelect, dialogs
 
 ## Putting it online
 Stet's pages are experimental, and `stet doc KNOWN.pages` lists their known bugs.
+
+**After upgrading from a release that didn't save who sent each invitation,** go through the open ones under People. They're never removed as they expire, so cancel them by hand, or send them again. Those as an editor or an admin are canceled when any admin is next disabled or demoted. Until then they work for the rest of their week, even if their sender has already left.
 
 For a hosting service, run `stet release --verify --target x86_64-linux-gnu` and then `stet deploy docker`, which adds a Dockerfile and out/backup. Ship everything in out/, and give it these settings. `stet doc DEPLOY BACKUPS` has the rest.
 - HOST=0.0.0.0 serves other machines, and PORT is 8080 by default. HOSTS lists the names that people call it by, separated by commas, such as notes.example.com or a router's nas.lan or nas.fritz.box. The server refuses any other, apart from an address or a local name such as localhost.

@@ -1,13 +1,35 @@
 // How an open invitation ends. Its addressee is a member who has no password yet.
 import server/backend { Tx }
+import server/jobs
 import server/members { Permission }
 import ./roles { Role }
 import ./state { State, database }
 
+pub const lifetime = 24h * 7
+
+pub fn add_upkeep(edit router: backend.Router) {
+  router.background(
+    () => jobs.when_due(database, db => db.invitations.times(it => it.expires), expire)
+  )
+
+  // `expire` has no caller, so it may not remove a name. This runs as the member who was removed.
+  members.on_removed(edit router, database, (db, _, id) => db.names.remove(id))
+}
+
+fn expire(edit db: State, edit tx: Tx, id: Str) {
+  // Whoever disabled an invitation meant to keep its addressee out.
+  claim if (old tx).members.get(id)?.disabled == true { members.withdraw_invitation never called }
+
+  if tx.members.get(id)?.disabled == true {
+    _ = db.invitations.update(id, invitation => { invitation.is_held = true })
+  } else {
+    cancel(edit db, edit tx, id, members.allowed_by_app())
+  }
+}
+
 // Ends the link and frees the address. This fails for someone who has accepted.
 pub fn cancel(edit db: State, edit tx: Tx, id: Str, permission: Permission) {
   members.withdraw_invitation(edit tx, id, permission, database)
-  db.names.remove(id)
   db.invitations.remove(id)
 }
 

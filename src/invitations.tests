@@ -1,10 +1,10 @@
 import tasks
-import test_tabs { css }
+import test_tabs { css, open_tab }
 import server/members
 import server/password_reset
 import server/rules
 import server/saved_state
-import server/scenarios { TestClient, anonymous, checkpoint, day, kill, start, wait }
+import server/scenarios { TestClient, anonymous, checkpoint, day, kill, start, stored_rows, wait }
 import server/store
 import ./account { joined, mailed_code, signed_in }
 import ./coverage
@@ -34,17 +34,21 @@ pub fn accept(link: Str) -> Bool {
   true
 }
 
-// Creates an account with a mailed code. Returns false if its address isn't free.
-pub fn join_as(name: Str, typed_name: Str) -> Bool {
+pub type Joining = joined | invited | taken | disabled
+
+// Creates an account with a mailed code, or says why that was refused.
+pub fn join_as(name: Str, typed_name: Str) -> Joining {
   (email, since) = ("{name}@example.com", checkpoint())
   anonymous().send(Server.account.join(typed_name, email, "a-password", none))
   code = mailed_code(name, since)
   anonymous().send(Server.account.join(typed_name, email, "a-password", code)) catch e {
-    expect e.code == "invited" or e.code == "taken"
-    return false
+    if e.code == "invited" { return :invited }
+    if e.code == "taken" { return :taken }
+    expect e.message == "That account has been disabled."
+    return :disabled
   }
 
-  true
+  :joined
 }
 
 fn listed(staff: TestClient) -> List<Text> {
@@ -159,9 +163,9 @@ test "once an invitation has expired, its addressee joins as a customer under th
     di = send_invitation(first, "di", :editor)
     expect accept(send_invitation(first, "flo", :editor))
     wait(day * 6)
-    expect not join_as("di", "Diana")
+    expect join_as("di", "Diana") == :invited
     wait(day + 2h)
-    expect join_as("di", "Diana") and not accept(di)
+    expect join_as("di", "Diana") == :joined and not accept(di)
     expect listed(signed_in("flo")) == ["Admin: admin", "flo: editor", "Diana: customer"]
     expect first.send(Server.coverage.summary())?.customer_count == 1
   })
@@ -174,7 +178,47 @@ test "sending an invitation again starts its week afresh" {
     wait(day * 5)
     second = send_invitation(first, "eve", :customer)
     wait(day * 4)
-    expect not join_as("eve", "Eve") and accept(second)
+    expect join_as("eve", "Eve") == :invited and accept(second)
+  })
+}
+
+test "an invitation lasts just a week, despite a new role, a new link or a restart" {
+  play(() => {
+    first = signed_in("admin")
+    _ = send_invitation(first, "di", :customer)
+    wait(day * 7 - 1m)
+    first.send(Server.people.set_role(id_of(first, "di"), :editor))
+    anonymous().send(Server.reset.send_link("di@example.com"))
+    wait(5s)
+    expect join_as("di", "Diana") == :invited
+    kill()
+    wait(2m)
+    start([])
+    wait(1m)
+    expect listed(first) == ["Admin: admin"]
+    expect stored_rows("names").size == 1 and stored_rows("invitations").is_empty()
+  })
+}
+
+test "a disabled invitation holds its address past its week, until it's enabled" {
+  play(() => {
+    first = signed_in("admin")
+    _ = send_invitation(first, "di", :editor)
+    first.send(Server.people.set_disabled(id_of(first, "di"), true))
+    wait(day * 15)
+    expect join_as("di", "Diana") == :disabled
+    first.send(Server.people.set_disabled(id_of(first, "di"), false))
+    wait(5s)
+    expect join_as("di", "Diana") == :joined
+  })
+}
+
+test "someone who asks for a new link is told that they can join instead" with test_tabs {
+  play(() => {
+    tab = open_tab("/forgot-password")
+    tab.type("Email", "di@example.com")
+    tab.click("Send a link")
+    expect tab.screen().contains("has expired, create an account, or ask to be invited again.")
   })
 }
 

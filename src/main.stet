@@ -10,9 +10,11 @@ import server/compression
 import server/config
 import server/earlier_pages
 import server/http
+import server/members
 import server/private_rows
 import server/saved_state
 import ./access
+import ./invitations
 import ./people
 import ./privacy  // so that its claims are proved
 import ./routes
@@ -24,6 +26,12 @@ claim never uses private_rows.read_as except [
   state.State.rules,
   state.State.invariants,
 ]
+
+// An account is only ever removed as an invitation, which the library refuses once it's accepted.
+claim never uses members.remove_account except [members.withdraw_invitation]
+
+// Nothing else changes an account without an editor's or an admin's permission.
+claim never uses members.allowed_by_app except [invitations.expire]
 
 fn main() {
   system.private_file_modes()  // so that this machine's other users can't read what it saves

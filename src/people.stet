@@ -69,7 +69,8 @@ Invitation is backend.Change {
     member = password_reset.invite(edit tx, @email, members.as_staff(staff), database)
     members.set_role(edit tx, member.id, @role.rank(), members.as_staff(staff), database)
     db.names.put(member.id, @name)
-    db.invitations.put(member.id, OpenInvitation { backer_id: tx.user_id })
+    expires_at = tx.now + invitations.lifetime
+    db.invitations.put(member.id, OpenInvitation { backer_id: tx.user_id, expires_at })
   }
 }
 
@@ -83,7 +84,8 @@ export mutation set_role(staff: Staff, edit db: State, edit tx: Tx, id: Text, ro
   was_admin = is_admin(tx, id)
   members.set_role(edit tx, id, role.rank(), members.as_staff(staff), database)
   if tx.members.get(id)?.invited == true {
-    db.invitations.put(id, OpenInvitation { backer_id: tx.user_id })
+    expires_at = db.invitations.get(id)?.expires_at
+    db.invitations.put(id, OpenInvitation { backer_id: tx.user_id, expires_at })
   } else if was_admin and role is not :admin {
     invitations.cancel_resting_on(edit db, edit tx, id, members.as_staff(staff))
   }
@@ -104,6 +106,7 @@ export mutation set_disabled(
     }
   } else {
     members.enable(edit tx, id, members.as_staff(staff), database)
+    _ = db.invitations.update(id, invitation => { invitation.is_held = false })
   }
 }
 

@@ -3,7 +3,7 @@
 import random
 import server/scenarios { day, kill, start, wait }
 import ./account { signed_in }
-import ./invitations { accept, join_as, send_invitation }
+import ./invitations { Joining, accept, join_as, send_invitation }
 import ./main { play }
 import ./people { id_of, invited }
 import ./roles { Role }
@@ -122,9 +122,14 @@ fn Model.use_link(edit self, who: Who) {
 
 fn Model.join(edit self, who: Who) {
   wait(15m, jumps: 1)  // An address gets only five codes an hour.
-  is_free = not @seats.has(who)
-  expect join_as(names[who], "Typed") == is_free
-  if is_free { @seats[who] = Seat { name: "Typed", role: :customer } }
+  expected: Joining = match @seats.get(who) {
+    none => :joined
+    some(seat) if seat.offer is none => :taken
+    some(seat) => if seat.is_disabled { :disabled } else { :invited }
+  }
+
+  expect join_as(names[who], "Typed") == expected
+  if expected is :joined { @seats[who] = Seat { name: "Typed", role: :customer } }
 }
 
 fn Model.compare_people(self) {

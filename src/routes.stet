@@ -8,6 +8,7 @@ import ./choices
 import ./coverage
 import ./covered_sheet
 import ./draft
+import ./invitations
 import ./ledger
 import ./notice
 import ./people
@@ -39,6 +40,7 @@ pub fn add(edit router: backend.Router) {
   backend.add_sign_out(edit router, database)
   router.background(() => account_mail.send_codes(database))
   router.background(() => account_mail.send_links(database))
+  invitations.add_upkeep(edit router)
 }
 
 // Says who sent each request.

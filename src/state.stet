@@ -11,8 +11,19 @@ import ./roles { Role }
 pub type UserName = Text
   where not it.is_blank() and it.char_count() <= 100, "Enter a name of up to 100 characters."
 
-// `backer_id` is whoever last sent it or set its role.
-pub data OpenInvitation { backer_id: Text }
+pub data OpenInvitation {
+  backer_id: Text,             // whoever last sent it or set its role
+  expires_at: Moment? = none,  // none if it was last sent before these were saved
+  is_held: Bool = false,       // It expired while it was disabled, and stays until it's enabled.
+}
+
+pub data InvitationIndexes { expires: store.Due }
+
+pub InvitationIndexes is store.Indexes<Text, OpenInvitation> {
+  fn add_keys(edit self, _id: Text, invitation: OpenInvitation) {
+    if not invitation.is_held { @expires.add(invitation.expires_at) }
+  }
+}
 
 // `summary` is the editor's own account of what changed.
 pub data Version { wording: Wording, summary: Explanation, published_at: Moment, editor_id: Text }
@@ -57,7 +68,8 @@ pub type State {
   pub receipts: store.Table<Int, Private<Receipt>, store.InMemory, ReceiptIndexes> = store.Table(),
 
   // By user id. An invitation that's older than this table has no row until it's changed.
-  pub invitations: store.Table<Text, OpenInvitation> = store.Table(),
+  pub invitations: store.Table<Text, OpenInvitation, store.InMemory, InvitationIndexes> =
+    store.Table(),
 }
 
 pub State is store.Tables
