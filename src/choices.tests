@@ -291,6 +291,48 @@ test "a purpose that shrank and grew back shows what came back" with test_tabs {
   })
 }
 
+test "a question names the version that asked for more, though that's been dropped" with test_tabs {
+  play(() => {
+    ((editor, id), ann) = (first_notice(), joined("ann"))
+    say_yes(ann, id)
+    for months in [24, 12] {
+      republish(editor, id, it => { it.months = months })
+    }
+
+    tab = ann.open_tab(each("/", "/choices"))
+    expect topic_of(ann, id).standing == :outgrown and tab.count(css("ins")) == 0
+    expect not tab.screen().contains("grown")
+    expect tab.texts(css(".reason")) == [
+      "Version 2 asked for more, which ended your agreement. What it added has since been dropped.",
+    ]
+    tab.click("Version 2")
+    expect tab.address() == "/notice/2" and tab.is_visible("24 months")
+  })
+}
+
+test "each customer is told which version ended their own agreement" with test_tabs {
+  play(() => {
+    ((editor, id), ann, bo) = (first_notice(), joined("ann"), joined("bo"))
+    say_yes(ann, id)
+    for months in [6, 9] {
+      republish(editor, id, it => { it.months = months })
+    }
+
+    say_yes(bo, id)
+    republish(editor, id, it => { it.months = 18 })
+    for (customer, version, was) in [(ann, 3, 6), (bo, 4, 9)] {
+      tab = customer.open_tab("/")
+      expect tab.texts(css(".reason"))
+        == ["Version {version} asked for more, which ended your agreement."]
+      expect tab.attribute("Version {version}", "href") == "/notice/{version}"
+      expect tab.texts(css("ins")) == ["18 months"] and tab.is_visible("was {was}")
+      expect tab.is_visible("Has grown since you agreed")
+      tab.click("Agree: Newsletter")
+      expect tab.count(css(".reason")) == 0
+    }
+  })
+}
+
 test "a customer whose screen is out of date is told, and is shown the new wording" with test_tabs {
   play(() => {
     ((editor, id), ann) = (first_notice(), joined("ann"))
