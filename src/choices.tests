@@ -333,6 +333,57 @@ test "each customer is told which version ended their own agreement" with test_t
   })
 }
 
+// Which optional parts a version of a purpose has.
+data Extras { has_data: Bool, has_recipient: Bool, has_time: Bool }
+
+type Versions = List<Extras> where 1 <= it.size <= 4
+
+fn Extras.count_beyond(self, other: Extras) -> Int {
+  [
+    @has_data > other.has_data,
+    @has_recipient > other.has_recipient,
+    @has_time > other.has_time,
+  ].count(is_added => is_added)
+}
+
+test "in any history, a question's reason is true and agrees with its marks" (
+  until_agreed: Versions,
+  next: Extras,
+  later: Versions,
+) with test_tabs {
+  set_time_limit(5m)
+  play(() => {
+    ((editor, id), ann) = (first_notice(), joined("ann"))
+    var covered_for: Extras? = none, ended_in: Int? = none, additions = 0
+    for index, extras in until_agreed + [next] + later {
+      version = index + 2
+      republish(editor, id, it => {
+        it.explanation = "As of {version}."
+        it.data_used = if extras.has_data { ["Name", "Birthday"] } else { [" NAME"] }
+        it.recipients = if extras.has_recipient { ["Us", "Adverts Inc"] } else { ["us"] }
+        it.months = if extras.has_time { 24 } else { 12 }
+      })
+
+      if covered_for is some(covered) {
+        additions = extras.count_beyond(covered)
+        if ended_in is none {
+          if additions > 0 { ended_in = version } else { covered_for = extras }
+        }
+      } else if index == until_agreed.size - 1 {
+        say_yes(ann, id)
+        covered_for = extras
+      }
+    }
+
+    tab = ann.open_tab("/choices")
+    expect tab.count(css("ins")) == additions
+    expect tab.screen().contains("grown") == (additions > 0)
+    expect tab.screen().contains("dropped") == (ended_in is not none and additions == 0)
+    expect tab.texts(css(".purpose a[href^='/notice/']")).first()
+      == ended_in.map(version => Text("Version {version}"))
+  })
+}
+
 test "a customer whose screen is out of date is told, and is shown the new wording" with test_tabs {
   play(() => {
     ((editor, id), ann) = (first_notice(), joined("ann"))
