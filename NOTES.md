@@ -29,6 +29,7 @@ Answers:
 - An agreement carries forward only while no new version adds data, a recipient or keeping time to its purpose.
 - Nobody is covered for data, a recipient or a keeping time beyond what their receipt shows.
 - Nobody is asked again about a purpose that hasn't grown.
+- The version that a question names is the one that ended that customer's agreement: the first after their receipt's in which the purpose grew.
 - An answer sent from a notice that has since been replaced is refused.
 
 Receipts:
@@ -39,6 +40,7 @@ Receipts:
 
 ## Other rules that a user would notice
 - A no stays a no. Someone who declined or withdrew isn't asked again when the purpose grows, and can agree whenever they like.
+- A question that's asked again links to the version that ended the agreement, and marks what differs from the version before that. With no addition to mark, it doesn't say that the purpose has grown, but that what was added has since been dropped.
 - Repeating a yes that stands makes no second receipt. Repeating a no does, so that it stops any yes that's still on its way.
 - A yes is refused if the customer has had a receipt for that purpose since their screen was drawn, unless they're already covered. So a yes can't undo a no that its screen didn't show.
 - The months say how long data is kept. An agreement doesn't run out by itself.

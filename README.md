@@ -2,7 +2,7 @@
 
 A privacy notice that customers agree to purpose by purpose, and that asks them again only about the parts that have grown.
 
-- **Customers** agree to, decline or withdraw from each purpose, and get a numbered receipt with the wording that they saw. After a rewrite they're asked only what's new or has grown, with the additions marked.
+- **Customers** agree to, decline or withdraw from each purpose, and get a numbered receipt with the wording that they saw. After a rewrite they're asked only what's new or has grown, with the additions marked and a link to the version that ended their agreement.
 - **Editors** share a draft, see how many agreements it would end, and publish it. They see who is covered for each purpose, download that list, and search every receipt.
 - **Anyone** can read each version of the notice, and what changed in it.
 

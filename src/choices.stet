@@ -16,12 +16,14 @@ pub data Question { version: Int, purpose_id: Text, last_receipt: Int? }
 // `is_reworded` says that its opening, title or explanation has since been changed.
 pub data LastAnswer { receipt: Int, answered_at: Moment, terms: Terms, is_reworded: Bool }
 
-// If the customer is being asked again, `grew_from` has the terms that they were last covered for.
+// If the customer is being asked again, `ended_in` is the version that ended their agreement, and
+// `grew_from` has the terms that they were last covered for.
 pub data Topic {
   question: Question,
   terms: Terms,
   standing: Standing,
   last_answer: LastAnswer?,
+  ended_in: Int?,
   grew_from: Terms?,
 }
 
@@ -66,11 +68,16 @@ spec fn is_topic_for(db: State, sent: Topic, customer_id: Str, purpose: Purpose)
     and access.is_latest(db, latest, customer_id, purpose.id)
     and sent.standing == consent.due_standing(db, latest)
     and sent.last_answer?.receipt == latest
+    and (sent.ended_in is not none) == (sent.standing == :outgrown)
     and (sent.grew_from is not none) == (sent.standing == :outgrown)
     and if sent.last_answer is some(last) {
       access.saved_entry(db, last.receipt)?.receipt is some(saved)
         and last.answered_at == saved.answered_at
         and last.terms == db.terms_in(saved.version, purpose.id)
+        and (if sent.ended_in is some(ended_in) {
+          consent.is_ended_by(db, saved, ended_in)
+            and sent.grew_from == db.terms_in(ended_in - 1, purpose.id)
+        })
         // Whatever they haven't agreed to is therefore marked as an addition.
         and if sent.grew_from is some(unmarked) { growth.is_within(unmarked, last.terms) }
     }
@@ -81,6 +88,12 @@ fn topic(db: State, user: User, purpose: Purpose) -> Topic {
 
   latest = access.latest_entry(db, user, user.id, purpose.id)
   standing = consent.standing_of(latest?.receipt, consent.last_grown_in(db, purpose.id))
+  ending = if standing is :outgrown and latest is some(entry) {
+    consent.ending_of(db, entry.receipt)
+  } else {
+    none
+  }
+
   Topic {
     question: Question {
       version: db.current_number(),
@@ -90,11 +103,8 @@ fn topic(db: State, user: User, purpose: Purpose) -> Topic {
     terms: purpose.terms,
     standing,
     last_answer: latest.map(entry => last_answer(db, entry, purpose.terms)),
-    grew_from: if standing is :outgrown and latest is some(entry) {
-      consent.last_covered_terms(db, entry.receipt)
-    } else {
-      none
-    },
+    ended_in: ending?.version,
+    grew_from: ending?.last_covered,
   }
 }
 

@@ -36,18 +36,33 @@ table standing_after(choice: Choice, has_grown_since: Bool) -> Standing {
   :withdrew | _     => :withdrawn
 }
 
-// Follows an agreement through the versions that carried it, and returns the last one's terms.
-pub fn last_covered_terms(db: State, receipt: Receipt) -> Terms {
-  claim growth.is_within(result, db.terms_on(receipt))
+// `last_covered` has the purpose's terms in the version before.
+pub data Ending { version: Int, last_covered: Terms }
+
+// Follows an agreement to the version that ended it. This is none if it still carries forward.
+pub fn ending_of(db: State, receipt: Receipt) -> Ending? {
+  require receipt.version >= 1
+  claim if result is some(ending) {
+    is_ended_by(db, receipt, ending.version)
+      and ending.last_covered == db.terms_in(ending.version - 1, receipt.purpose_id)
+      and growth.is_within(ending.last_covered, db.terms_on(receipt))
+  } else {
+    carries_forward(db, receipt)
+  }
 
   var terms = db.terms_on(receipt)
   for number in receipt.version + 1..=db.current_number() {
-    next = db.terms_in(number, receipt.purpose_id) else break
-    if growth.has_grown(terms, next) { break }
-    terms = next
+    invariant terms == db.terms_in(number - 1, receipt.purpose_id)
+    invariant growth.is_within(terms, db.terms_on(receipt))
+    invariant every earlier in receipt.version + 1..number { adds_nothing(db, earlier, receipt.purpose_id) }
+
+    match db.terms_in(number, receipt.purpose_id) {
+      some(next) if not growth.has_grown(terms, next) => terms = next
+      else => return Ending { version: number, last_covered: terms }
+    }
   }
 
-  terms
+  none
 }
 
 // ## What's proved
@@ -71,6 +86,13 @@ pub spec fn carries_forward(db: State, receipt: Receipt) -> Bool {
   every later in receipt.version + 1..=db.current_number() {
     adds_nothing(db, later, receipt.purpose_id)
   }
+}
+
+// `number` is the first version after the receipt's that stops it from carrying forward.
+pub spec fn is_ended_by(db: State, receipt: Receipt, number: Int) -> Bool {
+  receipt.version < number <= db.current_number()
+    and not adds_nothing(db, number, receipt.purpose_id)
+    and every earlier in receipt.version + 1..number { adds_nothing(db, earlier, receipt.purpose_id) }
 }
 
 // Where a customer should stand if their latest receipt has this number. Each reply that gives a

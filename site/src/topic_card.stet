@@ -3,22 +3,34 @@ import calls
 import icons { Icon }
 import locale
 import ../../src/choices { LastAnswer, Topic }
+import ../../share/growth
 import ../../share/numbering { receipt_name }
 import ../../share/standing { Standing }
 import ./terms { TermsText }
 
 pub view TopicCard(topic: Topic, on.answer) {
-  live is_outgrown = topic.standing is :outgrown
+  live has_additions = topic.grew_from is some(before) and growth.has_grown(before, topic.terms)
 
   <article class="card stack purpose" aria-label={topic.terms.title} tabindex="-1">
     <header class="row">
       <h2 class="grow">{topic.terms.title}</h2>
-      if @is_outgrown {
+      if @has_additions {
         <span class="badge warning">"Has grown since you agreed"</span>
+      } else if topic.standing is :outgrown {
+        <span class="badge warning">"Asked again"</span>
       } else if topic.standing is :unanswered {
         <span class="badge primary">"Not answered yet"</span>
       }
     </header>
+    if topic.ended_in is some(version) {
+      <p class="alert reason">
+        <span>
+          <a href="/notice/{version}">"Version {version}"</a>
+          " asked for more, which ended your agreement."
+          if not @has_additions { " What it added has since been dropped." }
+        </span>
+      </p>
+    }
     <TermsText terms={topic.terms} before={topic.grew_from}/>
     <footer class="row">
       <p class="muted" role="status">
