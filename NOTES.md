@@ -1,11 +1,7 @@
 # Notes
 
 ## Open questions
-1. **Does an agreement come back if a purpose grows and then shrinks again?** For now, no. Each version is compared with the one just before it, and one growth ends the agreement for good. So a purpose that shrinks and then grows back is asked again too. A customer may have relied on either version in between. The cost is that after 12, 24 and then 12 months, they're told that it has grown, with the terms that they agreed to and nothing marked. The alternative is to compare the current version with their receipt alone.
-2. **Should new words alone ask customers again?** For now, no, since the brief names only data, recipients and keeping time. An editor could therefore reword a purpose into a different one and keep its agreements. The page tells editors to add a new purpose instead, and tells customers when the wording differs from their receipt.
-3. **Is a withdrawal from a replaced notice refused too?** For now, yes, as the brief says of any answer. The customer is told that nothing was recorded, and can withdraw from the new notice at once.
-4. **May receipt numbers show how many answers others have given?** For now, yes. There is one series for the whole ledger, so a number names just one receipt. A customer who answers twice can therefore tell how many answers came in between.
-7. **Is a limit for each account enough, and is 100 answers the right one?** The brief sets none. Someone with many addresses could still fill the server's memory, with some 4,000 receipts an account in each version of the largest notice, and then no withdrawal could be saved. The alternatives are to keep receipts on disk, or to limit joining further.
+None.
 
 ## Rules that must always hold
 Who may see and do what:
@@ -26,17 +22,18 @@ The notice:
 
 Answers:
 - Nobody is covered for a purpose unless their latest answer to it was yes.
-- An agreement carries forward only while no new version adds data, a recipient or keeping time to its purpose.
+- An agreement carries forward only while no new version adds data, a recipient or keeping time to its purpose. Each version is compared with the one just before it.
+- One growth ends an agreement for good, even if a later version drops what was added.
 - Nobody is covered for data, a recipient or a keeping time beyond what their receipt shows.
-- Nobody is asked again about a purpose that hasn't grown.
+- Nobody is asked again about a purpose that hasn't grown. New words alone don't ask again.
 - The version that a question names is the one that ended that customer's agreement: the first after their receipt's in which the purpose grew.
-- An answer sent from a notice that has since been replaced is refused.
+- An answer sent from a notice that has since been replaced is refused, even a withdrawal.
 
 Receipts:
-- Every recorded answer has a receipt, and receipts are numbered 1, 2, 3 and so on.
+- Every recorded answer has a receipt, and receipts are numbered 1, 2, 3 and so on, in one series for the whole ledger.
 - A receipt is never changed or removed.
 - A receipt always shows the exact wording that the customer saw.
-- No customer can fill the ledger. After 100 receipts for one purpose in one version, they can still withdraw, but can't agree until the next version.
+- No customer can fill the ledger. After 100 receipts for one purpose in one version, they can still withdraw, but can't agree until the next version. There's no further limit.
 
 ## Other rules that a user would notice
 - A no stays a no. Someone who declined or withdrew isn't asked again when the purpose grows, and can agree whenever they like.

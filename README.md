@@ -6,7 +6,7 @@ A privacy notice that customers agree to purpose by purpose, and that asks them 
 - **Editors** share a draft, see how many agreements it would end, and publish it. They see who is covered for each purpose, download that list, and search every receipt.
 - **Anyone** can read each version of the notice, and what changed in it.
 
-NOTES.md has the rules and the open questions.
+NOTES.md has the rules.
 
 ## Starting it
 
@@ -75,6 +75,8 @@ The page uses Stet's look, data_table, sortable, diff_view, MultiSelect, dialogs
 
 ## Putting it online
 Stet's pages are experimental, and `stet doc KNOWN.pages` lists their known bugs.
+
+**Receipts are held in memory, and a full server can't save any answer, not even a withdrawal.** Each takes about 250 bytes, and twice that on its first day. The server is full at three quarters of its memory limit, which is STET_MEMORY, or else the container's or the machine's. So 64 MB filled at about 200,000 receipts, and 1 GB for each million leaves room. One account can add some 4,000 in each version of the largest notice, and nothing limits what many accounts add together.
 
 **After upgrading from a release that didn't save who sent each invitation,** go through the open ones under People. They're never removed as they expire, so cancel them by hand, or send them again. Those as an editor or an admin are canceled when any admin is next disabled or demoted. Until then they work for the rest of their week, even if their sender has already left.
 
