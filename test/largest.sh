@@ -1,7 +1,7 @@
 #!/bin/sh
 # Publishes 50 versions of the largest notice through the built server, and checks that agreements
-# to the first are still counted. Each version changes the case of every name, which is the most work
-# to compare. It prints how long the slowest call of each kind took.
+# to the first are still counted until a 51st asks for more. Each version changes the case of every
+# name, which is the most work to compare. It prints how long the slowest call of each kind took.
 exec python3 - <<'PYTHON'
 import http.client, json, os, subprocess, tempfile, time, uuid
 
@@ -43,6 +43,13 @@ def publish():
     call("publishing/publish", seen=call("publishing/review")["proposal"], summary="é" * 2000)
 
 
+def republish(ids, old_months, new_months):
+    for index, id in enumerate(ids):
+        change = {"was": largest_terms(index, old_months), "now": largest_terms(index, new_months)}
+        call("draft/update_purpose", id=id, change=change)
+    publish()
+
+
 def check():
     sign_in()
     ids = [call("draft/add_purpose", new_terms=largest_terms(index, 1200)) for index in range(40)]
@@ -51,10 +58,7 @@ def check():
         call("choices/answer", seen=topic["question"], agrees=True)
 
     for months in range(1200, 1151, -1):
-        for index, id in enumerate(ids):
-            change = {"was": largest_terms(index, months), "now": largest_terms(index, months - 1)}
-            call("draft/update_purpose", id=id, change=change)
-        publish()
+        republish(ids, months, months - 1)
 
     mine = call("choices/mine")
     assert mine["version"] == 50
@@ -62,6 +66,10 @@ def check():
     assert [tally["covered"] for tally in call("coverage/summary")["tallies"]] == [1] * 40
     assert call("receipts/numbered", number=1)["terms"] == largest_terms(0, 1200)
     assert len(call("receipts/mine")) == 40
+
+    republish(ids, 1151, 1152)
+    republish(ids, 1152, 1153)
+    assert [topic["ended_in"] for topic in call("choices/mine")["topics"]] == [51] * 40
 
 
 with tempfile.TemporaryDirectory() as data:
