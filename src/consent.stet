@@ -54,7 +54,9 @@ pub fn ending_of(db: State, receipt: Receipt) -> Ending? {
   for number in receipt.version + 1..=db.current_number() {
     invariant terms == db.terms_in(number - 1, receipt.purpose_id)
     invariant growth.is_within(terms, db.terms_on(receipt))
-    invariant every earlier in receipt.version + 1..number { adds_nothing(db, earlier, receipt.purpose_id) }
+    invariant every earlier in receipt.version + 1..number {
+      adds_nothing(db, earlier, receipt.purpose_id)
+    }
 
     match db.terms_in(number, receipt.purpose_id) {
       some(next) if not growth.has_grown(terms, next) => terms = next
@@ -92,7 +94,9 @@ pub spec fn carries_forward(db: State, receipt: Receipt) -> Bool {
 pub spec fn is_ended_by(db: State, receipt: Receipt, number: Int) -> Bool {
   receipt.version < number <= db.current_number()
     and not adds_nothing(db, number, receipt.purpose_id)
-    and every earlier in receipt.version + 1..number { adds_nothing(db, earlier, receipt.purpose_id) }
+    and every earlier in receipt.version + 1..number {
+      adds_nothing(db, earlier, receipt.purpose_id)
+    }
 }
 
 // Where a customer should stand if their latest receipt has this number. Each reply that gives a
