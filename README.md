@@ -36,6 +36,7 @@ Who is covered (src/consent.stet, and each reply's own file):
 - A customer is covered exactly when their latest saved answer is a yes, and no version since has added data, a recipient or keeping time to that purpose, or left it out. A no is never asked again.
 - However many versions pass, a yes never covers data, a recipient or a keeping time beyond what its receipt has.
 - The questions that a customer is sent, the editors' counts and list for each purpose, the spreadsheet's lines and what a receipt says became of its answer all agree with that. None leaves out a purpose or a customer that it should have, the spreadsheet has as many lines as there are customers covered, and coverage has no disabled or invited account. Nor does a receipt say that a disabled account's yes stands.
+- Every question that's asked again, and no other, is sent with the version that ended its agreement. That's the first after the receipt's to add to the purpose or leave it out. The terms that its marks start from are those of the version before.
 
 Receipts (src/receipts.stet, src/access.stet):
 - A receipt is sent with its saved answer, version and time, its customer's name and address, and the wording of the version that was answered. Those are the terms that its question was sent with.
@@ -44,6 +45,10 @@ Receipts (src/receipts.stet, src/access.stet):
 Publishing (src/publishing.stet, share/changes.stet):
 - A review is sent with the whole draft, and says truly which purposes are new, grown, narrowed, reworded, unchanged or removed.
 - Publishing succeeds exactly when there's something to publish, and neither the draft nor the current version differs from the review's. This assumes that no two drafts have the same SHA-256.
+
+Invitations (src/invitations.stet, src/main.stet):
+- Expiry never removes a disabled invitation.
+- An account is only ever removed by Stet's call for canceling an invitation, which is trusted to refuse one that's been accepted.
 
 Secrets (src/privacy.stet):
 - Neither the draft nor anyone else's answers make any difference to a customer's questions or to the public notice, even in a refusal.
@@ -55,18 +60,22 @@ Secrets (src/privacy.stet):
 
 ## What's checked at run time
 - Each change is checked against the rule that only editors set someone else's name.
+- It's also checked that an invitation records whoever set its role, and that nobody accepts one as an editor or an admin while that person is disabled or isn't an admin.
 - A new release won't start on saved data that has a gap in its numbers, a repeated purpose id, or a receipt whose version lacks its purpose.
 
 ## What's only tested
 - Fetching the accounts, searching, sorting and paging, writing the CSV, which receipts the ledger lists, and the figures "With open questions" and "Agreements count from".
 - What each edit does to the draft, whether a customer is told that the words have changed, and that the public notice shows the version that was asked for.
 - That only editors can read the draft, the coverage, the ledger and the list of people, and that no other reply gives away the draft, an answer or an address.
+- Which invitations are canceled when an admin is disabled or demoted, and when one expires.
 - Two people acting at once, lost replies, crashes and restarts.
-- Everything on the page, including that it sends the yes or no that was pressed, and the number of the version that it shows.
+- Everything on the page, including that it sends the yes or no that was pressed, the version numbers that it shows, and whether a question says "grown" or "dropped".
 
-src/model.tests plays generated histories through the whole server and a plain model. They write, respell, move, remove and restore three purposes, answer from old screens, disable accounts and restart.
+src/model.tests plays generated histories through the whole server and a plain model. They write, respell, move, remove and restore three purposes, answer from old screens, disable accounts and restart. src/people_model.tests does the same for five people's invitations, roles and links, as weeks pass.
 
-test/largest.sh runs 50 versions of the largest notice, each with every name respelled. Growth and coverage are worked out afresh on each request, so there a customer's questions take about 3 s. No test has more than 120 customers. Measured by hand with 10 purposes, coverage takes 0.25 s for 10,000 and 2.5 s for 100,000.
+test/largest.sh runs 52 versions of the largest notice, each with every name respelled. Growth and coverage are worked out afresh on each request, so there a customer's questions take about 3 s. No test has more than 120 customers. Measured by hand with 10 purposes, coverage takes 0.25 s for 10,000 and 2.5 s for 100,000.
+
+Disabling or demoting an admin goes through every account, which took 0.06 s for 99,000. Canceling 99,000 of that admin's invitations took 3.3 s. That's all one change, which may take 10 s, so at that rate an admin with 300,000 couldn't be removed until some had expired or been canceled.
 
 ## The code
 src/ is the server, site/ is the page, and share/ is what both use. Start with share/wording.stet, src/state.stet and src/consent.stet.
@@ -78,7 +87,7 @@ Stet's pages are experimental, and `stet doc KNOWN.pages` lists their known bugs
 
 **Receipts are held in memory, and a full server can't save any answer, not even a withdrawal.** Each takes about 250 bytes, and twice that on its first day. The server is full at three quarters of its memory limit, which is STET_MEMORY, or else the container's or the machine's. So 64 MB filled at about 200,000 receipts, and 1 GB for each million leaves room. One account can add some 4,000 in each version of the largest notice, and nothing limits what many accounts add together.
 
-**After upgrading from a release that didn't save who sent each invitation,** go through the open ones under People. They're never removed as they expire, so cancel them by hand, or send them again. Those as an editor or an admin are canceled when any admin is next disabled or demoted. Until then they work for the rest of their week, even if their sender has already left.
+**After upgrading from a release that didn't save who sent each invitation,** go through the open ones under People. They're never removed as they expire, so cancel them by hand, or send them again. Those as an editor or an admin are canceled when any admin is next disabled or demoted. Until then they work for the rest of their week, even if their sender has already left. The older release won't start on data that has a newer invitation (`stet doc STORE-MIGRATIONS.back`).
 
 For a hosting service, run `stet release --verify --target x86_64-linux-gnu` and then `stet deploy docker`, which adds a Dockerfile and out/backup. Ship everything in out/, and give it these settings. `stet doc DEPLOY BACKUPS` has the rest.
 - HOST=0.0.0.0 serves other machines, and PORT is 8080 by default. HOSTS lists the names that people call it by, separated by commas, such as notes.example.com or a router's nas.lan or nas.fritz.box. The server refuses any other, apart from an address or a local name such as localhost.
