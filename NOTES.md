@@ -6,8 +6,8 @@ None.
 ## Rules that must always hold
 Who may see and do what:
 - Anyone may read every published version of the notice, and create a customer's account.
-- A customer answers only for themselves, and sees only their own answers and receipts.
-- Only editors see or change the draft, publish it, see who is covered and read other people's receipts. They can't answer for anyone else.
+- A customer answers only for themselves, and sees only their own answers, receipts and record. Someone else's record is refused just as one that doesn't exist is.
+- Only editors see or change the draft, publish it, see who is or was covered and whose cover has ended, and read other people's receipts and records. They can't answer for anyone else.
 - An admin is an editor who also gives out roles.
 
 Invitations:
@@ -26,7 +26,7 @@ Answers:
 - One growth ends an agreement for good, even if a later version drops what was added.
 - Nobody is covered for data, a recipient or a keeping time beyond what their receipt shows.
 - Nobody is asked again about a purpose that hasn't grown. New words alone don't ask again.
-- The version that a question names is the one that ended that customer's agreement: the first after their receipt's in which the purpose grew.
+- The version that a question or an outgrown receipt names is the one that ended that customer's agreement: the first after their receipt's in which the purpose grew.
 - An answer sent from a notice that has since been replaced is refused, even a withdrawal.
 
 Receipts:
@@ -34,6 +34,15 @@ Receipts:
 - A receipt is never changed or removed.
 - A receipt always shows the exact wording that the customer saw.
 - No customer can fill the ledger. After 100 receipts for one purpose in one version, they can still withdraw, but can't agree until the next version. There's no further limit.
+
+Periods of cover:
+- A period starts with a yes. It ends at the first withdrawal, version in which the purpose grows, version that removes it, or disabling of the account. Rewording or narrowing doesn't split it.
+- Enabling an account starts a new period on the same receipt, if that agreement still stands.
+- Events with the same time count in the order that they happened.
+- Who was covered at a past time never changes, and each customer's record agrees with it. Unknown disablings aside, it's just what Coverage said then.
+- Whoever was covered at a given time is either covered now or on that purpose's list of endings after that time, and never both.
+- No version that a customer wasn't covered under moves their Delete by date.
+- The app deletes nothing on that date.
 
 ## Other rules that a user would notice
 - A no stays a no. Someone who declined or withdrew isn't asked again when the purpose grows, and can agree whenever they like.
@@ -52,3 +61,10 @@ Receipts:
 - An editor's or admin's invitation with no known sender is canceled when any admin is disabled or demoted. Someone who has only been invited as an admin isn't one yet.
 - An invitation is removed a week after it was last sent, and a new role doesn't restart that week. Until then its addressee can't create an account. Afterwards they join like anyone else, as a customer under the name that they type.
 - A disabled invitation holds its address past its week, and is removed once it's enabled.
+- A record has every purpose that the customer has answered, in the order that they first did, under its latest title and with the versions that had it. Its times are in UTC.
+- A time for Coverage is in UTC and to the minute, and whatever happened up to and at that minute's start counts. A future or malformed one is refused, in a list of endings too.
+- A past view counts only those who had answered that purpose by then and weren't disabled then, and gives no percentage. Its spreadsheet has a last column, "Covered at". Before version 1, it says that there was no notice.
+- Every purpose that was ever published has a list of endings. It has a row for each person who has had a period and isn't covered now, disabled or not, with the latest ending first. The row describes their last period, and has the title in the last version that covered them.
+- A time keeps only the endings after it. The download has all of those, whatever is being searched for.
+- Delete by is the UTC date of the ending, plus the months in the last version that covered them. If that month is too short, it's the month's last day.
+- An account that was disabled before disablings were saved counts as disabled from the first start of a release that saves them.
