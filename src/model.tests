@@ -258,8 +258,9 @@ fn Model.publish(edit self) {
     if slip.outcome is :replaced(_) { continue }
     before = @published.first_where(part => part.purpose.id == slip.purpose.id) else continue
     if @drafted.first_where(part => part.purpose.id == slip.purpose.id) is some(after) {
-      if slip.choice is :agreed and asks_for_more(before.reach, after.reach) {
-        slip.outcome = :outgrown
+      is_standing_yes = slip.choice is :agreed and slip.outcome is :stands
+      if is_standing_yes and asks_for_more(before.reach, after.reach) {
+        slip.outcome = :outgrown(@version + 1)
       }
     } else {
       slip.outcome = :purpose_removed

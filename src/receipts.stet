@@ -10,8 +10,9 @@ import ./account
 import ./consent
 import ./state { Choice, State, database }
 
-// What has become of a receipt's answer. `replaced` has the number of the latest receipt.
-pub type Outcome = stands | outgrown | account_disabled | purpose_removed | replaced(Int)
+// What has become of a receipt's answer. `outgrown` has the version that ended the agreement, and
+// `replaced` has the number of the latest receipt.
+pub type Outcome = stands | outgrown(Int) | account_disabled | purpose_removed | replaced(Int)
 
 pub data FullReceipt {
   number: Int,
@@ -112,7 +113,8 @@ spec fn is_outcome_of(db: State, shown: Outcome, saved: Entry, customer: Member)
     :replaced(newer) =>
       newer > saved.number and access.is_latest(db, newer, customer_id, purpose_id)
     :purpose_removed => is_latest and not is_in_notice
-    :outgrown => is_latest and is_in_notice and is_outgrown
+    :outgrown(version) =>
+      is_latest and is_in_notice and is_outgrown and consent.is_ended_by(db, saved.receipt, version)
     :account_disabled => is_latest and is_in_notice and is_suspended
     :stands => is_latest and is_in_notice and not is_outgrown and not is_suspended
   }
@@ -125,7 +127,10 @@ fn outcome(db: State, user: User, entry: Entry, customer: Member) -> Outcome {
   if db.terms_in(db.current_number(), purpose_id) is none { return :purpose_removed }
 
   match consent.standing_of(entry.receipt, consent.last_grown_in(db, purpose_id)) {
-    :outgrown => :outgrown
+    :outgrown => {
+      ending = consent.ending_of(db, entry.receipt) else panic("a version has outgrown it")
+      :outgrown(ending.version)
+    }
     :covered if customer.disabled => :account_disabled
     else => :stands
   }

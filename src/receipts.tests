@@ -1,6 +1,7 @@
 import calls { Edit }
 import test_tabs { BrowserTab, css }
 import server/scenarios { TestClient, anonymous, kill, start, wait }
+import ../share/wording { Months }
 import ./account { joined }
 import ./choices { say_no, say_yes }
 import ./draft { seen_purpose }
@@ -54,13 +55,28 @@ test "a receipt says what has become of its answer" with test_tabs {
     expect outcome_shown(ann, 1) == "This answer still stands."
     republish(editor, id, it => { it.months = 7 })
     expect outcome_shown(ann, 1)
-      == "This agreement has ended, since its purpose has grown. Answer again"
+      == "Version 3 asked for more, which ended this agreement. Answer again"
     say_yes(ann, id)
     expect outcome_shown(editor, 1) == "A later answer has replaced this one: No. 000002"
     editor.send(Server.draft.remove_purpose(seen_purpose(editor, id)))
     publish_draft(editor)
     expect outcome_shown(ann, 2)
       == "This answer has ended, since its purpose is no longer in the notice."
+  })
+}
+
+test "an outgrown receipt links to the first version that asked for more" with test_tabs {
+  play(() => {
+    ((editor, id), ann) = (first_notice(), joined("ann"))
+    say_yes(ann, id)
+    for months in [24, each(12, 36)] {
+      republish(editor, id, it => { it.months = Months.of(months) else never })
+    }
+
+    tab = ann.open_tab("/receipts/1")
+    expect tab.has_text(css(".outcome"), "Version 2 asked for more, which ended this agreement.")
+    expect tab.attribute("Version 2", "href") == "/notice/2"
+    expect tab.is_visible("12 months") and tab.is_visible("Privacy notice, version 1")
   })
 }
 

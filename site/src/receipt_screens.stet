@@ -39,8 +39,9 @@ view OutcomeText(receipt: FullReceipt) {
     :stands => "This answer still stands."
     :account_disabled => "This agreement doesn't count while its account is disabled."
     :purpose_removed => "This answer has ended, since its purpose is no longer in the notice."
-    :outgrown => {
-      "This agreement has ended, since its purpose has grown. "
+    :outgrown(version) => {
+      <a href="/notice/{version}">"Version {version}"</a>
+      " asked for more, which ended this agreement. "
       if receipt.is_own { <a href="/choices">"Answer again"</a> }
     }
     :replaced(latest) => {
