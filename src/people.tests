@@ -1,4 +1,4 @@
-import test_tabs { open_tab }
+import test_tabs { css, open_tab }
 import server/scenarios { TestClient, anonymous, checkpoint }
 import ./account { mailed_code, signed_in }
 import ./main { play }
@@ -59,5 +59,19 @@ test "an admin can disable another, even the first, but not themselves" with sce
     ann.send(Server.people.set_disabled(id_of(ann, "admin"), true))
     expect first.send(Server.people.list()) fails e and e.kind is :signed_out
     expect ann.send(Server.people.set_disabled(ann_id, true)) fails e and e.kind is :forbidden
+  })
+}
+
+test "a badge covers neither the name nor another badge" with scenarios, test_tabs {
+  play(() => {
+    admin = signed_in("admin")
+    admin.send(Server.people.invite("Wilhelmina Brown", "di@example.com", :customer))
+    admin.send(Server.people.set_disabled(id_of(admin, "di"), true))
+    tab = admin.open_tab("/people")
+    tab.resize(each(390, 1280), 800)
+    parts = css("tbody tr:last-child .person > *")
+    expect tab.texts(parts) == ["Wilhelmina Brown", "Invited", "Disabled"]
+    [name, first, second] = tab.bounding_boxes(parts) else never
+    expect not name.overlaps(first) and not first.overlaps(second)
   })
 }

@@ -38,10 +38,14 @@ view PeopleScreen() at "/people" in Shell {
     view cell(person, field) {
       if field == "actions" {
         if person.may_change { <PersonMenu person={person} is_admin={@is_admin}/> }
+      } else if field == "name" {
+        <span class="person">
+          <span>{person.name}</span>
+          if person.is_invited { <span class="badge">"Invited"</span> }
+          if person.is_disabled { <span class="badge danger">"Disabled"</span> }
+        </span>
       } else {
-        "{@table.cell_text(person, field)} "
-        if field == "name" and person.is_invited { <span class="badge">"Invited"</span> }
-        if field == "name" and person.is_disabled { <span class="badge danger">"Disabled"</span> }
+        "{@table.cell_text(person, field)}"
       }
     }
   </DataTable>
