@@ -14,6 +14,7 @@ import server/members
 import server/private_rows
 import server/saved_state
 import ./access
+import ./disablings
 import ./invitations
 import ./people
 import ./privacy  // so that its claims are proved
@@ -33,6 +34,10 @@ claim never uses members.remove_account except [members.withdraw_invitation]
 // Nothing else changes an account without an editor's or an admin's permission.
 claim never uses members.allowed_by_app except [invitations.expire]
 
+// Anything else that did these would leave a gap in the periods of cover.
+claim never uses members.disable except [people.set_disabled]
+claim never uses members.enable except [people.set_disabled]
+
 fn main() {
   system.private_file_modes()  // so that this machine's other users can't read what it saves
   host = settings.host("HOST") else "127.0.0.1"
@@ -43,6 +48,7 @@ fn main() {
     // After a deploy, a returning visitor then downloads only what has changed in the scripts.
     earlier_pages.remember(edit page, database.upload_folder().path)
     people.add_first_admin()
+    disablings.note_earlier_ones()
 
     // Up to four cores serve requests. They share what's provided above, and each has its own
     // copy of anything that's created inside this call (stet doc SERVICE.cores).

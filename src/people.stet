@@ -11,6 +11,7 @@ import server/password_reset
 import ./account
 import ./account { UserName }
 import ./account_mail
+import ./disablings
 import ./invitations
 import ./roles
 import ./roles { Role }
@@ -108,6 +109,8 @@ export mutation set_disabled(
     members.enable(edit tx, id, members.as_staff(staff), database)
     _ = db.invitations.update(id, invitation => { invitation.is_held = false })
   }
+
+  if tx.members.get(id) is some(member) { disablings.note(edit db, member, tx.now) }
 }
 
 // Someone who has only been invited as an admin isn't one yet.

@@ -53,6 +53,22 @@ pub ReceiptIndexes is store.Indexes<Int, Private<Receipt>> {
   }
 }
 
+// An account was disabled or enabled. `version` was in force, and `receipt_count` receipts had been
+// issued, which places it among the events that have the same time.
+pub data AccountChange {
+  member_id: Text,
+  is_disabled: Bool,
+  changed_at: Moment,
+  version: Int,
+  receipt_count: Int,
+}
+
+pub data AccountChangeIndexes { member: store.Index<Text> }
+
+pub AccountChangeIndexes is store.Indexes<Int, AccountChange> {
+  fn add_keys(edit self, _number: Int, change: AccountChange) { @member.add(change.member_id) }
+}
+
 const first_opening = Opening {
   title: "Privacy notice",
   introduction: "We'd like to use your data for the purposes below. Each is your choice, and you can change your mind at any time.",
@@ -69,6 +85,10 @@ pub type State {
 
   // By user id. An invitation that's older than this table has no row until it's changed.
   pub invitations: store.Table<Text, OpenInvitation, store.InMemory, InvitationIndexes> =
+    store.Table(),
+
+  // By number.
+  pub account_changes: store.Table<Int, AccountChange, store.InMemory, AccountChangeIndexes> =
     store.Table(),
 }
 
@@ -160,7 +180,7 @@ pub State is saved_state.Stored {
   // nothing is saved. To add a rule, copy one of these, and test it in state.tests.
   fn rules(before: State, after: State, edit tx: saved_state.Tx) {
     // A new table won't compile until it's listed here. Give it a rule, or write `name: _`.
-    State { names, versions, draft, receipts, invitations } = after
+    State { names, versions, draft, receipts, invitations, account_changes } = after
     is_editor = tx.role >= Role.editor.rank()
 
     only_own_name = names.all_changes(before.names, (member_id, _, _) => member_id == tx.user_id)
@@ -245,6 +265,20 @@ pub State is saved_state.Stored {
     kept_allowance = tx.keeps_rule("no customer can fill the ledger", within_allowance)
     proved require kept_allowance
 
+    changes_stay = account_changes.all_old_rows(before.account_changes, _ => false)
+    kept_changes = tx.keeps_rule("a disabling or an enabling is never changed", changes_stay)
+    proved require kept_changes
+
+    is_dated_now = account_changes.all_changes(before.account_changes, (_, _, new_row) => {
+      change = new_row else return true
+      change.changed_at == tx.now
+        and change.version == after.current_number()
+        and change.receipt_count == receipts.size()
+    })
+
+    kept_dates = tx.keeps_rule("a disabling or an enabling is never backdated", is_dated_now)
+    proved require kept_dates
+
     // Each change keeps the rows valid by itself, and doesn't wait for a guard below to refuse it.
     if not tx.skips_proof {
       proved require if before.is_valid() { after.is_valid() }
@@ -253,7 +287,7 @@ pub State is saved_state.Stored {
 
   // This also runs on all the rows when a new release starts, as after restoring a backup.
   fn invariants(before: State, after: State, edit checks: saved_state.Checks) {
-    State { names: _, versions, draft, receipts, invitations: _ } = after
+    State { names: _, versions, draft, receipts, invitations: _, account_changes: _ } = after
 
     draft_ids_differ = draft.has_distinct_ids()
     checks.guard_rule("the draft's purposes have different ids", draft_ids_differ)

@@ -179,3 +179,36 @@ test "purposes have different ids, in the draft and in a version" {
 
   expect is_published == (id != "news")
 }
+
+const disabling = AccountChange {
+  member_id: "ann",
+  is_disabled: true,
+  changed_at: Moment.epoch(),
+  version: 1,
+  receipt_count: 1,
+}
+
+test "a disabling or an enabling is never backdated" {
+  admin = Role.admin.rank()
+  expect is_allowed("ed", admin, db => db.account_changes.put(1, disabling))
+  backdated = each(
+    AccountChange { ..disabling, changed_at: Moment.epoch() - 1ms },
+    AccountChange { ..disabling, version: 0 },
+    AccountChange { ..disabling, receipt_count: 0 },
+  )
+
+  expect not is_allowed("ed", admin, db => db.account_changes.put(1, backdated))
+}
+
+test "a disabling or an enabling is never changed or removed, even by an admin" {
+  saved = AccountChange { ..disabling, version: 0, receipt_count: 0 }
+  var before = State {}, tx = saved_state.fake_tx("ed", Moment.epoch(), Role.admin.rank())
+  before.account_changes.insert(1, saved)
+  var after = State {}
+  if each(false, true) {
+    after.account_changes.insert(1, AccountChange { ..saved, is_disabled: false })
+  }
+
+  saved_state.run_rules(before, after, edit tx)
+  expect tx.broken_rule is not none
+}
