@@ -58,6 +58,12 @@ pub fn latest_entry(db: State, user: User, customer_id: Str, purpose_id: Str) ->
   find_entry(db, user, try answers.reversed().limit(1).keys().first())
 }
 
+// All of a customer's answers to a purpose, oldest first.
+pub fn answers_to(db: State, user: User, customer_id: Str, purpose_id: Str) -> List<Entry> {
+  answers = db.receipts.all_with_key(it => it.customer_and_purpose, (customer_id, purpose_id))
+  answers.keys().filter_map(number => find_entry(db, user, number))
+}
+
 // ## What's saved, in the terms that claims use
 // These read the rows themselves, and not the indexes that the code goes by.
 

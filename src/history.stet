@@ -1,0 +1,75 @@
+// Gathers the saved events that bear on a customer's cover for a purpose.
+import server/backend { User }
+import ../share/growth
+import ../share/reason { Reason }
+import ./access
+import ./disablings
+import ./periods { Event, EventKind, Place }
+import ./state { State }
+
+// The versions in which a purpose grew or was removed, oldest first. They're the same for every
+// customer, and slow to work out.
+pub fn breaks_in(db: State, purpose_id: Str) -> List<Event> {
+  var breaks = List<Event>()
+  for version in 2..=db.current_number() {
+    reason = break_at(db, version, purpose_id) else continue
+    place = Place { version, receipt_count: 0 }  // It comes before all of its own receipts.
+    breaks.push(Event { at: published_at(db, version), place, kind: :stops(reason) })
+  }
+
+  breaks
+}
+
+fn break_at(db: State, version: Int, purpose_id: Str) -> Reason? {
+  before = try db.terms_in(version - 1, purpose_id)
+  after = db.terms_in(version, purpose_id) else return :removed(version)
+  if growth.has_grown(before, after) { :grew(version) } else { none }
+}
+
+pub fn published_at(db: State, version: Int) -> Moment {
+  db.versions.read(version, it => it.published_at) else panic("versions are never removed")
+}
+
+// `breaks` is the purpose's `breaks_in`.
+pub fn events_of(
+  db: State,
+  user: User,
+  customer_id: Str,
+  purpose_id: Str,
+  breaks: [Event],
+) -> List<Event> {
+  answers = access.answers_to(db, user, customer_id, purpose_id)
+  if answers.is_empty() { return [] }
+
+  var events = List<Event>()
+  for entry in answers {
+    (number, receipt) = (entry.number, entry.receipt)
+    kind: EventKind = match receipt.choice {
+      :agreed => :agreed(number)
+      :declined => :declined(number)
+      :withdrew => :stops(:withdrew(number))
+    }
+
+    place = Place { version: receipt.version, receipt_count: number }
+    events.push(Event { at: receipt.answered_at, place, kind })
+
+    // Only the first break after a yes can end it.
+    if kind is :agreed(_) and breaks.first_where(it => it.place > place) is some(first) {
+      events.push(first)
+    }
+  }
+
+  for (number, change) in disablings.changes_to(db, customer_id) {
+    events.push(Event {
+      at: change.changed_at,
+      place: Place {
+        version: change.version,
+        receipt_count: change.receipt_count,
+        account_change: number,
+      },
+      kind: if change.is_disabled { :stops(:disabled) } else { :enabled },
+    })
+  }
+
+  periods.in_order(events)
+}
