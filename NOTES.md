@@ -61,7 +61,7 @@ Periods of cover:
 - An editor's or admin's invitation with no known sender is canceled when any admin is disabled or demoted. Someone who has only been invited as an admin isn't one yet.
 - An invitation is removed a week after it was last sent, and a new role doesn't restart that week. Until then its addressee can't create an account. Afterwards they join like anyone else, as a customer under the name that they type.
 - A disabled invitation holds its address past its week, and is removed once it's enabled.
-- A record has every purpose that the customer has answered, in the order that they first did, under its latest title and with the versions that had it. Its times are in UTC.
+- A record has every purpose that the customer has answered, in the order that those were first published, under its latest title and with the versions that had it. Its times are in UTC.
 - A time for Coverage is in UTC and to the minute, and whatever happened up to and at that minute's start counts. A future or malformed one is refused, in a list of endings too.
 - A past view counts only those who had answered that purpose by then and weren't disabled then, and gives no percentage. Its spreadsheet has a last column, "Covered at". Before version 1, it says that there was no notice.
 - Every purpose that was ever published has a list of endings. It has a row for each person who has had a period and isn't covered now, disabled or not, with the latest ending first. The row describes their last period, and has the title in the last version that covered them.

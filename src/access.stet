@@ -1,7 +1,8 @@
-// Who may read a receipt: the customer who got it, and the editors. Queries and mutations get
+// Who may read a receipt or a record: its customer, and the editors. Queries and mutations get
 // their receipts from here. What's only for editors takes `Staff`.
 import calls
 import server/backend { User }
+import server/members { Member }
 import server/private_rows
 import ./roles { Role }
 import ./state { Receipt, State }
@@ -26,6 +27,15 @@ pub fn find_entry(db: State, user: User, number: Int) -> Entry? {
 
 pub fn entry(db: State, user: User, number: Int) -> Entry {
   find_entry(db, user, number) else fail calls.not_found("That receipt can't be found.")
+}
+
+// Gives the account whose record was asked for. A stranger can't tell whether it exists.
+pub fn customer(user: User, found: Member?) -> Member {
+  claim succeeds == (found is some(member) and may_read(user, member.id))
+  claim if succeeds { result == found }
+
+  if found is some(member) and (member.id == user.id or is_editor(user)) { return member }
+  fail calls.not_found("That record can't be found.")
 }
 
 // Gives the newest first.

@@ -16,6 +16,7 @@ import ./roles { Role }
 import ./state { State, database }
 
 pub data CustomerRow {
+  id: Text,
   name: Text,
   email: Text,
   standing: Standing,
@@ -128,6 +129,7 @@ pub fn customer_rows(
   rows = accounts.filter(member => is_counted(db, member)).map(member => {
     latest = access.latest_entry(db, editor, member.id, purpose_id)
     CustomerRow {
+      id: member.id,
       name: account.name_of(db, member.id),
       email: member.name,
       standing: consent.standing_of(latest?.receipt, grown_in),
@@ -181,7 +183,8 @@ spec fn customers_among(db: State, accounts: [Member]) -> [Member] {
 }
 
 spec fn is_row_for(db: State, row: CustomerRow, member: Member, purpose_id: Str) -> Bool {
-  row.name == (db.names.row(member.id) else "")
+  row.id == member.id
+    and row.name == (db.names.row(member.id) else "")
     and row.email == member.name
     and access.is_latest(db, row.receipt, member.id, purpose_id)
     and row.standing == consent.due_standing(db, row.receipt)

@@ -63,7 +63,8 @@ test "a purpose's customers can be searched, filtered, sorted and paged" with te
     expect column(tab, 1) == ["ann", "bo", "cy", "di", "ed", "flo"]
     expect column(tab, 3)
       == ["Covered", "Asked again", "Withdrawn", "Declined", "Covered", "Not answered"]
-    expect tab.texts(css("tbody a")) == [8, 2, 9, 4, 10].map(number => "No. {number.zero_pad(6)}")
+    expect tab.texts(css("tbody tr > :last-child a"))
+      == [8, 2, 9, 4, 10].map(number => "No. {number.zero_pad(6)}")
 
     tab.visit("/coverage/{news}?filter=standing:covered&sort=-name")
     expect column(tab, 1) == ["ed", "ann"] and tab.has_text(css(".headline"), "2 of 6")

@@ -7,6 +7,24 @@ import ./disablings
 import ./periods { Event, EventKind, Place }
 import ./state { State }
 
+// A purpose that has been published, under its latest title.
+pub data Listing { key id: Text, title: Text, added_in: Int, removed_in: Int? }
+
+// Gives them in the order that they were first published.
+pub fn all_purposes(db: State) -> List<Listing> {
+  var found = Map<Text, Listing>()
+  for row in db.versions.all() {
+    version = row.key()
+    removed_in: Int? = if version < db.current_number() { version + 1 } else { none }
+    for purpose in row.value().wording.purposes {
+      (id, added_in) = (purpose.id, found.get(purpose.id)?.added_in else version)
+      found[id] = Listing { id, title: purpose.terms.title, added_in, removed_in }
+    }
+  }
+
+  found.values()
+}
+
 // The versions in which a purpose grew or was removed, oldest first. They're the same for every
 // customer, and slow to work out.
 pub fn breaks_in(db: State, purpose_id: Str) -> List<Event> {

@@ -8,7 +8,8 @@ pub data Place { version: Int, receipt_count: Int, account_change: Int = 0 }
 
 pub Place is Ordered
 
-// An answer has its receipt's number. Whatever `stops` ends the period that's open, if there is one.
+// An answer has its receipt's number. Whatever `stops` ends the period that's open, if there is
+// one.
 pub type EventKind = agreed(Int) | declined(Int) | enabled | stops(Reason)
 
 pub data Event { at: Moment, place: Place, kind: EventKind }

@@ -16,6 +16,7 @@ pub type Outcome = stands | outgrown(Int) | account_disabled | purpose_removed |
 
 pub data FullReceipt {
   number: Int,
+  customer_id: Text,
   customer: Text,
   email: Text,
   is_own: Bool,
@@ -76,6 +77,7 @@ fn in_full(db: State, accounts: Members, user: User, number: Int) -> FullReceipt
     access.saved_entry(db, number) is some(saved)
       and accounts.get(saved.customer_id) is some(member)
       and result.number == number
+      and result.customer_id == saved.customer_id
       and result.customer == (db.names.row(saved.customer_id) else "")
       and result.email == member.name
       and result.is_own == (saved.customer_id == user.id)
@@ -91,6 +93,7 @@ fn in_full(db: State, accounts: Members, user: User, number: Int) -> FullReceipt
   customer = accounts.get(entry.customer_id) else panic("only invitations are ever removed")
   FullReceipt {
     number,
+    customer_id: entry.customer_id,
     customer: account.name_of(db, entry.customer_id),
     email: customer.name,
     is_own: entry.customer_id == user.id,

@@ -14,6 +14,7 @@ import ./notice
 import ./people
 import ./publishing
 import ./receipts
+import ./records
 import ./reset
 import ./state { database }
 
@@ -35,6 +36,7 @@ pub fn add(edit router: backend.Router) {
   people.add_routes(edit router)
   publishing.add_routes(edit router)
   receipts.add_routes(edit router)
+  records.add_routes(edit router)
   reset.add_routes(edit router)
   router.read("GET /sheets/:id/covered.csv", covered_sheet.download)
   backend.add_sign_out(edit router, database)

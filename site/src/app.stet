@@ -13,6 +13,7 @@ import ./people_screen
 import ./publish_screen
 import ./purpose_screens
 import ./receipt_screens
+import ./record_screens
 import ./reset_screens
 import ./welcome { Welcome }
 

@@ -117,7 +117,7 @@ view RosterScreen(
 
 view RosterCell(row: CustomerRow, field: Text) {
   match field {
-    "name" => "{row.name}"
+    "name" => <a href="/record/{row.id}">{row.name}</a>
     "email" => "{row.email}"
     "standing" => <span class="standing standing-{row.standing.name}">{row.standing.label}</span>
     "answered_at" => if row.answered_at is some(moment) { {locale.date_time(moment)} }

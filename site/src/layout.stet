@@ -34,6 +34,7 @@ pub view Shell(children: view()) in Layout {
           <NavLink to="/"><Icon name={icons.inbox}/>"Questions"</NavLink>
           <NavLink to="/choices"><Icon name={icons.list_checks}/>"Choices"</NavLink>
           <NavLink to="/receipts"><Icon name={icons.receipt_text}/>"Receipts"</NavLink>
+          <NavLink to="/record"><Icon name={icons.history}/>"Record"</NavLink>
         }
         if @profile?.is_editor == true {
           <NavLink to="/coverage"><Icon name={icons.shield_check}/>"Coverage"</NavLink>
@@ -81,6 +82,7 @@ view AccountMenu(profile: Profile) {
     if profile.is_editor {
       <menus.MenuLink href="/choices">"Your own choices"</menus.MenuLink>
       <menus.MenuLink href="/receipts">"Your own receipts"</menus.MenuLink>
+      <menus.MenuLink href="/record">"Your own record"</menus.MenuLink>
     }
     <menus.MenuLink href="/account">"Your account"</menus.MenuLink>
     <menus.MenuItem on.click={Server.sign_out("/")}>"Sign out"</menus.MenuItem>

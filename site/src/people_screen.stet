@@ -40,7 +40,7 @@ view PeopleScreen() at "/people" in Shell {
         if person.may_change { <PersonMenu person={person} is_admin={@is_admin}/> }
       } else if field == "name" {
         <span class="person">
-          <span>{person.name}</span>
+          <a href="/record/{person.id}">{person.name}</a>
           if person.is_invited { <span class="badge">"Invited"</span> }
           if person.is_disabled { <span class="badge danger">"Disabled"</span> }
         </span>

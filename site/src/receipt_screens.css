@@ -15,4 +15,4 @@
 .particulars dt { color: var(--muted-foreground) }
 .particulars dd { margin: 0 }
 
-@media print { .toolbar button { display: none } }
+@media print { .toolbar :is(button, .button) { display: none } }

@@ -28,6 +28,7 @@ view ReceiptScreen(number: Int) at "/receipts/{number}" in Shell {
   <div class="stack reading-column">
     <div class="row toolbar">
       <p class="outcome"><OutcomeText receipt={@receipt}/></p>
+      <a class="button" href="/record/{@receipt.customer_id}">"Record of cover"</a>
       <button on.click={Window.print()}><Icon name={icons.printer}/>"Print"</button>
     </div>
     <Paper receipt={@receipt}/>
