@@ -62,9 +62,10 @@ Periods of cover:
 - An invitation is removed a week after it was last sent, and a new role doesn't restart that week. Until then its addressee can't create an account. Afterwards they join like anyone else, as a customer under the name that they type.
 - A disabled invitation holds its address past its week, and is removed once it's enabled.
 - A record has every purpose that the customer has answered, in the order that those were first published, under its latest title and with the versions that had it. Its times are in UTC.
-- A time for Coverage is in UTC and to the minute, and whatever happened up to and at that minute's start counts. A future or malformed one is refused, in a list of endings too.
+- A time for Coverage is in UTC and to the minute, and whatever happened up to and at that minute's start counts. A future or malformed one is refused, in a list of endings too. A view of a minute that has only just started waits until it's 2 s old, for changes that are still being saved.
 - A past view counts only those who had answered that purpose by then and weren't disabled then, and gives no percentage. Its spreadsheet has a last column, "Covered at". Before version 1, it says that there was no notice.
 - Every purpose that was ever published has a list of endings. It has a row for each person who has had a period and isn't covered now, disabled or not, with the latest ending first. The row describes their last period, and has the title in the last version that covered them.
 - A time keeps only the endings after it. The download has all of those, whatever is being searched for.
 - Delete by is the UTC date of the ending, plus the months in the last version that covered them. If that month is too short, it's the month's last day.
 - An account that was disabled before disablings were saved counts as disabled from the first start of a release that saves them.
+- If the clock is set back, what happens to a customer's cover counts no earlier than what happened to it before.

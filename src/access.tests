@@ -1,5 +1,6 @@
+import extra/data_table { Query }
 import server/access_test { Customer }
-import server/scenarios { anonymous }
+import server/scenarios { anonymous, wait }
 import server/two_worlds
 import ./account { joined, signed_in }
 import ./choices { question_for, say_no, say_yes }
@@ -7,6 +8,7 @@ import ./draft { add_titled, rewrite, seen_purpose }
 import ./main { play }
 import ./people { invited }
 import ./publishing { first_notice }
+import ./coverage
 
 // This fails if a user can see or change what's another's, or use what's only for staff. It finds
 // each export by itself. If the app is meant to share something, list that here.
@@ -84,6 +86,10 @@ fn set_up_users(name: Str) -> Customer {
   say_yes(user, purpose_id)
   say_no(user, purpose_id)
   admin.send(Server.draft.remove_purpose(seen_purpose(admin, add_titled(admin, "Dropped"))))
+  wait(1m)
+  a_past_time = "{Clock.now()}".first_bytes(16)
+  _ = admin.send(Server.coverage.summary(a_past_time))
+  _ = admin.send(Server.coverage.roster(purpose_id, Query {}, a_past_time))
   Customer {
     people: [user],
     staff: [copy admin, copy clerk],  // They may see every user's data.

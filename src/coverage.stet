@@ -1,10 +1,10 @@
-// Who is covered for each purpose of the current notice.
+// Who is covered for each purpose of the current notice. Each export's `at` is a past time, or "".
 import calls
 import fields
 import text_search
 import extra/data_table { Query, ServerPage }
 import extra/text_order
-import server/backend { Staff, User }
+import server/backend { Now, Staff, User }
 import server/http { Request }
 import server/members { Member }
 import ../share/standing { Standing }
@@ -12,6 +12,7 @@ import ../share/wording { Purpose }
 import ./access
 import ./account
 import ./consent
+import ./past_coverage
 import ./roles { Role }
 import ./state { State, database }
 
@@ -39,12 +40,19 @@ pub data Summary {
   tallies: List<Tally>,
 }
 
-pub data Roster { tally: Tally, page: ServerPage<CustomerRow> }
+pub data Roster { version: Int, tally: Tally, page: ServerPage<CustomerRow> }
+
+// Lets a form refuse a time without leaving its screen.
+export query check_time(_: Staff, now: Now, at: Text) { _ = past_coverage.read_time(at, now) }
 
 // This is none until a notice is published.
-export query summary(staff: Staff, request: Request) -> Summary? {
+export query summary(staff: Staff, request: Request, now: Now, at: Text = "") -> Summary? {
+  past = past_coverage.settled_time(at, now)
   (editor, accounts) = (User.of_staff(staff), database.members().list().items)
-  database.read(request, db => summarize(db, editor, accounts))
+  database.read(request, db => match past {
+    some(time) => past_coverage.summarize(db, editor, accounts, time)
+    none => summarize(db, editor, accounts)
+  })
 }
 
 fn summarize(db: State, editor: User, accounts: [Member]) -> Summary? {
@@ -83,9 +91,20 @@ fn summarize(db: State, editor: User, accounts: [Member]) -> Summary? {
   }
 }
 
-export query roster(staff: Staff, request: Request, id: Text, query: Query) -> Roster {
+export query roster(
+  staff: Staff,
+  request: Request,
+  now: Now,
+  id: Text,
+  query: Query,
+  at: Text = "",
+) -> Roster {
+  past = past_coverage.settled_time(at, now)
   (editor, accounts) = (User.of_staff(staff), database.members().list().items)
-  database.read(request, db => roster_of(db, editor, accounts, id, query))
+  database.read(request, db => match past {
+    some(time) => past_coverage.roster_of(db, editor, accounts, id, query, time)
+    none => roster_of(db, editor, accounts, id, query)
+  })
 }
 
 fn roster_of(db: State, editor: User, accounts: [Member], id: Str, query: Query) -> Roster {
@@ -102,7 +121,11 @@ fn roster_of(db: State, editor: User, accounts: [Member], id: Str, query: Query)
     else fail calls.not_found("That purpose isn't in the current notice.")
   (rows, grown_in) = customer_rows(db, editor, accounts, id)
   proof rows_give_headcounts(db, rows, accounts, id)
-  Roster { tally: tally(Purpose { id, terms }, grown_in, rows), page: page_of(rows, query) }
+  Roster {
+    version: db.current_number(),
+    tally: tally(Purpose { id, terms }, grown_in, rows),
+    page: page_of(rows, query),
+  }
 }
 
 // Someone whose account is disabled can't sign in to withdraw, so their agreements aren't relied
@@ -141,7 +164,7 @@ pub fn customer_rows(
   (rows, grown_in)
 }
 
-fn tally(purpose: Purpose, grown_in: Int, rows: [CustomerRow]) -> Tally {
+pub fn tally(purpose: Purpose, grown_in: Int, rows: [CustomerRow]) -> Tally {
   Tally {
     purpose,
     grown_in,
@@ -154,7 +177,7 @@ fn tally(purpose: Purpose, grown_in: Int, rows: [CustomerRow]) -> Tally {
   }
 }
 
-fn page_of(take rows: List<CustomerRow>, query: Query) -> ServerPage<CustomerRow> {
+pub fn page_of(take rows: List<CustomerRow>, query: Query) -> ServerPage<CustomerRow> {
   (words, standings) = (query.search_words(), query.filter_values("standing"))
   rows.retain(row => standings.is_empty() or standings.has(row.standing.name))
   rows.retain(row => words.all(word => text_search.contains("{row.name} {row.email}", word)))

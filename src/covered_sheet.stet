@@ -1,23 +1,66 @@
 // A spreadsheet of the customers who are covered for a purpose, for whoever will use their data.
 import csv
 import error
-import server/backend { Staff, User }
+import server/backend { Now, Staff, User }
 import server/http { Request, Response }
 import server/members { Member }
 import server/sheets
 import ./access
 import ./consent
-import ./coverage
+import ./coverage { CustomerRow }
+import ./history
+import ./past_coverage
 import ./state { State, database }
 
-pub fn download(staff: Staff, request: Request, id: Text) -> Response {
+const headings: List<Text> = [
+  "Name", "Email", "Purpose", "Version in force", "Receipt", "Agreed at",
+]
+
+pub data When is http.Query { at: Text = "" }
+
+pub fn download(staff: Staff, request: Request, now: Now, id: Text, when: When) -> Response {
+  past = past_coverage.settled_time(when.at, now)
   (editor, accounts) = (User.of_staff(staff), database.members().list().items)
   database.read(request, db => {
     var sheet = csv.Writer.for_people(',', [:words, :words, :words])
-    sheet.write_row(["Name", "Email", "Purpose", "Version in force", "Receipt", "Agreed at"])
-    for line in covered_lines(db, editor, accounts, id) { sheet.write_row(line) }
+    if past is some(time) {
+      sheet.write_row(headings + ["Covered at"])
+      for line in past_lines(db, editor, accounts, id, time) { sheet.write_row(line) }
+    } else {
+      sheet.write_row(headings)
+      for line in covered_lines(db, editor, accounts, id) { sheet.write_row(line) }
+    }
+
     sheets.download("covered-customers.csv", sheet)
   })
+}
+
+fn past_lines(
+  db: State,
+  editor: User,
+  accounts: [Member],
+  id: Str,
+  time: Moment,
+) -> List<List<Text>> {
+  require access.is_editor(editor)
+
+  (version, terms) = (past_coverage.version_at(db, time), past_coverage.terms_at(db, time, id))
+  rows = past_coverage.customer_rows(db, editor, accounts, id, history.breaks_in(db, id), time)
+  rows.filter_map(row => (try line_for(row, terms.title, version)) + ["{time}"])
+}
+
+// This is none for someone who isn't covered.
+fn line_for(row: CustomerRow, title: Str, version: Int) -> List<Text>? {
+  if row.standing is not :covered { return none }
+  line: List<Text> = [
+    row.name,
+    row.email,
+    title,
+    "{version}",
+    "{try row.receipt}",
+    "{try row.answered_at}",
+  ]
+  line
 }
 
 fn covered_lines(db: State, editor: User, accounts: [Member], id: Str) -> List<List<Text>> {
@@ -50,18 +93,7 @@ fn covered_lines(db: State, editor: User, accounts: [Member], id: Str) -> List<L
   terms = error.found(db.terms_in(version, id))
   (rows, _) = coverage.customer_rows(db, editor, accounts, id)
   proof coverage.rows_give_headcounts(db, rows, accounts, id)
-  rows.filter_map(row => {
-    if row.standing is not :covered { return none }
-    line: List<Text> = [
-      row.name,
-      row.email,
-      terms.title,
-      "{version}",
-      "{try row.receipt}",
-      "{try row.answered_at}",
-    ]
-    line
-  })
+  rows.filter_map(row => line_for(row, terms.title, version))
 }
 
 // The customer's latest answer is a yes that still covers them, and this line describes it.
