@@ -36,6 +36,9 @@ a.row-link { color: var(--primary-text); font-weight: 600 }
 .standing { display: inline-flex; align-items: center; gap: .4rem; white-space: nowrap }
 .standing::before { content: ""; width: .65em; height: .65em; border-radius: 50%; background: var(--standing) }
 
+/* A printed record names only its customer, and not whoever printed it. */
+@media print { .shell:has(.record) > header { display: none } }
+
 .sign-in { width: 100%; max-width: 24rem; margin-inline: auto }
 .signed-out { visibility: hidden }
 .sign-in-again { width: 26rem; border: 0; background: none; box-shadow: none }

@@ -70,7 +70,7 @@ test "a printed record has its periods and receipts, and no controls" with test_
     tab.set_printing(true)
     expect tab.is_visible("Withdrew, in receipt No. 000002")
       and tab.is_visible("Receipt No. 000001")
-    expect not tab.is_visible("Print") and not tab.is_visible("People")
+    expect not tab.is_visible("Print") and not tab.is_visible("Admin")
     expect not tab.overflows_horizontally(css("main"))
   })
 }

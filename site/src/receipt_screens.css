@@ -1,4 +1,4 @@
-.outcome { flex: 1; max-width: none }
+.outcome { flex: 1 1 16rem; max-width: none }
 
 .paper { padding: clamp(1.25rem, 5vw, 2.5rem); border-top: 6px solid var(--primary) }
 .paper hgroup p { font-size: .8em; letter-spacing: .12em; text-transform: uppercase }

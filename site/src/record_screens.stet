@@ -19,7 +19,7 @@ view CustomerRecord(id: Text) at "/record/{id}" in Shell {
 
 view RecordText(record: Record) {
   <title>"Record of cover for {record.name}"</title>
-  <div class="stack reading-column">
+  <div class="stack reading-column record">
     <header class="row">
       <hgroup class="grow">
         <h1>"Record of cover"</h1>
