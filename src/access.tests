@@ -9,6 +9,7 @@ import ./main { play }
 import ./people { invited }
 import ./publishing { first_notice }
 import ./coverage
+import ./endings
 
 // This fails if a user can see or change what's another's, or use what's only for staff. It finds
 // each export by itself. If the app is meant to share something, list that here.
@@ -61,9 +62,12 @@ test "only editors can tell how someone else answered, or what's in the draft" w
   })
 }
 
+const a_past_time = "2027-03-01T09:01"
+
 fn play_with_notice(scene: fn()) {
   play(() => {
     _ = first_notice()
+    wait(2m)
     scene()
   })
 }
@@ -81,21 +85,27 @@ fn set_up_users(name: Str) -> Customer {
   expect signed_out.post("/_calls/sign_out", "").status() == 204
   ((clerk, _), (leaver, leaver_id)) =
     (invited("clerk-{name}", :editor), invited("left-{name}", :editor))
+  (first_id, second_id) = (add_titled(admin, "First"), add_titled(admin, "Second"))
+  admin.send(Server.draft.move_purpose(second_id, first_id))
+  for id in [first_id, second_id] {
+    admin.send(Server.draft.remove_purpose(seen_purpose(admin, id)))
+  }
+
   choices = user.send(Server.choices.mine()) else panic("there's a notice")
   purpose_id = choices.topics[0].question.purpose_id
   say_yes(user, purpose_id)
   say_no(user, purpose_id)
-  admin.send(Server.draft.remove_purpose(seen_purpose(admin, add_titled(admin, "Dropped"))))
-  wait(1m)
-  a_past_time = "{Clock.now()}".first_bytes(16)
   _ = admin.send(Server.coverage.summary(a_past_time))
   _ = admin.send(Server.coverage.roster(purpose_id, Query {}, a_past_time))
+  _ = admin.send(Server.endings.list(purpose_id, Query {}, a_past_time))
+  _ = add_titled(admin, "Unpublished for {name}")
+  _ = admin.send(Server.publishing.review())
   Customer {
     people: [user],
     staff: [copy admin, copy clerk],  // They may see every user's data.
     staff_only: [
       "/_calls/people/*", "/_calls/coverage/*", "/_calls/draft/*", "/_calls/ledger/*",
-      "/_calls/publishing/*", "/sheets/*",
+      "/_calls/publishing/*", "/_calls/endings/*", "/sheets/*",
     ],
     refused: [(signed_out, "/_calls/account/my_name"), (clerk, only_for_admins)],
     leavers: [(leaver, admin.new_call(Server.people.set_disabled(leaver_id, true)))],

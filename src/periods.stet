@@ -94,3 +94,10 @@ fn end_for(event: Event, reason: Reason) -> End {
 
   End { at: event.at, place: event.place, reason, last_version }
 }
+
+// Gives the last period's receipt and end, if it has ended, and did so after any `since`.
+pub fn last_ending(periods: [Period], since: Moment?) -> (Int, End)? {
+  last = try periods.last()
+  end = try last.end
+  if since is some(time) and end.at <= time { none } else { (last.receipt, end) }
+}

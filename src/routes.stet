@@ -8,6 +8,7 @@ import ./choices
 import ./coverage
 import ./covered_sheet
 import ./draft
+import ./endings
 import ./invitations
 import ./ledger
 import ./notice
@@ -31,6 +32,7 @@ pub fn add(edit router: backend.Router) {
   choices.add_routes(edit router)
   coverage.add_routes(edit router)
   draft.add_routes(edit router)
+  endings.add_routes(edit router)
   ledger.add_routes(edit router)
   notice.add_routes(edit router)
   people.add_routes(edit router)
@@ -39,6 +41,7 @@ pub fn add(edit router: backend.Router) {
   records.add_routes(edit router)
   reset.add_routes(edit router)
   router.read("GET /sheets/:id/covered.csv", covered_sheet.download)
+  router.read("GET /sheets/:id/ended.csv", endings.download)
   backend.add_sign_out(edit router, database)
   router.background(() => account_mail.send_codes(database))
   router.background(() => account_mail.send_links(database))

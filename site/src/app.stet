@@ -7,6 +7,7 @@ import ./account_screen
 import ./choice_screens
 import ./coverage_screens
 import ./draft_screen
+import ./ending_screens
 import ./ledger_screen
 import ./notice_screen
 import ./people_screen

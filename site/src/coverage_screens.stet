@@ -17,12 +17,17 @@ view CoverageScreen(edit at: Text = "") at "/coverage" in EditorShell {
   <title>
     if @at == "" { "Coverage" } else { "Coverage at {minute_text(@at)}" }
   </title>
-  <hgroup>
-    <h1>
-      if @at == "" { "Who is covered" } else { "Who was covered" }
-    </h1>
-    <p>"A customer is covered for a purpose if they've agreed to it, and it hasn't grown since."</p>
-  </hgroup>
+  <header>
+    <hgroup>
+      <h1>
+        if @at == "" { "Who is covered" } else { "Who was covered" }
+      </h1>
+      <p>
+        "A customer is covered for a purpose if they've agreed to it, and it hasn't grown since."
+      </p>
+    </hgroup>
+    <a class="button" href="/coverage/ended">"Whose cover has ended"</a>
+  </header>
   <TimeForm label="At a past time (UTC)" given={@at} clear="Back to now" on.choose={@at = value}/>
   if @at != "" { <PastNotice at={@at} version={@summary?.version}/> }
   if @summary is some(summary) {
