@@ -6,7 +6,7 @@ import ./account { joined }  // so that stet eval has it
 pub fn play(scene: fn()) { play_with(main, scene) }
 
 // Put any settings that the server needs here, as in "LIMIT=5".
-pub fn play_with(program: concurrent fn() -> u8, scene: fn()) {
+pub fn play_with(program: concurrent fn() -> u8, autostart: Bool = true, scene: fn()) {
   settings: [Str] = [
     "ADMIN_EMAIL=admin@example.com",
     "ADMIN_PASSWORD=a-password",
@@ -15,5 +15,5 @@ pub fn play_with(program: concurrent fn() -> u8, scene: fn()) {
     "SITE_URL=https://app.example",
   ]
 
-  scenarios.run(program, settings: settings, scene)
+  scenarios.run(program, autostart: autostart, settings: settings, scene)
 }

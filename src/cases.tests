@@ -1,0 +1,274 @@
+// Whole stories about periods of cover, past coverage and endings, as the owner told them.
+import test_tabs { css }
+import time
+import extra/data_table { Query }
+import server/members
+import server/private_rows { Private }
+import server/rules
+import server/saved_state
+import server/scenarios { anonymous, kill, start, wait }
+import server/store
+import ../share/growth { newsletter }
+import ../share/wording { Opening, Purpose, Terms, Wording }
+import ./account { joined, signed_in }
+import ./coverage { column }
+import ./draft { add_titled }
+import ./endings { endings_of }
+import ./main { play, play_with }
+import ./past_coverage { sheet_lines, standings_at }
+import ./people { id_of }
+import ./publishing { publish_draft, republish }
+import ./receipts
+import ./records { record_lines, record_tab }
+import ./state { Receipt, ReceiptIndexes, UserName, Version }
+import ./story {
+  agree_on, editor, editors_tab, go_to, mail_and_ads, refuse_on, remove_on, set_disabled_on,
+  set_months_on,
+}
+
+with scenarios
+
+fn restart() {
+  kill()
+  start([])
+}
+
+test "Ann withdraws and agrees again" with test_tabs {
+  play(() => {
+    ((mail, _), _) = (mail_and_ads(), joined("ann"))
+    agree_on("03-02", "ann", mail)
+    refuse_on("03-05", "ann", mail, clock: "12:00:30")
+    go_to("03-06")
+    expect endings_of(mail) == ["ann: Withdrew, delete by 2028-03-05"]
+    agree_on("03-08", "ann", mail)
+    go_to("03-09")
+    expect endings_of(mail).is_empty()
+    expect standings_at("03-05T12:00", mail) == [("ann", :covered)]
+    expect standings_at("03-05T12:01", mail) == [("ann", :withdrawn)]
+
+    tab = record_tab("ann")
+    expect record_lines(tab) == [
+      "Mail", "Added in version 1",
+      "From Mar 2", "Receipt No. 000001",
+      "Until Mar 5, 2027, 12:00:30 PM UTC", "Withdrew, in receipt No. 000002",
+      "From Mar 8", "Receipt No. 000003", "Still covered",
+    ]
+    expect tab.attribute("Receipt No. 000001", "href") == "/receipts/1"
+    expect tab.attribute("Withdrew", "href") == "/receipts/2"
+  })
+}
+
+test "Bo's purpose narrows and then grows, before he withdraws" with test_tabs {
+  play(() => {
+    ((mail, _), _) = (mail_and_ads(), joined("bo"))
+    agree_on("03-02", "bo", mail)
+    set_months_on("03-10", mail, 11)
+    set_months_on("03-31", mail, 36)
+    refuse_on("04-02", "bo", mail)
+    go_to("04-04")
+
+    tab = record_tab("bo")
+    expect record_lines(tab)[2..]
+      == ["From Mar 2", "Receipt No. 000001", "Until Mar 31", "Grew in version 3"]
+    expect tab.attribute("Grew in version 3", "href") == "/notice/3"
+    expect endings_of(mail, after: "03-30T12:00") == ["bo: Grew in version 3, delete by 2028-02-29"]
+    expect endings_of(mail, after: "04-01T12:00").is_empty()
+
+    tab.visit("/coverage?at=2027-03-15T12:00")
+    expect tab.is_visible("Version 2") and tab.is_visible("11 months")
+    expect standings_at("03-15T12:00", mail) == [("bo", :covered)]
+    expect standings_at("04-01T12:00", mail) == [("bo", :outgrown)]
+    expect standings_at("04-03T12:00", mail) == [("bo", :withdrawn)]
+  })
+}
+
+test "Cy agrees to two purposes that are both called Ads" with test_tabs {
+  play(() => {
+    ((_, ads), _) = (mail_and_ads(), joined("cy"))
+    agree_on("03-02", "cy", ads)
+    remove_on("03-10", ads)
+    go_to("03-12")
+    new_ads = add_titled(editor(), "Ads")
+    publish_draft(editor())
+    agree_on("03-13", "cy", new_ads)
+
+    expect record_lines(record_tab("cy")) == [
+      "Ads",
+      "Added in version 1, removed in version 2",
+      "From Mar 2",
+      "Receipt No. 000001",
+      "Until Mar 10",
+      "Removed in version 2",
+      "Ads",
+      "Added in version 3",
+      "From Mar 13",
+      "Receipt No. 000002",
+      "Still covered",
+    ]
+    expect endings_of(ads) == ["cy: Removed in version 2, delete by 2027-09-10"]
+    expect endings_of(new_ads).is_empty()
+
+    tab = editors_tab("/coverage?at=2027-03-05T12:00")
+    tab.click("Ads")
+    agreed_at = editor().send(Server.receipts.numbered(1)).answered_at
+    expect sheet_lines(tab.attribute("Download who was covered", "href") else "")[1..]
+      == ["cy|cy@example.com|Ads|1|1|{agreed_at}|2027-03-05T12:00:00.000Z"]
+    tab.visit("/coverage?at=2027-03-11T12:00")
+    expect tab.texts(css(".purpose h2")) == ["Mail"]
+    tab.visit("/coverage/{ads}?at=2027-03-11T12:00")
+    expect tab.is_visible("That purpose wasn't in the notice at that time.")
+  })
+}
+
+test "Di is disabled while one of her purposes grows" with test_tabs {
+  play(() => {
+    ((mail, ads), _) = (mail_and_ads(), joined("di"))
+    for id in [mail, ads] { agree_on("03-02", "di", id) }
+    for day in ["03-04", "03-05"] { set_disabled_on(day, "di", true) }
+    go_to("03-06")
+    republish(editor(), ads, it => { it.recipients = ["Our shop", "Mailroom Ltd", "Adverts Ltd"] })
+    restart()
+
+    for day in ["03-07", "03-09"] {
+      if day == "03-09" { set_disabled_on("03-08", "di", false) }
+      go_to(day)
+      for id in [mail, ads] {
+        expect standings_at("03-03T12:00", id) == [("di", :covered)]
+        expect standings_at("03-05T12:00", id).is_empty()
+      }
+
+      expect endings_of(ads) == ["di: Account disabled, delete by 2027-09-04"]
+      expect endings_of(mail).size == if day == "03-07" { 1 } else { 0 }
+    }
+
+    expect record_lines(record_tab("di")) == [
+      "Mail", "Added in version 1",
+      "From Mar 2", "Receipt No. 000001", "Until Mar 4", "Account disabled",
+      "From Mar 8", "Receipt No. 000001", "Still covered",
+      "Ads", "Added in version 1",
+      "From Mar 2", "Receipt No. 000002", "Until Mar 4", "Account disabled",
+    ]
+  })
+}
+
+test "Eve declines, and Flo answers nothing" with test_tabs {
+  play(() => {
+    ((mail, ads), _) = (mail_and_ads(), joined("eve"))
+    refuse_on("03-02", "eve", mail)
+    _ = joined("flo")
+    go_to("03-04")
+    expect record_lines(record_tab("eve")) == ["Mail", "Added in version 1", "Never covered"]
+    expect standings_at("03-03T12:00", mail) == [("eve", :declined)]
+    expect column(editors_tab("/coverage/{mail}"), 1) == ["eve", "flo"]
+    expect endings_of(mail).is_empty() and endings_of(ads).is_empty()
+  })
+}
+
+test "before version 1 there was no notice" with test_tabs {
+  play(() => {
+    (mail, _) = mail_and_ads()
+    for address in ["/coverage", "/coverage/{mail}"] {
+      tab = editors_tab("{address}?at=2027-02-28T12:00")
+      expect tab.has_text(css("main"), "There was no notice at that time")
+    }
+
+    expect editor().get("/sheets/{mail}/covered.csv?at=2027-02-28T12:00").status() == 404
+  })
+}
+
+test "neither a customer nor a visitor can open the past or the endings" {
+  play(() => {
+    ((mail, _), _) = (mail_and_ads(), joined("ann"))
+    agree_on("03-02", "ann", mail)
+    go_to("03-04")
+    at = "2027-03-03T12:00"
+    for (outsider, status) in [(signed_in("ann"), 403), (anonymous(), 401)] {
+      replies = [
+        outsider.post_call(Server.coverage.summary(at)),
+        outsider.post_call(Server.coverage.roster(mail, Query {}, at)),
+        outsider.post_call(Server.endings.purposes()),
+        outsider.post_call(Server.endings.list(mail, Query {})),
+        outsider.get("/sheets/{mail}/covered.csv?at={at}"),
+        outsider.get("/sheets/{mail}/ended.csv"),
+      ]
+      expect replies.all(reply => reply.status() == status)
+    }
+  })
+}
+
+test "a later version's months don't move Ann's date" {
+  play(() => {
+    ((mail, _), _) = (mail_and_ads(), joined("ann"))
+    agree_on("03-02", "ann", mail)
+    set_months_on("03-10", mail, 24)
+    set_months_on("03-20", mail, each(12, 1))
+    expect endings_of(mail) == ["ann: Grew in version 2, delete by 2028-03-10"]
+  })
+}
+
+// ## Data from before disablings were saved
+
+type EarlierState {
+  names: store.Table<Text, UserName> = store.Table(),
+  versions: store.Table<Int, Version> = store.Table(),
+  receipts: store.Table<Int, Private<Receipt>, store.InMemory, ReceiptIndexes> = store.Table(),
+}
+
+EarlierState is store.Tables
+
+EarlierState is saved_state.Stored {
+  keeps_members = true
+  keeps_jobs = true
+  fn rules(_before: EarlierState, _after: EarlierState, edit _tx: saved_state.Tx) {}
+}
+
+const earlier_database = saved_state.Database<EarlierState>.new()
+
+fn noon(day: Str) -> Moment { time.parse("2027-{day}T12:00:00Z") else never }
+
+// Gil agreed to Mail on 2 March, and has since been disabled.
+fn save_earlier_data() {
+  with saved_state.Store = earlier_database.open(state.store_options) {
+    password = members.hash_password("a-password", earlier_database)
+    earlier_database.change(rules.no_caller(), (db, tx) => {
+      wording = Wording {
+        opening: Opening { title: "Notice", introduction: "Hello." },
+        purposes: [Purpose { id: "mail", terms: Terms { ..newsletter, title: "Mail" } }],
+      }
+
+      version = Version { wording, summary: "First.", published_at: noon("03-01"), editor_id: "ed" }
+      db.versions.insert(1, version)
+      gil = members.add_account(edit tx, "gil@example.com", password, earlier_database)
+      db.names.insert(gil.id, "gil")
+      yes = Receipt { version: 1, purpose_id: "mail", choice: :agreed, answered_at: noon("03-02") }
+      db.receipts.insert(1, Private(gil.id, yes))
+      members.disable(edit tx, gil.id, members.allowed_by_app(), earlier_database)
+    })
+  }
+}
+
+fn start_on_earlier_data() -> u8 {
+  if Clock.now() < noon("03-21") {
+    save_earlier_data() catch _ { return 1 }
+  }
+
+  main.main()
+}
+
+test "Gil counts as disabled from this release's first start" with test_tabs {
+  play_with(start_on_earlier_data, autostart: false, () => {
+    go_to("03-20")
+    start([])
+    go_to("03-22")
+    restart()
+    expect standings_at("03-21T12:00", "mail").is_empty()
+    set_disabled_on("03-25", "gil", false)
+    expect standings_at("03-21T12:00", "mail").is_empty()
+    expect standings_at("03-02T12:00", "mail") == [("gil", :covered)]
+    expect standings_at("03-02T11:59", "mail").is_empty()
+    expect record_lines(record_tab("gil"))[2..] == [
+      "From Mar 2", "Receipt No. 000001", "Until Mar 20", "Account disabled",
+      "From Mar 25", "Receipt No. 000001", "Still covered",
+    ]
+  })
+}
