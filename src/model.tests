@@ -5,18 +5,21 @@ import csv
 import random
 import extra/data_table { Query }
 import server/scenarios { TestClient, anonymous, kill, start, wait }
+import ../share/reason { Reason }
 import ../share/standing { Standing }
 import ../share/wording { Purpose, Terms }
 import ./account { signed_in }
 import ./choices { Question }
-import ./coverage
+import ./coverage { CustomerRow, Summary }
 import ./draft { rewrite, seen_purpose }
+import ./endings
 import ./ledger
 import ./main { play }
 import ./notice
 import ./people { invited }
 import ./publishing { publish_draft }
 import ./receipts { Outcome }
+import ./records
 import ./state { Choice }
 
 with scenarios
@@ -26,6 +29,8 @@ with scenarios
 const names: List<Text> = ["ann", "bo"]
 
 type Who = Int where 0 <= it <= 1
+const everyone: List<Who> = [0, 1]
+
 type Subject = news | surveys | adverts
 
 // Which optional parts a version of a purpose has, and whether its names are written another way.
@@ -88,6 +93,21 @@ data Slip {
   outcome: Outcome = :stands,
 }
 
+// A period of cover, whose times are counted in minutes. `terms` are the last that it covered.
+data Stretch {
+  who: Who,
+  id: Text,
+  receipt: Int,
+  start: Int,
+  terms: Terms,
+  end: (Int, Reason)? = none,
+}
+
+// What Coverage said as a minute started. It has each purpose's rows, in the order of its tallies.
+data Sighting { minute: Int, summary: Summary, rows: List<List<CustomerRow>> }
+
+fn minute_of(moment: Moment) -> Int { moment.ms() / 60_000 }
+
 type Person {
   client: TestClient,
   id: Text,
@@ -102,6 +122,8 @@ type Model {
   drafted: List<Part> = [],
   published: List<Part> = [],
   slips: List<Slip> = [],
+  stretches: List<Stretch> = [],
+  sightings: List<Sighting> = [],
 }
 
 fn Model.latest(self, who: Who, id: Str) -> Slip? {
@@ -124,9 +146,19 @@ fn Model.screen(self, who: Who) -> List<(Subject, Question)> {
   })
 }
 
-fn Model.enabled(self) -> List<Who> {
-  everyone: List<Who> = [0, 1]
-  everyone.filter(who => not @people[who].is_disabled)
+fn Model.enabled(self) -> List<Who> { everyone.filter(who => not @people[who].is_disabled) }
+
+fn Model.start_stretch(edit self, who: Who, purpose: Purpose) {
+  (receipt, start) = (@latest(who, purpose.id)?.number else never, minute_of(Clock.now()))
+  @stretches.push(Stretch { who, id: purpose.id, receipt, start, terms: purpose.terms })
+}
+
+fn Model.end_stretches(edit self, reason: Reason, is_affected: fn(Stretch) -> Bool) {
+  for edit stretch in @stretches {
+    if stretch.end is none and is_affected(stretch) {
+      stretch.end = (minute_of(Clock.now()), reason)
+    }
+  }
 }
 
 // ## Taking a step in both
@@ -143,8 +175,12 @@ fn Model.take_step(edit self, step: Step, index: Int) {
       @editor.send(Server.people.set_disabled(@people[who].id, is_disabled))
       if @people[who].is_disabled and not is_disabled {
         @people[who].client = signed_in(names[who])
+        for part in copy @published {
+          if @standing(who, part.purpose.id) is :covered { @start_stretch(who, part.purpose) }
+        }
       }
 
+      if is_disabled { @end_stretches(:disabled, it => it.who == who) }
       @people[who].is_disabled = is_disabled
     }
     :restart => {
@@ -191,6 +227,11 @@ fn Model.answer(
     }
 
     @slips.push(Slip { number, who, purpose: part.purpose, version: @version, choice, sent_at })
+    if agrees {
+      @start_stretch(who, copy part.purpose)
+    } else {
+      @end_stretches(:withdrew(number), it => it.who == who and it.id == id)
+    }
   }
 }
 
@@ -264,6 +305,18 @@ fn Model.publish(edit self) {
       }
     } else {
       slip.outcome = :purpose_removed
+    }
+  }
+
+  for before in copy @published {
+    id = before.purpose.id
+    match copy @drafted.first_where(part => part.purpose.id == id) {
+      none => @end_stretches(:removed(@version + 1), it => it.id == id)
+      some(after) if asks_for_more(before.reach, after.reach) =>
+        @end_stretches(:grew(@version + 1), it => it.id == id)
+      some(after) => for edit stretch in @stretches {
+        if stretch.id == id and stretch.end is none { stretch.terms = after.purpose.terms }
+      }
     }
   }
 
@@ -351,6 +404,87 @@ fn Model.compare_receipts(self) {
   }
 }
 
+fn Model.compare_records(self) {
+  for who, person in @people {
+    parts = @editor.send(Server.records.of(person.id)).purposes
+    answered = Set.of(@slips.filter(it => it.who == who).map(it => copy it.purpose.id))
+    expect parts.size == answered.size and parts.all(part => answered.has(part.purpose.id))
+    for part in parts {
+      expect part.periods.map(
+        it => (it.receipt, minute_of(it.start), it.end.map(end => (minute_of(end.at), end.reason)))
+      )
+        == @stretches
+          .filter(it => it.who == who and it.id == part.purpose.id)
+          .map(it => (it.receipt, it.start, it.end))
+    }
+  }
+}
+
+// Every history takes place on 1 March 2027.
+fn Model.compare_endings(self) {
+  for purpose in @editor.send(Server.endings.purposes()) {
+    rows = @editor.send(Server.endings.list(purpose.id, Query {})).page.rows
+    expect rows.size < 2 or rows[0].ended_at >= rows[1].ended_at
+    expect rows
+        .sorted_by(it => it.name)
+        .map(it => (it.name, it.receipt, minute_of(it.ended_at), it.reason, "{it.delete_by}"))
+      == names.filter_map(name => {
+        last = try @stretches.last_where(it => names[it.who] == name and it.id == purpose.id)
+        (minute, reason) = try last.end
+        (
+          name,
+          last.receipt,
+          minute,
+          reason,
+          "2028-0{if last.terms.months == 12 { 3 } else { 2 }}-01",
+        )
+      })
+  }
+}
+
+// Notes what Coverage says, and waits until the next minute has started.
+fn Model.end_minute(edit self) {
+  summary = @editor.send(Server.coverage.summary()) else never
+  rows = summary.tallies.map(
+    it => @editor.send(Server.coverage.roster(it.purpose.id, Query {})).page.rows
+  )
+  minute = minute_of(Clock.now()) + 1
+  @sightings.push(Sighting { minute, summary, rows })
+  wait(Duration.from_ms(minute * 60_000 - Clock.now().ms()) + 1s)
+}
+
+// Like `compare_receipts_with_coverage`, this compares the server only with itself.
+fn Model.compare_past(self, sighting: Sighting) {
+  moment = Moment.epoch() + 1m * sighting.minute
+  at = "{moment}".first_bytes(16)
+  (then, past) = (sighting.summary, @editor.send(Server.coverage.summary(at)) else never)
+  expect (past.version, past.receipt_count) == (then.version, then.receipt_count)
+  expect past.tallies.map(it => (it.purpose, it.grown_in, it.covered))
+    == then.tallies.map(it => (it.purpose, it.grown_in, it.covered))
+
+  records = @people.map(person => @editor.send(Server.records.of(person.id)))
+  for index, tally in past.tallies {
+    id = tally.purpose.id
+    rows = @editor.send(Server.coverage.roster(id, Query {}, at)).page.rows
+    expect rows == sighting.rows[index].filter(row => row.standing is not :unanswered)
+
+    ended = @editor.send(Server.endings.list(id, Query {}, at)).page.rows
+    for who in everyone {
+      receipt = rows.first_where(it => it.name == names[who] and it.standing is :covered)?.receipt
+      periods = records[who].purposes.first_where(it => it.purpose.id == id)?.periods else []
+      expect receipt
+        == periods.first_where(
+          it => it.start <= moment and (it.end?.at else Clock.now()) > moment
+        )?.receipt
+
+      is_covered_now = @published.any(it => it.purpose.id == id)
+        and @editor.send(Server.coverage.roster(id, Query {})).page.rows
+          .any(it => it.name == names[who] and it.standing is :covered)
+      expect receipt is none or is_covered_now != ended.any(it => it.name == names[who])
+    }
+  }
+}
+
 // Starts from a first version with two purposes, which each customer has on an open screen.
 fn compare_with_model(history: [Step]) {
   play(() => {
@@ -363,15 +497,19 @@ fn compare_with_model(history: [Step]) {
     model.publish()
     for who in model.enabled() { model.people[who].old_screen = model.screen(who) }
 
+    model.end_minute()
     for index, step in history {
       model.take_step(step, index)
       model.compare_questions()
       model.compare_coverage()
       if step is :publish | :set_disabled(_, _) { model.compare_receipts_with_coverage() }
-      wait(1m)
+      model.compare_endings()
+      model.end_minute()
     }
 
     model.compare_receipts()
+    model.compare_records()
+    for sighting in model.sightings { model.compare_past(sighting) }
   })
 }
 
