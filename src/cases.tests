@@ -16,7 +16,6 @@ import ./draft { add_titled }
 import ./endings { endings_of }
 import ./main { play, play_with }
 import ./past_coverage { sheet_lines, standings_at }
-import ./people { id_of }
 import ./publishing { publish_draft, republish }
 import ./receipts
 import ./records { record_lines, record_tab }

@@ -77,7 +77,7 @@ spec fn stays_within(db: State, earlier: Int, later: Int, purpose_id: Str) -> Bo
     and growth.is_within(after, before)
 }
 
-spec fn adds_nothing(db: State, number: Int, purpose_id: Str) -> Bool {
+pub spec fn adds_nothing(db: State, number: Int, purpose_id: Str) -> Bool {
   opaque
 
   stays_within(db, number - 1, number, purpose_id)

@@ -110,7 +110,9 @@ export query roster(
 fn roster_of(db: State, editor: User, accounts: [Member], id: Str, query: Query) -> Roster {
   require access.is_editor(editor)
   claim if db.terms_in(db.current_number(), id) is some(terms) {
-    succeeds and is_tally_for(db, result.tally, accounts, Purpose { id, terms })
+    succeeds
+      and result.version == db.current_number()
+      and is_tally_for(db, result.tally, accounts, Purpose { id, terms })
   } else {
     fails
   }

@@ -3,6 +3,7 @@ import server/backend { User }
 import ../share/growth
 import ../share/reason { Reason }
 import ./access
+import ./consent
 import ./disablings
 import ./periods { Event, EventKind, Place }
 import ./state { State }
@@ -39,6 +40,11 @@ pub fn breaks_in(db: State, purpose_id: Str) -> List<Event> {
 }
 
 fn break_at(db: State, version: Int, purpose_id: Str) -> Reason? {
+  // These are just the versions that stop an agreement from counting in today's coverage.
+  claim if db.terms_in(version - 1, purpose_id) is not none and 1 < version <= db.current_number() {
+    (result is none) == consent.adds_nothing(db, version, purpose_id)
+  }
+
   before = try db.terms_in(version - 1, purpose_id)
   after = db.terms_in(version, purpose_id) else return :removed(version)
   if growth.has_grown(before, after) { :grew(version) } else { none }
@@ -56,6 +62,8 @@ pub fn events_of(
   purpose_id: Str,
   breaks: [Event],
 ) -> List<Event> {
+  claim periods.are_in_time_order(result)
+
   answers = access.answers_to(db, user, customer_id, purpose_id)
   if answers.is_empty() { return [] }
 

@@ -38,6 +38,12 @@ pub fn settled_time(text: Str, now: Moment) -> Moment? {
 
 // The version that was in force, which is 0 before the first.
 pub fn version_at(db: State, time: Moment) -> Int {
+  claim 0 <= result <= db.current_number()
+  claim result == 0 or (db.versions.row(result) is some(found) and found.published_at <= time)
+  claim every later in result + 1..=db.current_number() {
+    db.versions.row(later) is some(next) and next.published_at > time
+  }
+
   var version = db.current_number()
   while version > 0 and history.published_at(db, version) > time { version -= 1 }
   version

@@ -26,6 +26,8 @@ export query of(user: User, request: Request, id: Text) -> Record {
 }
 
 fn record_of(db: State, user: User, found: Member?) -> Record {
+  claim succeeds == (found is some(member) and access.may_read(user, member.id))
+
   customer = access.customer(user, found)
   purposes = history.all_purposes(db).filter_map(purpose => {
     if access.latest_entry(db, user, customer.id, purpose.id) is none { return none }

@@ -10,6 +10,7 @@ pub view TimeForm(label: Str, given: Text, clear: Str, on.choose: Text) {
     await on.choose(time)
   }
 
+  // allow(unchecked-edit): this only chooses what to show, and saves nothing.
   <form class="time-form" key={given} data-never-store="" on.submit={await choose(form)}>
     <label>{label} <input name="time" type="datetime-local" value={given}/></label>
     <button>"Show"</button>
