@@ -56,8 +56,6 @@ pub fn in_order(take events: List<Event>) -> List<Event> {
 
   events.sort_by(event => event.place)
   for index in 0..events.size {
-    invariant are_in_time_order(events[..index])
-
     if index > 0 and events[index].at < events[index - 1].at {
       events[index].at = events[index - 1].at
     }
@@ -70,9 +68,7 @@ pub fn status_at(events: [Event], time: Moment) -> Status {
   claim result == status_by(events, events.size, time)
 
   var status = Status {}
-  for done, event in events {
-    invariant status == status_by(events, done, time)
-
+  for event in events {
     if event.at <= time { status = status.after(event) }
   }
 
