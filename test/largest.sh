@@ -70,6 +70,12 @@ def check():
     republish(ids, 1151, 1152)
     republish(ids, 1152, 1153)
     assert [topic["ended_in"] for topic in call("choices/mine")["topics"]] == [51] * 40
+    assert call("receipts/numbered", number=1)["outcome"] == {"outgrown": 51}
+    ends = [[period["end"]["reason"] for period in part["periods"]] for part in call("records/mine")["purposes"]]
+    assert ends == [[{"grew": 51}]] * 40, ends[0]
+    assert len(call("endings/purposes")) == 40
+    [row] = call("endings/list", id=ids[0], query={})["page"]["rows"]
+    assert (row["receipt"], row["reason"]) == (1, {"grew": 51})
 
 
 with tempfile.TemporaryDirectory() as data:
