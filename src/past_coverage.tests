@@ -7,7 +7,7 @@ import ./account { joined, signed_in }
 import ./choices { question_for, say_no, say_yes }
 import ./coverage { column, six_customers }
 import ./main { play }
-import ./story { agree_on, editor, editors_tab, go_to, mail_and_ads, set_months_on }
+import ./story { agree_on, editor, editors_tab, go_to, mail_and_ads, refuse_on, set_months_on }
 import ./receipts
 
 with scenarios
@@ -110,5 +110,28 @@ test "an answer that's still being saved as a minute starts doesn't change that 
 
     set_disk_fault(:ok)
     expect standings_at("03-05T12:00", mail) == [("ann", :withdrawn)]
+  })
+}
+
+test "while a slow reply is on its way, no figures are shown under the wrong time" with test_tabs {
+  play(() => {
+    ((mail, _), _) = (mail_and_ads(), joined("ann"))
+    agree_on("03-02", "ann", mail)
+    refuse_on("03-05", "ann", mail)
+    tab = editors_tab("/coverage")
+    tab.set_network(:late_request(5s), only: "/_calls/coverage/summary")
+    tab.type("At a past time (UTC)", "2027-03-03T12:00")
+    tab.click("Show")
+    expect tab.count(css(".past")) == 0 and tab.is_visible("Withdrawn 1")
+    wait(10s)
+    expect tab.count(css(".past")) == 1 and tab.is_visible("Covered 1")
+
+    tab.visit("/coverage/ended/{mail}")
+    tab.set_network(:late_request(5s), only: "/_calls/endings/list")
+    tab.type("Only endings after (UTC)", "2027-03-05T12:00")
+    tab.click("Show")
+    expect not tab.has_text(css(".scope"), "after Mar 5")
+    wait(10s)
+    expect tab.has_text(css(".scope"), "after Mar 5")
   })
 }

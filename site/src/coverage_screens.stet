@@ -1,6 +1,7 @@
 // What editors see of coverage: a summary of every purpose, and each one's customers.
 import icons { Icon }
 import locale
+import router
 import extra/data_table { DataTable, FilterOption, Query }
 import ../../share/numbering { receipt_name }
 import ../../share/standing { Standing }
@@ -11,16 +12,17 @@ import ./layout { EditorShell }
 import ./terms { TermsFacts, TermsText }
 import ./time_form { TimeForm, minute_text }
 
-view CoverageScreen(edit at: Text = "") at "/coverage" in EditorShell {
-  live summary = await Server.coverage.summary(@at)
+// `at` isn't an `edit` parameter, since that would change before the figures did.
+view CoverageScreen(at: Text = "") at "/coverage" in EditorShell {
+  live summary = await Server.coverage.summary(at)
 
   <title>
-    if @at == "" { "Coverage" } else { "Coverage at {minute_text(@at)}" }
+    if at == "" { "Coverage" } else { "Coverage at {minute_text(at)}" }
   </title>
   <header>
     <hgroup>
       <h1>
-        if @at == "" { "Who is covered" } else { "Who was covered" }
+        if at == "" { "Who is covered" } else { "Who was covered" }
       </h1>
       <p>
         "A customer is covered for a purpose if they've agreed to it, and it hasn't grown since."
@@ -28,11 +30,18 @@ view CoverageScreen(edit at: Text = "") at "/coverage" in EditorShell {
     </hgroup>
     <a class="button" href="/coverage/ended">"Whose cover has ended"</a>
   </header>
-  <TimeForm label="At a past time (UTC)" given={@at} clear="Back to now" on.choose={@at = value}/>
-  if @at != "" { <PastNotice at={@at} version={@summary?.version}/> }
+  <TimeForm
+    label="At a past time (UTC)"
+    given={at}
+    clear="Back to now"
+    on.choose={
+      if value == "" { router.push("/coverage") } else { router.push("/coverage?at={value}") }
+    }
+  />
+  if at != "" { <PastNotice at={at} version={@summary?.version}/> }
   if @summary is some(summary) {
-    <Figures summary={summary} at={@at}/>
-  } else if @at != "" {
+    <Figures summary={summary} at={at}/>
+  } else if at != "" {
     <div class="empty">
       <Icon name={icons.scroll_text}/>
       <h2>"There was no notice at that time"</h2>

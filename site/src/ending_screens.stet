@@ -1,6 +1,7 @@
 // What editors see of cover that has ended: every purpose ever published, and each one's list.
 import icons { Icon }
 import locale
+import router
 import extra/data_table { DataTable, Query }
 import ../../share/numbering { receipt_name }
 import ../../src/endings { EndedRow }
@@ -44,7 +45,7 @@ fn ended_columns() -> List<data_table.Column> {
 
 view EndedScreen(
   id: Text,
-  edit after: Text = "",
+  after: Text = "",
   edit search: Text = "",
   edit page: Int = 1,
   edit page_size: Int = 25,
@@ -53,7 +54,7 @@ view EndedScreen(
   live endings = await Server.endings.list(
     id,
     Query { search: @search, page: @page, page_size: @page_size },
-    @after,
+    after,
   )
   live columns = ended_columns()
   live table = data_table.table(
@@ -72,21 +73,21 @@ view EndedScreen(
       <h1>"Ended cover: {@endings.purpose.title}"</h1>
       <p>{versions_text(@endings.purpose)}</p>
     </hgroup>
-    <a class="button" href="/sheets/{id}/ended.csv?after={@after}" download="">
+    <a class="button" href="/sheets/{id}/ended.csv?after={after}" download="">
       <Icon name={icons.download}/>"Download whose cover has ended"
     </a>
   </header>
   <TimeForm
     label="Only endings after (UTC)"
-    given={@after}
+    given={after}
     clear="Show all"
-    on.choose={(@after, @page) = (value, 1)}
+    on.choose={router.push("/coverage/ended/{id}?after={value}&search={@search}")}
   />
   <p class="alert scope">
-    if @after == "" {
+    if after == "" {
       "These people were once covered, and aren't now. "
     } else {
-      "These people's cover ended after {minute_text(@after)}, and they aren't covered now. "
+      "These people's cover ended after {minute_text(after)}, and they aren't covered now. "
     }
     "This app deletes nothing."
   </p>
