@@ -2,8 +2,8 @@
 
 A privacy notice that customers agree to purpose by purpose, and that asks them again only about the parts that have grown.
 
-- **Customers** agree to, decline or withdraw from each purpose, and get a numbered receipt with the wording that they saw. After a rewrite they're asked only what's new or has grown, with the additions marked and a link to the version that ended their agreement.
-- **Editors** share a draft, see how many agreements it would end, and publish it. They see who is covered for each purpose, download that list, and search every receipt.
+- **Customers** agree to, decline or withdraw from each purpose, and get a numbered receipt with the wording that they saw. After a rewrite they're asked only what's new or has grown, with the additions marked and a link to the version that ended their agreement. Their record shows each period in which they were covered.
+- **Editors** share a draft, see how many agreements it would end, and publish it. They see who is covered for each purpose, download that list, and search every receipt. They can also see who was covered at a past time, open anyone's record, and download whose cover has ended, with a date to delete their data by.
 - **Anyone** can read each version of the notice, and what changed in it.
 
 NOTES.md has the rules.
@@ -21,6 +21,7 @@ An invitation that isn't accepted in a week is removed, unless it's disabled, an
 ## What's proved
 For every change that the server can make (src/state.stet):
 - A published version or a receipt is never changed or removed, and a new one takes the next number.
+- A saved disabling or enabling is never changed or removed, and a new one has the time of its change.
 - Only editors change the draft or publish it, and a new version is the draft as it stood.
 - No two purposes in the draft or in a version have the same id.
 - Nobody answers for someone else, and an answer is only saved against a purpose in the current version.
@@ -36,7 +37,18 @@ Who is covered (src/consent.stet, and each reply's own file):
 - A customer is covered exactly when their latest saved answer is a yes, and no version since has added data, a recipient or keeping time to that purpose, or left it out. A no is never asked again.
 - However many versions pass, a yes never covers data, a recipient or a keeping time beyond what its receipt has.
 - The questions that a customer is sent, the editors' counts and list for each purpose, the spreadsheet's lines and what a receipt says became of its answer all agree with that. None leaves out a purpose or a customer that it should have, the spreadsheet has as many lines as there are customers covered, and coverage has no disabled or invited account. Nor does a receipt say that a disabled account's yes stands.
-- Every question that's asked again, and no other, is sent with the version that ended its agreement. That's the first after the receipt's to add to the purpose or leave it out. The terms that its marks start from are those of the version before.
+- Every question that's asked again, and no other, is sent with the version that ended its agreement. That's the first after the receipt's to add to the purpose or leave it out. The terms that its marks start from are those of the version before. An outgrown receipt is sent with that version too.
+
+Periods of cover (src/periods.stet), for any list of one customer's events for one purpose:
+- They're covered at a time exactly when one of their periods has that time, and by that period's receipt. No period runs backward or overlaps another.
+- Events after a time make no difference to how they stood at that time.
+- If they were covered at a time, they're either covered now or have an ending after it, and never both.
+
+Gathering those events, what each does to a standing, and making the replies from them are only tested, apart from these:
+- The versions that can end a period are just those that stop an agreement from counting in today's coverage (src/history.stet).
+- Delete by is the ending's UTC date plus the months in one version (src/endings.stet). That this is the last version that covered them is only tested.
+- A time is refused exactly when it can't be read or is in the future, and the version in force is the last that was published by then (src/past_coverage.stet).
+- A record can be opened by its customer and the editors, and nobody else (src/records.stet).
 
 Receipts (src/receipts.stet, src/access.stet):
 - A receipt is sent with its saved answer, version and time, its customer's name and address, and the wording of the version that was answered. Those are the terms that its question was sent with.
@@ -66,26 +78,31 @@ Secrets (src/privacy.stet):
 ## What's only tested
 - Fetching the accounts, searching, sorting and paging, writing the CSV, which receipts the ledger lists, and the figures "With open questions" and "Agreements count from".
 - What each edit does to the draft, whether a customer is told that the words have changed, and that the public notice shows the version that was asked for.
-- That only editors can read the draft, the coverage, the ledger and the list of people, and that no other reply gives away the draft, an answer or an address.
+- That only editors can read the draft, the coverage, the endings, the ledger and the list of people, and that no other reply gives away the draft, an answer or an address.
+- That a past view is what Coverage said then, that every disabling and enabling is saved, and each ending's reason and place in its list.
 - Which invitations are canceled when an admin is disabled or demoted, and when one expires.
 - Two people acting at once, lost replies, crashes and restarts.
 - Everything on the page, including that it sends the yes or no that was pressed, the version numbers that it shows, and whether a question says "grown" or "dropped".
 
-src/model.tests plays generated histories through the whole server and a plain model. They write, respell, move, remove and restore three purposes, answer from old screens, disable accounts and restart. src/people_model.tests does the same for five people's invitations, roles and links, as weeks pass.
+src/model.tests plays generated histories through the whole server and a plain model. They write, respell, move, remove and restore three purposes, answer from old screens, disable accounts and restart. Afterwards it compares the past view of every minute with what Coverage said then, and with the records and the endings. src/people_model.tests does the same for five people's invitations, roles and links, as weeks pass.
 
-test/largest.sh runs 52 versions of the largest notice, each with every name respelled. Growth and coverage are worked out afresh on each request, so there a customer's questions take about 3 s. No test has more than 120 customers. Measured by hand with 10 purposes, coverage takes 0.25 s for 10,000 and 2.5 s for 100,000.
+test/largest.sh runs 52 versions of the largest notice, each with every name respelled. Growth and coverage are worked out afresh on each request, so there a customer's questions or record take about 3 s. No test has more than 120 customers. Measured by hand with 10 purposes, coverage takes 0.25 s for 10,000 and 2.5 s for 100,000. For 100,000, past coverage takes 6 s, and one purpose's past list, endings or spreadsheet 0.8 s.
 
 Disabling or demoting an admin goes through every account, which took 0.06 s for 99,000. Canceling 99,000 of that admin's invitations took 3.3 s. That's all one change, which may take 10 s, so at that rate an admin with 300,000 couldn't be removed until some had expired or been canceled.
 
 ## The code
-src/ is the server, site/ is the page, and share/ is what both use. Start with share/wording.stet, src/state.stet and src/consent.stet.
+src/ is the server, site/ is the page, and share/ is what both use. Start with share/wording.stet, src/state.stet and src/consent.stet, and for the past, src/periods.stet.
 
-The page uses Stet's look, data_table, sortable, diff_view, MultiSelect, dialogs, menus, tabs, toasts and icons. diff_view marks reworded text, but not the lists of data and recipients, whose marks have to follow the rule for growth and so ignore case and order. Tooltips and shortcuts were left out, since a customer should be able to read everything without hovering, and shouldn't agree by a stray key.
+The page uses Stet's look, data_table, sortable, diff_view, MultiSelect, dialogs, menus, tabs, toasts and icons. diff_view marks reworded text, but not the lists of data and recipients, whose marks have to follow the rule for growth and so ignore case and order. A record lists its periods without data_table, since it has to print whole, with no pages or controls. Tooltips and shortcuts were left out, since a customer should be able to read everything without hovering, and shouldn't agree by a stray key.
 
 ## Putting it online
 Stet's pages are experimental, and `stet doc KNOWN.pages` lists their known bugs.
 
 **Receipts are held in memory, and a full server can't save any answer, not even a withdrawal.** Each takes about 250 bytes, and twice that on its first day. The server is full at three quarters of its memory limit, which is STET_MEMORY, or else the container's or the machine's. So 64 MB filled at about 200,000 receipts, and 1 GB for each million leaves room. One account can add some 4,000 in each version of the largest notice, and nothing limits what many accounts add together.
+
+**Disablings from before this app saved them are unknown.** An account that was already disabled counts as disabled from the first start of a release that saves them, and as covered until then if its agreement stood. One that was disabled and enabled again before that shows no gap. Earlier receipts and versions count at their own times. The older release won't start on data that has a saved disabling.
+
+**Keep the machine's clock right.** Everything is dated by it, so if it's set back, new events can fall in a minute that has already been shown, and change it. So can a change that's still being saved 2 s after that minute started, as on a stalled disk.
 
 **After upgrading from a release that didn't save who sent each invitation,** go through the open ones under People. They're never removed as they expire, so cancel them by hand, or send them again. Those as an editor or an admin are canceled when any admin is next disabled or demoted. Until then they work for the rest of their week, even if their sender has already left. The older release won't start on data that has a newer invitation (`stet doc STORE-MIGRATIONS.back`).
 
