@@ -45,7 +45,7 @@ Periods of cover (src/periods.stet), for any list of one customer's events for o
 - If they were covered at a time, they're either covered now or have an ending after it, and never both.
 
 Gathering those events, what each does to a standing, and making the replies from them are only tested, apart from these:
-- The versions that can end a period are just those that stop an agreement from counting in today's coverage (src/history.stet).
+- A version is judged to end a purpose's periods exactly when it stops agreements from counting in today's coverage (src/history.stet).
 - Delete by is the ending's UTC date plus the months in one version (src/endings.stet). That this is the last version that covered them is only tested.
 - A time is refused exactly when it can't be read or is in the future, and the version in force is the last that was published by then (src/past_coverage.stet).
 - A record can be opened by its customer and the editors, and nobody else (src/records.stet).

@@ -95,6 +95,10 @@ test "whatever happened at a time counts at that time" {
   events = events_after([(1, :answer(:agreed)), (2, :answer(:withdrew))])
   times = [minute(1) - 1ms, minute(1), minute(2) - 1ms, minute(2)]
   expect times.map(time => periods.status_at(events, time).cover() else 0) == [0, 1, 1, 0]
+
+  // So an ending at that time isn't after it.
+  all = periods.periods_of(events)
+  expect times.map(time => periods.last_ending(all, time) is none) == [false, false, false, true]
 }
 
 test "a clock that's set back makes no period run backward or overlap another" {
