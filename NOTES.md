@@ -1,7 +1,8 @@
 # Notes
 
 ## Open questions
-None.
+1. **Should a corrected name also show on earlier receipts and in past views?** The ticket on names lists where the new one shows, and leaves those out. A receipt is never changed, and a past view is what Coverage said then, so both keep the name that they had, even a mistyped one.
+2. **Should there be a limit on changing one's name?** The ticket gives none, so there's none. But the names that past views show are kept for good, so a customer who has answered and changes theirs every minute adds one a minute. README.md says what memory that takes.
 
 ## Rules that must always hold
 Who may see and do what:
@@ -9,6 +10,10 @@ Who may see and do what:
 - A customer answers only for themselves, and sees only their own answers, receipts and record. Someone else's record is refused just as one that doesn't exist is.
 - Only editors see or change the draft, publish it, see who is or was covered and whose cover has ended, and read other people's receipts and records. They can't answer for anyone else.
 - An admin is an editor who also gives out roles.
+
+Names:
+- A customer can change no name but their own, and an editor none but their own and customers'.
+- Changing a name never changes who is covered, anyone's role, or how they sign in.
 
 Invitations:
 - Nobody becomes an editor or an admin by an invitation that rests on someone who has since been disabled or demoted. It rests on the admin who last sent it or last set its role.
@@ -31,7 +36,7 @@ Answers:
 
 Receipts:
 - Every recorded answer has a receipt, and receipts are numbered 1, 2, 3 and so on, in one series for the whole ledger.
-- A receipt is never changed or removed.
+- A receipt is never changed or removed. It keeps the name that its customer had when it was issued.
 - A receipt always shows the exact wording that the customer saw.
 - No customer can fill the ledger. After 100 receipts for one purpose in one version, they can still withdraw, but can't agree until the next version. There's no further limit.
 
@@ -39,7 +44,7 @@ Periods of cover:
 - A period starts with a yes. It ends at the first withdrawal, version in which the purpose grows, version that removes it, or disabling of the account. Rewording or narrowing doesn't split it.
 - Enabling an account starts a new period on the same receipt, if that agreement still stands.
 - Events with the same time count in the order that they happened.
-- Who was covered at a past time never changes, and each customer's record agrees with it. Unknown disablings aside, it's just what Coverage said then.
+- Who was covered at a past time never changes, and each customer's record agrees with it. Unknown disablings aside, it's just what Coverage said then, under the names that people had then.
 - Whoever was covered at a given time is either covered now or on that purpose's list of endings after that time, and never both.
 - No version that a customer wasn't covered under moves their Delete by date.
 - The app deletes nothing on that date.
@@ -55,7 +60,12 @@ Periods of cover:
 - Restoring a removed purpose puts it back after those that it was published after.
 - Editors share one draft. It can't be published if it has changed since the editor reviewed it, or if it says the same as the current version.
 - A purpose that an editor is writing stays on their device until they save or cancel it, even through a sign-out. If someone removes that purpose meanwhile, their text is shown for them to copy, but not its lists of data and recipients.
-- In the ledger, a search for 4 finds that receipt, and also those of anyone with a 4 in their name or address.
+- If an agreement is outgrown and its purpose is later removed, its receipt goes on naming the version that grew, and doesn't offer "Answer again".
+- In the ledger, a search for 4 finds that receipt, and also those of anyone with a 4 in their name or address. A receipt is found by the name on it, and by its customer's present name.
+- Anyone who is signed in can change their own name, with no password. Editors and admins can correct that of anyone whom they may disable, even someone who is disabled or only invited.
+- A name isn't blank and has at most 100 characters, and two people may share one. Saving the present name changes nothing, and of two corrections the later save stands. An email address can't be changed.
+- The present name is the one in the header, People, today's lists and spreadsheets, the lists of endings and the head of a record.
+- Correcting an invitation's name sends no mail, and leaves its link, its week and the admin that it rests on as they were.
 - Coverage counts every customer, and any editor who has answered something. It leaves out invitations that haven't been accepted, and disabled accounts, whose owners can't sign in to withdraw. Their agreements count again once they're enabled.
 - Disabling or demoting an admin cancels, in the same step and for good, the open invitations as an editor or an admin that rest on them, even disabled ones. Invitations as a customer stay.
 - An editor's or admin's invitation with no known sender is canceled when any admin is disabled or demoted. Someone who has only been invited as an admin isn't one yet.
