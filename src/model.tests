@@ -303,6 +303,8 @@ fn Model.publish(edit self) {
       if is_standing_yes and asks_for_more(before.reach, after.reach) {
         slip.outcome = :outgrown(@version + 1)
       }
+    } else if slip.outcome is :outgrown(version) {
+      slip.outcome = :outgrown_then_removed(version)
     } else {
       slip.outcome = :purpose_removed
     }

@@ -8,11 +8,17 @@ import ./access
 import ./access { Entry }
 import ./account
 import ./consent
-import ./state { Choice, State, database }
+import ./state { Choice, Receipt, State, database }
 
-// What has become of a receipt's answer. `outgrown` has the version that ended the agreement, and
-// `replaced` has the number of the latest receipt.
-pub type Outcome = stands | outgrown(Int) | account_disabled | purpose_removed | replaced(Int)
+// What has become of a receipt's answer. An outgrown one has the version that ended the agreement,
+// and `replaced` has the number of the latest receipt.
+pub type Outcome =
+  | stands
+  | outgrown(Int)
+  | outgrown_then_removed(Int)
+  | account_disabled
+  | purpose_removed
+  | replaced(Int)
 
 pub data FullReceipt {
   number: Int,
@@ -115,19 +121,38 @@ spec fn is_outcome_of(db: State, shown: Outcome, saved: Entry, customer: Member)
   match shown {
     :replaced(newer) =>
       newer > saved.number and access.is_latest(db, newer, customer_id, purpose_id)
-    :purpose_removed => is_latest and not is_in_notice
+    :purpose_removed => is_latest
+      and not is_in_notice
+      and every version: Int { not is_outgrown_in(db, saved.receipt, version) }
     :outgrown(version) =>
       is_latest and is_in_notice and is_outgrown and consent.is_ended_by(db, saved.receipt, version)
+    :outgrown_then_removed(version) =>
+      is_latest and not is_in_notice and is_outgrown_in(db, saved.receipt, version)
     :account_disabled => is_latest and is_in_notice and is_suspended
     :stands => is_latest and is_in_notice and not is_outgrown and not is_suspended
   }
+}
+
+// The version that ended this yes still had its purpose, so it did that by asking for more.
+spec fn is_outgrown_in(db: State, receipt: Receipt, version: Int) -> Bool {
+  receipt.choice == :agreed
+    and consent.is_ended_by(db, receipt, version)
+    and db.terms_in(version, receipt.purpose_id) is not none
 }
 
 fn outcome(db: State, user: User, entry: Entry, customer: Member) -> Outcome {
   purpose_id = entry.receipt.purpose_id
   latest = access.latest_entry(db, user, entry.customer_id, purpose_id)
   if latest is some(newer) and newer.number != entry.number { return :replaced(newer.number) }
-  if db.terms_in(db.current_number(), purpose_id) is none { return :purpose_removed }
+  if db.terms_in(db.current_number(), purpose_id) is none {
+    if entry.receipt.choice is :agreed
+        and consent.ending_of(db, entry.receipt) is some(ending)
+        and db.terms_in(ending.version, purpose_id) is not none {
+      return :outgrown_then_removed(ending.version)
+    }
+
+    return :purpose_removed
+  }
 
   match consent.standing_of(entry.receipt, consent.last_grown_in(db, purpose_id)) {
     :outgrown => {

@@ -80,6 +80,27 @@ test "an outgrown receipt links to the first version that asked for more" with t
   })
 }
 
+test "an outgrown receipt goes on naming that version once its purpose is removed" with test_tabs {
+  play(() => {
+    ((editor, id), hal, ivy) = (first_notice(), joined("hal"), joined("ivy"))
+    say_yes(hal, id)
+    say_no(ivy, id)
+    grows = each(true, false)
+    republish(editor, id, it => if grows { it.months = 24 } else { it.explanation = "Our news." })
+    editor.send(Server.draft.remove_purpose(seen_purpose(editor, id)))
+    publish_draft(editor)
+
+    removed = "This answer has ended, since its purpose is no longer in the notice."
+    expect outcome_shown(ivy, 2) == removed
+    if grows {
+      expect outcome_shown(hal, 1) == "Version 2 asked for more, which ended this agreement."
+      expect hal.open_tab("/receipts/1").attribute("Version 2", "href") == "/notice/2"
+    } else {
+      expect outcome_shown(hal, 1) == removed
+    }
+  })
+}
+
 test "a receipt doesn't say that a yes stands while its account is disabled" with test_tabs {
   play(() => {
     ((editor, id), (ann, ann_id)) = (first_notice(), invited("ann"))

@@ -40,10 +40,10 @@ view OutcomeText(receipt: FullReceipt) {
     :stands => "This answer still stands."
     :account_disabled => "This agreement doesn't count while its account is disabled."
     :purpose_removed => "This answer has ended, since its purpose is no longer in the notice."
-    :outgrown(version) => {
+    :outgrown(version) | :outgrown_then_removed(version) => {
       <a href="/notice/{version}">"Version {version}"</a>
       " asked for more, which ended this agreement. "
-      if receipt.is_own { <a href="/choices">"Answer again"</a> }
+      if receipt.is_own and receipt.outcome is :outgrown(_) { <a href="/choices">"Answer again"</a> }
     }
     :replaced(latest) => {
       "A later answer has replaced this one: "
