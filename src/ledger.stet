@@ -6,6 +6,7 @@ import server/http { Request }
 import server/members { Member }
 import ./access
 import ./account
+import ./naming
 import ./receipts { ReceiptRow }
 import ./state { State, database }
 
@@ -30,16 +31,25 @@ fn search(db: State, accounts: [Member], query: Query) -> List<Int> {
   words = query.search_words()
   if words.is_empty() { return db.receipts.all().keys() }
 
-  customers = accounts.filter(member => {
-    words.all(word => text_search.contains("{account.name_of(db, member.id)} {member.name}", word))
-  })
-
-  var found =
-    customers.flat_map(member => db.receipts.all_with_key(it => it.customer, member.id).keys())
+  var found = accounts.flat_map(member => receipts_naming(db, member, words))
   digits = query.search.lower_ascii().replace("no.", "")
   if digits.trim().to_int() is some(number) and db.receipts.has(number) and not found.has(number) {
     found.push(number)
   }
 
   found.sorted()
+}
+
+// A customer's present name finds all of their receipts, and a former one those that show it.
+fn receipts_naming(db: State, member: Member, words: [Text]) -> List<Int> {
+  has_present_name = fits(account.name_of(db, member.id), member, words)
+  if not has_present_name and db.receipt_names.count_under(member.id) == 0 { return [] }
+
+  db.receipts.all_with_key(it => it.customer, member.id).keys().filter(number => {
+    has_present_name or fits(naming.on_receipt(db, member.id, number), member, words)
+  })
+}
+
+fn fits(name: Str, member: Member, words: [Text]) -> Bool {
+  words.all(word => text_search.contains("{name} {member.name}", word))
 }

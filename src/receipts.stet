@@ -6,8 +6,8 @@ import ../share/numbering { receipt_name }
 import ../share/wording { Opening, Terms }
 import ./access
 import ./access { Entry }
-import ./account
 import ./consent
+import ./naming
 import ./state { Choice, Receipt, State, database }
 
 // What has become of a receipt's answer. An outgrown one has the version that ended the agreement,
@@ -84,7 +84,7 @@ fn in_full(db: State, accounts: Members, user: User, number: Int) -> FullReceipt
       and accounts.get(saved.customer_id) is some(member)
       and result.number == number
       and result.customer_id == saved.customer_id
-      and result.customer == (db.names.row(saved.customer_id) else "")
+      and result.customer == naming.on_receipt(db, saved.customer_id, number)
       and result.email == member.name
       and result.is_own == (saved.customer_id == user.id)
       and result.choice == saved.receipt.choice
@@ -100,7 +100,7 @@ fn in_full(db: State, accounts: Members, user: User, number: Int) -> FullReceipt
   FullReceipt {
     number,
     customer_id: entry.customer_id,
-    customer: account.name_of(db, entry.customer_id),
+    customer: naming.on_receipt(db, entry.customer_id, number),
     email: customer.name,
     is_own: entry.customer_id == user.id,
     choice: receipt.choice,
@@ -166,7 +166,7 @@ fn outcome(db: State, user: User, entry: Entry, customer: Member) -> Outcome {
 
 spec fn is_row_for(db: State, row: ReceiptRow, saved: Entry) -> Bool {
   row.number == saved.number
-    and row.customer == (db.names.row(saved.customer_id) else "")
+    and row.customer == naming.on_receipt(db, saved.customer_id, saved.number)
     and row.purpose == db.terms_in(saved.receipt.version, saved.receipt.purpose_id)?.title
     and row.choice == saved.receipt.choice
     and row.version == saved.receipt.version
@@ -179,7 +179,7 @@ pub fn as_row(db: State, entry: Entry) -> ReceiptRow {
   ReceiptRow {
     number: entry.number,
     name: receipt_name(entry.number),
-    customer: account.name_of(db, entry.customer_id),
+    customer: naming.on_receipt(db, entry.customer_id, entry.number),
     purpose: db.terms_on(entry.receipt).title,
     choice: entry.receipt.choice,
     version: entry.receipt.version,

@@ -11,6 +11,10 @@ import ./roles { Role }
 pub type UserName = Text
   where not it.is_blank() and it.char_count() <= 100, "Enter a name of up to 100 characters."
 
+// Names that have been replaced. The key is a user's id, and the last place in some series that
+// shows the name. It's also shown in the places before that, back to the user's previous row.
+pub type FormerNames = store.Table<(Text, Int), UserName>
+
 pub data OpenInvitation {
   backer_id: Text,             // whoever last sent it or set its role
   expires_at: Moment? = none,  // none if it was last sent before these were saved
@@ -77,6 +81,7 @@ const first_opening = Opening {
 pub type State {
   // By user id. Show these to others, and not email addresses.
   pub names: store.Table<Text, UserName> = store.Table(),
+  pub receipt_names: FormerNames = store.Table(),           // The places are receipts' numbers.
   pub versions: store.Table<Int, Version> = store.Table(),  // by number
   pub draft: Wording = Wording { opening: first_opening, purposes: [] },
 
@@ -180,11 +185,15 @@ pub State is saved_state.Stored {
   // nothing is saved. To add a rule, copy one of these, and test it in state.tests.
   fn rules(before: State, after: State, edit tx: saved_state.Tx) {
     // A new table won't compile until it's listed here. Give it a rule, or write `name: _`.
-    State { names, versions, draft, receipts, invitations, account_changes } = after
+    State { names, receipt_names, versions, draft, receipts, invitations, account_changes } = after
     is_editor = tx.role >= Role.editor.rank()
 
     only_own_name = names.all_changes(before.names, (member_id, _, _) => member_id == tx.user_id)
     tx.guard_rule("only editors can set someone else's name", only_own_name or is_editor)
+
+    former_names_stay = receipt_names.all_old_rows(before.receipt_names, _ => false)
+    kept_names = tx.keeps_rule("a former name is never changed or removed", former_names_stay)
+    proved require kept_names
 
     has_backers = tx.members.new_roles().all(given => {
       tx.members.get(given.id)?.invited != true
@@ -287,7 +296,15 @@ pub State is saved_state.Stored {
 
   // This also runs on all the rows when a new release starts, as after restoring a backup.
   fn invariants(before: State, after: State, edit checks: saved_state.Checks) {
-    State { names: _, versions, draft, receipts, invitations: _, account_changes: _ } = after
+    State {
+      names: _,
+      receipt_names: _,
+      versions,
+      draft,
+      receipts,
+      invitations: _,
+      account_changes: _,
+    } = after
 
     draft_ids_differ = draft.has_distinct_ids()
     checks.guard_rule("the draft's purposes have different ids", draft_ids_differ)

@@ -53,6 +53,15 @@ test "only editors can set someone else's name" {
   expect is_allowed("bo", Role.editor.rank(), current => current.names.put("ann", "Ann"))
 }
 
+test "a former name is never changed or removed, even by an admin" {
+  var before = State {}, tx = saved_state.fake_tx("ed", Moment.epoch(), Role.admin.rank())
+  before.receipt_names.insert(("ann", 1), "Ann")
+  var after = State {}
+  if each(false, true) { after.receipt_names.insert(("ann", 1), "Anne") }
+  saved_state.run_rules(before, after, edit tx)
+  expect tx.broken_rule?.text() == "a former name is never changed or removed"
+}
+
 fn add_member(
   edit tx: saved_state.Tx,
   name: Str,

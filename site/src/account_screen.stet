@@ -3,10 +3,12 @@ import ../../src/account
 import ./layout { Field, Shell }
 
 view AccountScreen() at "/account" in Shell {
+  live name = await Server.account.my_name()
   var is_changed = false
 
   <title>"Your account"</title>
   <h1>"Your account"</h1>
+  <NameForm name={@name}/>
   <form
     class="card short-form"
     on.submit={
@@ -33,6 +35,28 @@ view AccountScreen() at "/account" in Shell {
     <button class="primary">"Change password"</button>
     <p role="status">
       if @is_changed { "Your password has been changed." }
+    </p>
+  </form>
+}
+
+// The later of two saves stands, so this doesn't edit a draft, which would stop to ask.
+view NameForm(name: Str) {
+  var is_saved = false
+
+  <form
+    class="card short-form"
+    on.input={@is_saved = false}
+    on.submit={
+      @is_saved = false
+      await Server.account.change_name(form)
+      form.reset()
+      @is_saved = true
+    }
+  >
+    <Field label="Name" name="name" value={name} autocomplete="name"/>
+    <button class="primary">"Save name"</button>
+    <p role="status">
+      if @is_saved { "Your name has been saved." }
     </p>
   </form>
 }
