@@ -1,6 +1,6 @@
 // Joining, signing in, and a user's own account.
 import calls
-import server/backend { Password, Session, User }
+import server/backend { Password, Session, Tx, User }
 import ../share/joining { anyone_may_join }
 import ./access
 import ./account_mail
@@ -14,8 +14,8 @@ pub fn name_of(db: State, user_id: Str) -> Text { db.names.get(user_id) else "" 
 
 export query my_name(user: User, db: State) -> Text { name_of(db, user.id) }
 
-export mutation change_name(user: User, edit db: State, name: UserName) {
-  naming.rename(edit db, user.id, name)
+export mutation change_name(user: User, edit db: State, edit tx: Tx, name: UserName) {
+  naming.rename(edit db, user.id, name, tx.now)
 }
 
 pub data Profile { name: Text, is_editor: Bool }

@@ -6,11 +6,11 @@ import ./coverage { column }
 import ./endings { endings_of }
 import ./invitations { join_as }
 import ./main { play }
-import ./past_coverage { sheet_lines }
+import ./past_coverage { sheet_lines, standings_at }
 import ./people
 import ./receipts { receipts_found }
 import ./records { record_tab }
-import ./story { editor, editors_tab, mail_and_ads }
+import ./story { agree_on, editor, editors_tab, go_to, mail_and_ads }
 
 with scenarios
 
@@ -150,5 +150,56 @@ test "each receipt keeps the name that it was issued under, and is found by it" 
     expect receipts_found(ledger, "Cedar") == ["No. 000004", "No. 000002", "No. 000001"]
     expect receipts_found(ledger, "Brich").is_empty()
     expect stored_rows("receipt_names").size == 2
+  })
+}
+
+fn rename_on(day: Str, user: Str, name: UserName, clock: Str = "12:00:00") {
+  go_to(day, clock: clock)
+  signed_in(user).send(Server.account.change_name(name))
+}
+
+test "a past list and its spreadsheet keep the names that people had then" with test_tabs {
+  play(() => {
+    ((mail, _), _) = (mail_and_ads(), joined("jo"))
+    rename_on("03-02", "jo", "Jo Ash", clock: "11:00:00")
+    agree_on("03-02", "jo", mail)
+    go_to("03-04")
+    sheet: Text = "/sheets/{mail}/covered.csv?at=2027-03-03T12:00"
+    first_download = sheet_lines(sheet)
+    rename_on("03-05", "jo", "Jo Birch", clock: "12:00:30")
+    rename_on("03-07", "jo", "Jo Cedar")
+    restart()
+    go_to("03-09")
+
+    expect sheet_lines(sheet) == first_download and first_download[1].starts_with("Jo Ash|")
+    times = ["03-05T12:00", "03-05T12:01", "03-07T12:00", "03-07T12:01"]
+    expect times.map(time => standings_at(time, mail)[0].0)
+      == ["Jo Ash", "Jo Birch", "Jo Birch", "Jo Cedar"]
+    expect names_found("/coverage/{mail}?at=2027-03-06T12:00", "Birch") == ["Jo Birch"]
+  })
+}
+
+test "a clock that's set back doesn't rewrite the names in minutes that were already kept" {
+  play(() => {
+    ((mail, _), _) = (mail_and_ads(), joined("jo"))
+    agree_on("03-02", "jo", mail)
+    rename_on("03-06", "jo", "Jo Ash")
+    rename_on("03-04", "jo", "Jo Birch")
+    go_to("03-08")
+    expect ["03-03T12:00", "03-05T12:00", "03-07T12:00"].map(time => standings_at(time, mail)[0].0)
+      == ["jo", "jo", "Jo Birch"]
+  })
+}
+
+test "a former name is only kept if a receipt or a past view shows it" {
+  play(() => {
+    ((mail, _), jo) = (mail_and_ads(), joined("jo"))
+    jo.send(Server.account.change_name("Jo"))
+    say_yes(jo, mail)
+    wait(1m)
+    jo.send(Server.account.change_name("Jo"))
+    expect stored_rows("receipt_names").is_empty() and stored_rows("past_names").is_empty()
+    for number in 0..20 { jo.send(Server.account.change_name("Jo {number}")) }
+    expect stored_rows("receipt_names").size == 1 and stored_rows("past_names").size == 1
   })
 }

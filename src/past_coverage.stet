@@ -7,9 +7,9 @@ import server/members { Member }
 import ../share/minute { parse_minute }
 import ../share/wording { Purpose, Terms }
 import ./access
-import ./account
 import ./coverage { CustomerRow, Roster, Summary, Tally }
 import ./history
+import ./naming
 import ./periods { Event }
 import ./state { State }
 
@@ -119,7 +119,7 @@ pub fn customer_rows(
     latest = try status.latest
     CustomerRow {
       id: member.id,
-      name: account.name_of(db, member.id),
+      name: naming.at_time(db, member.id, time),
       email: member.name,
       standing: latest.standing,
       receipt: latest.receipt,

@@ -82,6 +82,7 @@ pub type State {
   // By user id. Show these to others, and not email addresses.
   pub names: store.Table<Text, UserName> = store.Table(),
   pub receipt_names: FormerNames = store.Table(),           // The places are receipts' numbers.
+  pub past_names: FormerNames = store.Table(),              // The places are minutes since 1970.
   pub versions: store.Table<Int, Version> = store.Table(),  // by number
   pub draft: Wording = Wording { opening: first_opening, purposes: [] },
 
@@ -185,13 +186,24 @@ pub State is saved_state.Stored {
   // nothing is saved. To add a rule, copy one of these, and test it in state.tests.
   fn rules(before: State, after: State, edit tx: saved_state.Tx) {
     // A new table won't compile until it's listed here. Give it a rule, or write `name: _`.
-    State { names, receipt_names, versions, draft, receipts, invitations, account_changes } = after
+    State {
+      names,
+      receipt_names,
+      past_names,
+      versions,
+      draft,
+      receipts,
+      invitations,
+      account_changes,
+    } = after
+
     is_editor = tx.role >= Role.editor.rank()
 
     only_own_name = names.all_changes(before.names, (member_id, _, _) => member_id == tx.user_id)
     tx.guard_rule("only editors can set someone else's name", only_own_name or is_editor)
 
     former_names_stay = receipt_names.all_old_rows(before.receipt_names, _ => false)
+      and past_names.all_old_rows(before.past_names, _ => false)
     kept_names = tx.keeps_rule("a former name is never changed or removed", former_names_stay)
     proved require kept_names
 
@@ -299,6 +311,7 @@ pub State is saved_state.Stored {
     State {
       names: _,
       receipt_names: _,
+      past_names: _,
       versions,
       draft,
       receipts,

@@ -56,8 +56,10 @@ test "only editors can set someone else's name" {
 test "a former name is never changed or removed, even by an admin" {
   var before = State {}, tx = saved_state.fake_tx("ed", Moment.epoch(), Role.admin.rank())
   before.receipt_names.insert(("ann", 1), "Ann")
-  var after = State {}
-  if each(false, true) { after.receipt_names.insert(("ann", 1), "Anne") }
+  before.past_names.insert(("ann", 1), "Ann")
+  var after = copy before
+  edit former = if each(false, true) { after.receipt_names } else { after.past_names }
+  if each(false, true) { former.put(("ann", 1), "Anne") } else { former.remove(("ann", 1)) }
   saved_state.run_rules(before, after, edit tx)
   expect tx.broken_rule?.text() == "a former name is never changed or removed"
 }
