@@ -1,5 +1,6 @@
 // Who may read a receipt or a record: its customer, and the editors. Queries and mutations get
-// their receipts from here. What's only for editors takes `Staff`.
+// their receipts from here. What's only for editors takes `Staff`, and `may_change` says whose
+// accounts they can change.
 import calls
 import server/backend { User }
 import server/members { Member }
@@ -13,6 +14,12 @@ pub fn is_editor(user: User) -> Bool { user.role >= Role.editor.rank() }
 
 // The code and its claims both go by these ranks. Whoever joins is given rank 0.
 claim Role.customer.rank() == 0 and 0 < Role.editor.rank() < Role.admin.rank()
+
+// Whether a user may disable this account, and so correct its name.
+pub fn may_change(user: User, member: Member) -> Bool {
+  member.role < user.role
+    or (member.role == user.role and user.role >= Role.admin.rank() and member.id != user.id)
+}
 
 // Returns none if there's no such receipt, or `user` may not read it.
 pub fn find_entry(db: State, user: User, number: Int) -> Entry? {

@@ -1,16 +1,18 @@
+import tasks
 import test_tabs { BrowserTab, css }
-import server/scenarios { TestClient, anonymous, kill, start, stored_rows, wait }
-import ./account { joined, signed_in }
-import ./choices { say_no, say_yes }
+import server/scenarios { TestClient, anonymous, checkpoint, kill, start, stored_rows, wait }
+import ./account { joined, mailed_code, signed_in }
+import ./choices { question_for, say_no, say_yes }
 import ./coverage { column }
 import ./endings { endings_of }
-import ./invitations { join_as }
+import ./invitations { accept, join_as }
 import ./main { play }
 import ./past_coverage { sheet_lines, standings_at }
-import ./people
+import ./people { id_of, invited }
 import ./receipts { receipts_found }
 import ./records { record_tab }
-import ./story { agree_on, editor, editors_tab, go_to, mail_and_ads }
+import ./roles { Role }
+import ./story { agree_on, editor, editors_tab, go_to, mail_and_ads, set_disabled_on }
 
 with scenarios
 
@@ -123,6 +125,162 @@ test "two people can have the same name" with test_tabs {
     expect column(tab, 1) == ["Sam Lee", "Sam Lee"]
     expect column(tab, 2) == ["flo@example.com", "gil@example.com"]
     expect column(tab, 3) == ["Covered", "Not answered"]
+  })
+}
+
+// ## Someone else's name
+
+fn start_correcting(tab: BrowserTab, user: Str) {
+  tab.click("Change {user}@example.com")
+  tab.click("Correct the name")
+}
+
+// What People says of someone, or none if they aren't listed.
+fn listing(staff: TestClient, user: Str) -> Text? {
+  person = try staff.send(Server.people.list()).first_where(it => it.email == "{user}@example.com")
+  "{person.name}: {person.role.name}"
+}
+
+test "an editor corrects the name of a disabled customer, who stays disabled" with test_tabs {
+  play(() => {
+    ((mail, _), (ed, _), (cy, cy_id)) = (mail_and_ads(), invited("ed", :editor), invited("cy"))
+    say_yes(cy, mail)
+    ed.send(Server.people.set_disabled(cy_id, true))
+    tab = ed.open_tab("/people")
+    start_correcting(tab, "cy")
+    expect tab.value("Their name") == "cy"
+    tab.type("Their name", "  ")
+    tab.click("Save name")
+    expect tab.is_visible("Enter a name of up to 100 characters.")
+    tab.type("Their name", "Cyrus")
+    tab.click("Save name")
+
+    expect tab.is_visible("The name has been saved.")
+    expect tab.texts(css(".person > *")) == ["Admin", "Cyrus", "Disabled", "ed"]
+    expect endings_of(mail) == ["Cyrus: Account disabled, delete by 2028-03-01"]
+    expect ed.send(Server.receipts.numbered(1)).customer == "cy"
+    expect anonymous().send(Server.account.sign_in("cy@example.com", "a-password")) fails e
+      and e.kind is :forbidden
+  })
+}
+
+test "a name can be corrected by just those who can disable its account" {
+  play(() => {
+    (first, (ed, _), (cy, _)) = (signed_in("admin"), invited("ed", :editor), invited("cy"))
+    _ = (invited("di"), invited("flo", :editor), invited("bea", :admin))
+    for role in Role.all {
+      first.send(Server.people.invite("new", "new-{role.name}@example.com", role))
+    }
+
+    everyone = first.send(Server.people.list())
+    (caller, expected): (TestClient, List<Text>) = each(
+      (anonymous(), []),
+      (cy, []),
+      (ed, ["cy", "di", "new-customer"]),
+      (first, ["bea", "cy", "di", "ed", "flo", "new-admin", "new-customer", "new-editor"]),
+    )
+
+    for person in everyone {
+      status = caller.post_call(Server.people.correct_name(person.id, "Corrected")).status()
+      expect status is 200 | 401 | 403
+    }
+
+    corrected = first.send(Server.people.list()).filter(it => it.name == "Corrected")
+    expect corrected.map(it => it.email).sorted() == expected.map(it => "{it}@example.com")
+    for person in everyone {
+      is_disabled = caller.post_call(Server.people.set_disabled(person.id, true)).status() == 200
+      expect is_disabled == corrected.any(it => it.id == person.id)
+    }
+  })
+}
+
+test "an editor can't rename an invited editor by inviting them again" {
+  play(() => {
+    (first, (ed, _)) = (signed_in("admin"), invited("ed", :editor))
+    first.send(Server.people.invite("Eve", "eve@example.com", :editor))
+    expect ed.send(Server.people.invite("Evil", "eve@example.com", :customer)) fails e
+      and e.kind is :forbidden
+    expect listing(first, "eve") == "Eve: editor"
+  })
+}
+
+type Sequel = uses_link | never_does | sender_leaves | corrector_leaves
+
+test "correcting an invitation sends no mail, and leaves its link, its week and its admin" {
+  play(() => {
+    _ = invited("bea", :admin)
+    go_to("03-02")
+    sending = checkpoint()
+    editor().send(Server.people.invite("Eev", "eve@example.com", :editor))
+    (link, id) = (mailed_code("eve", sending), id_of(editor(), "eve"))
+    go_to("03-05")
+    (bea, correcting) = (signed_in("bea"), checkpoint())
+    bea.send(Server.people.correct_name(id, "Eve"))
+    wait(1m)
+    expect correcting.outgoing_calls("MAIL eve@example.com").is_empty()
+
+    match each(Sequel.all) {
+      :uses_link => {
+        go_to("03-08")
+        expect accept(link) and listing(signed_in("eve"), "eve") == "Eve: editor"
+      }
+      :never_does => {
+        go_to("03-10")
+        wait(1m)
+        expect listing(editor(), "eve") is none
+        expect editor().send(Server.people.correct_name(id, "Eva")) fails e and e.kind is :not_found
+      }
+      :sender_leaves => {
+        go_to("03-06")
+        bea.send(Server.people.set_disabled(id_of(bea, "admin"), true))
+        expect listing(bea, "eve") is none and not accept(link)
+      }
+      :corrector_leaves => {
+        set_disabled_on("03-06", "bea", true)
+        expect accept(link)
+      }
+    }
+  })
+}
+
+test "of two corrections the later stands, even if it puts the first name back" with test_tabs {
+  play(() => {
+    (cy, id) = invited("cy")
+    (own, office) = (cy.open_tab("/account"), editors_tab("/people"))
+    start_correcting(office, "cy")
+    save_name(own, "Cyril")
+    office.type("Their name", "Cyrus")
+    office.click("Save name")
+    expect name_of(cy) == "Cyrus"
+    own.click("Save name")
+    expect name_of(cy) == "Cyril" and own.value("Name") == "Cyril"
+  })
+}
+
+test "a correction is in the header of its person's next screen, with no reload" with test_tabs {
+  play(() => {
+    (cy, id) = invited("cy")
+    tab = cy.open_tab("/choices")
+    editor().send(Server.people.correct_name(id, "Cyrus"))
+    tab.click("Receipts")
+    expect header_name(tab) == "Cyrus"
+  })
+}
+
+test "an answer that races two corrections has one name for good, even through a crash" {
+  play(() => {
+    ((mail, _), (cy, id)) = (mail_and_ads(), invited("cy"))
+    calls = [
+      cy.new_call(Server.choices.answer(question_for(cy, mail), true)),
+      cy.new_call(Server.account.change_name("Cyril")),
+      editor().new_call(Server.people.correct_name(id, "Cyrus")),
+    ]
+
+    _ = simulate(() => tasks.map_index(3, i => calls[i].send()))
+    issued = cy.send(Server.receipts.mine())
+    expect issued.all(it => it.customer is "cy" | "Cyril" | "Cyrus")
+    cy.send(Server.account.change_name("Last"))
+    expect cy.send(Server.receipts.mine()) == issued
   })
 }
 

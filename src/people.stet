@@ -4,15 +4,18 @@
 //
 // Nothing here sets a password or an address, since whoever can do that can sign in as anyone, and
 // read what's private to them. People choose their own passwords, by a link that's mailed to them.
+import calls
 import fields
-import server/backend { After, Staff, Tx }
+import server/backend { After, Staff, Tx, User }
 import server/members
 import server/password_reset
+import ./access
 import ./account
 import ./account { UserName }
 import ./account_mail
 import ./disablings
 import ./invitations
+import ./naming
 import ./roles
 import ./roles { Role }
 import ./state { database, OpenInvitation, State }
@@ -49,8 +52,7 @@ export query list(staff: Staff) -> List<Person> {
     role: roles.with_rank(member.role),
     is_invited: member.invited,
     is_disabled: member.disabled,
-    may_change: member.role < staff.role
-      or (member.role == staff.role and staff.role >= Role.admin.rank() and member.id != staff.id),
+    may_change: access.may_change(User.of_staff(staff), member),
   })
 }
 
@@ -90,6 +92,15 @@ export mutation set_role(staff: Staff, edit db: State, edit tx: Tx, id: Text, ro
   } else if was_admin and role is not :admin {
     invitations.cancel_resting_on(edit db, edit tx, id, members.as_staff(staff))
   }
+}
+
+export mutation correct_name(staff: Staff, edit db: State, edit tx: Tx, id: Text, name: UserName) {
+  member = tx.members.get(id) else fail calls.not_found("That person can't be found.")
+  if not access.may_change(User.of_staff(staff), member) {
+    fail calls.forbidden("You aren't allowed to do that.")
+  }
+
+  naming.rename(edit db, id, name, tx.now)
 }
 
 // For someone who has left. They're signed out and can't sign in, and their rows stay.

@@ -202,6 +202,12 @@ pub State is saved_state.Stored {
     only_own_name = names.all_changes(before.names, (member_id, _, _) => member_id == tx.user_id)
     tx.guard_rule("only editors can set someone else's name", only_own_name or is_editor)
 
+    spares_staff = tx.role >= Role.admin.rank() or names.all_changes(before.names, (id, _, _) => {
+      id == tx.user_id or tx.members.get(id) is not some(member) or member.role < Role.editor.rank()
+    })
+
+    tx.guard_rule("only admins can set another editor's or admin's name", spares_staff)
+
     former_names_stay = receipt_names.all_old_rows(before.receipt_names, _ => false)
       and past_names.all_old_rows(before.past_names, _ => false)
     kept_names = tx.keeps_rule("a former name is never changed or removed", former_names_stay)

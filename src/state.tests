@@ -75,6 +75,19 @@ fn add_member(
   member.id
 }
 
+test "only admins can set another editor's or admin's name" with scenarios {
+  (role, their_role) = (Role.all[each(0..3)], Role.all[each(0..3)])
+  var after = State {}, tx = saved_state.fake_tx("ed", Moment.epoch(), role.rank())
+  password = with saved_state.Store = database.open(store_options) {
+    members.hash_password("a-password", database)
+  }
+
+  after.names.put(add_member(edit tx, "cy", their_role, password), "Cy")
+  saved_state.run_rules(State {}, after, edit tx)
+  expect (tx.broken_rule is none)
+    == (role is :admin or (role is :editor and their_role is :customer))
+}
+
 test "an invitation rests on whoever last set its role" {
   var after = State {}, tx = saved_state.fake_tx("bea", Moment.epoch(), Role.admin.rank())
   (id, backer_id) =

@@ -20,6 +20,7 @@ view PeopleScreen() at "/people" in Shell {
   ]
   live table = data_table.table(@everyone, person => person.id, @columns, default_sort: "name")
   var is_inviting = false
+  var correcting_id: Text? = none
 
   <title>"People"</title>
   <header>
@@ -37,7 +38,9 @@ view PeopleScreen() at "/people" in Shell {
   <DataTable table={@table} label="People">
     view cell(person, field) {
       if field == "actions" {
-        if person.may_change { <PersonMenu person={person} is_admin={@is_admin}/> }
+        if person.may_change {
+          <PersonMenu person={person} is_admin={@is_admin} on.correct={@correcting_id = person.id}/>
+        }
       } else if field == "name" {
         <span class="person">
           <a href="/record/{person.id}">{person.name}</a>
@@ -52,11 +55,15 @@ view PeopleScreen() at "/people" in Shell {
   if @is_inviting {
     <InviteDialog is_admin={@is_admin} on.close={@is_inviting = false}/>
   }
+  if @correcting_id is some(id) and @everyone.first_where(it => it.id == id) is some(person) {
+    <NameDialog person={person} on.close={@correcting_id = none}/>
+  }
 }
 
-view PersonMenu(person: Person, is_admin: Bool) {
+view PersonMenu(person: Person, is_admin: Bool, on.correct) {
   <Menu class="ghost icon" aria-label="Change {person.email}">
     view label() { <Icon name={icons.ellipsis}/> }
+    <MenuItem on.click={on.correct()}>"Correct the name"</MenuItem>
     for role in Role.all.filter(it => is_admin and it != person.role) key role {
       <MenuItem on.click={await Server.people.set_role(person.id, role)}>
         "Make {role.name}"
@@ -71,6 +78,27 @@ view PersonMenu(person: Person, is_admin: Bool) {
       </MenuItem>
     }
   </Menu>
+}
+
+view NameDialog(person: Person, on.close) {
+  <Dialog aria-label="Name of {person.email}" on.close={on.close()}>
+    <form
+      key={person.id}
+      on.submit={
+        await Server.people.correct_name(person.id, form)
+        toasts.show("The name has been saved.", kind: :success)
+        on.close()
+      }
+    >
+      <hgroup><h2>"Correct the name"</h2><p>{person.email}</p></hgroup>
+      <Field label="Their name" name="name" value={person.name} autocomplete="off"/>
+      <p class="muted">"Earlier receipts, and Coverage at a past time, keep the name that they had."</p>
+      <footer>
+        <button type="button" on.click={on.close()}>"Cancel"</button>
+        <button class="primary">"Save name"</button>
+      </footer>
+    </form>
+  </Dialog>
 }
 
 view InviteDialog(is_admin: Bool, on.close) {
