@@ -31,6 +31,9 @@ const names: List<Text> = ["ann", "bo"]
 type Who = Int where 0 <= it <= 1
 const everyone: List<Who> = [0, 1]
 
+// A new name starts as the first did, which keeps people in the same order.
+type Surname = ash | birch | cedar
+
 type Subject = news | surveys | adverts
 
 // Which optional parts a version of a purpose has, and whether its names are written another way.
@@ -46,6 +49,7 @@ type Step =
   | change(Subject, DraftChange)
   | publish
   | set_disabled(Who, Bool)
+  | rename(Who, Surname, by_editor: Bool)
   | restart
 
 type History = List<Step> where it.size <= 24
@@ -86,6 +90,7 @@ data Part { subject: Subject, reach: Reach, purpose: Purpose }
 data Slip {
   number: Int,
   who: Who,
+  name: Text,
   purpose: Purpose,
   version: Int,
   choice: Choice,
@@ -111,6 +116,7 @@ fn minute_of(moment: Moment) -> Int { moment.ms() / 60_000 }
 type Person {
   client: TestClient,
   id: Text,
+  name: Text,
   is_disabled: Bool = false,
   old_screen: List<(Subject, Question)> = [],
 }
@@ -183,6 +189,16 @@ fn Model.take_step(edit self, step: Step, index: Int) {
       if is_disabled { @end_stretches(:disabled, it => it.who == who) }
       @people[who].is_disabled = is_disabled
     }
+    :rename(who, surname, by_editor) => {
+      name: Text = "{names[who]} {surname.name}"
+      if by_editor or @people[who].is_disabled {
+        @editor.send(Server.people.correct_name(@people[who].id, name))
+      } else {
+        @people[who].client.send(Server.account.change_name(name))
+      }
+
+      @people[who].name = name
+    }
     :restart => {
       kill()
       start([])
@@ -226,7 +242,8 @@ fn Model.answer(
       :withdrew
     }
 
-    @slips.push(Slip { number, who, purpose: part.purpose, version: @version, choice, sent_at })
+    (name, purpose) = (@people[who].name, part.purpose)
+    @slips.push(Slip { number, who, name, purpose, version: @version, choice, sent_at })
     if agrees {
       @start_stretch(who, copy part.purpose)
     } else {
@@ -356,7 +373,7 @@ fn Model.compare_coverage(self) {
     roster = @editor.send(Server.coverage.roster(id, Query {}))
     expect roster.tally == tally
     expect roster.page.rows.map(row => (row.name, row.standing, row.receipt))
-      == counted.map(who => (names[who], @standing(who, id), @latest(who, id)?.number))
+      == counted.map(who => (@people[who].name, @standing(who, id), @latest(who, id)?.number))
 
     @compare_sheet(tally.purpose, counted.filter(who => @standing(who, id) is :covered))
   }
@@ -369,7 +386,7 @@ fn Model.compare_sheet(self, purpose: Purpose, covered: [Who]) {
   expect lines[1..] == covered.map(who => {
     (name, number) = (names[who], @latest(who, purpose.id)?.number else never)
     agreed_at = @editor.send(Server.receipts.numbered(number)).answered_at
-    "{name}|{name}@example.com|{purpose.terms.title}|{@version}|{number}|{agreed_at}"
+    "{@people[who].name}|{name}@example.com|{purpose.terms.title}|{@version}|{number}|{agreed_at}"
   })
 }
 
@@ -392,14 +409,14 @@ fn Model.compare_receipts(self) {
       slip.choice is :agreed and slip.outcome is :stands and @people[slip.who].is_disabled
     outcome: Outcome = if is_suspended { :account_disabled } else { slip.outcome }
     expect (shown.customer, shown.terms, shown.version, shown.choice, shown.outcome)
-      == (names[slip.who], slip.purpose.terms, slip.version, slip.choice, outcome)
+      == (slip.name, slip.purpose.terms, slip.version, slip.choice, outcome)
     expect slip.sent_at.ms() <= shown.answered_at.ms() < (slip.sent_at + 1m).ms()
   }
 
   newest_first = @slips.reversed()
   listed = @editor.send(Server.ledger.list(Query { page_size: 100 })).rows
   expect listed.map(row => (row.number, row.customer, row.choice))
-    == newest_first.map(slip => (slip.number, names[slip.who], slip.choice))
+    == newest_first.map(slip => (slip.number, slip.name, slip.choice))
   for who in @enabled() {
     expect @people[who].client.send(Server.receipts.mine()).map(row => row.number)
       == newest_first.filter(slip => slip.who == who).map(slip => slip.number)
@@ -408,7 +425,9 @@ fn Model.compare_receipts(self) {
 
 fn Model.compare_records(self) {
   for who, person in @people {
-    parts = @editor.send(Server.records.of(person.id)).purposes
+    record = @editor.send(Server.records.of(person.id))
+    expect record.name == person.name
+    parts = record.purposes
     answered = Set.of(@slips.filter(it => it.who == who).map(it => copy it.purpose.id))
     expect parts.size == answered.size and parts.all(part => answered.has(part.purpose.id))
     for part in parts {
@@ -430,11 +449,11 @@ fn Model.compare_endings(self) {
     expect rows
         .sorted_by(it => it.name)
         .map(it => (it.name, it.receipt, minute_of(it.ended_at), it.reason, "{it.delete_by}"))
-      == names.filter_map(name => {
-        last = try @stretches.last_where(it => names[it.who] == name and it.id == purpose.id)
+      == everyone.filter_map(who => {
+        last = try @stretches.last_where(it => it.who == who and it.id == purpose.id)
         (minute, reason) = try last.end
         (
-          name,
+          @people[who].name,
           last.receipt,
           minute,
           reason,
@@ -472,7 +491,8 @@ fn Model.compare_past(self, sighting: Sighting) {
 
     ended = @editor.send(Server.endings.list(id, Query {}, at)).page.rows
     for who in everyone {
-      receipt = rows.first_where(it => it.name == names[who] and it.standing is :covered)?.receipt
+      person_id = @people[who].id
+      receipt = rows.first_where(it => it.id == person_id and it.standing is :covered)?.receipt
       periods = records[who].purposes.first_where(it => it.purpose.id == id)?.periods else []
       expect receipt
         == periods.first_where(
@@ -481,8 +501,8 @@ fn Model.compare_past(self, sighting: Sighting) {
 
       is_covered_now = @published.any(it => it.purpose.id == id)
         and @editor.send(Server.coverage.roster(id, Query {})).page.rows
-          .any(it => it.name == names[who] and it.standing is :covered)
-      expect receipt is none or is_covered_now != ended.any(it => it.name == names[who])
+          .any(it => it.id == person_id and it.standing is :covered)
+      expect receipt is none or is_covered_now != ended.any(it => it.id == person_id)
     }
   }
 }
@@ -490,7 +510,11 @@ fn Model.compare_past(self, sighting: Sighting) {
 // Starts from a first version with two purposes, which each customer has on an open screen.
 fn compare_with_model(history: [Step]) {
   play(() => {
-    people = names.map(name => invited(name)).map(((client, id)) => Person { client, id })
+    people = names.map(name => {
+      (client, id) = invited(name)
+      Person { client, id, name }
+    })
+
     var model = Model { editor: signed_in("admin"), people }
     for subject in [Subject.news, :surveys] {
       model.change_draft(subject, :write(widest), "First.")
@@ -527,7 +551,7 @@ fn likely_step(edit rng: random.Rng) -> Step {
   agrees = rng.below(3) > 0
   [uses_name, tells_mailroom, keeps_a_year, is_respelled] =
     List.filled_by(4, _ => rng.below(3) > 0) else never
-  match rng.below(24) {
+  match rng.below(27) {
     0..=5 => :answer(who, subject, agrees)
     6..=7 => :leave_screen_open(who)
     8..=10 => :answer_on_old_screen(who, subject, agrees)
@@ -538,6 +562,7 @@ fn likely_step(edit rng: random.Rng) -> Step {
     17 => :change(subject, :move_to_end)
     18 => :set_disabled(who, rng.below(3) == 0)
     19 => :restart
+    20..=22 => :rename(who, Surname.all[rng.below(3)], by_editor: rng.below(2) == 0)
     else => :publish
   }
 }
@@ -545,7 +570,7 @@ fn likely_step(edit rng: random.Rng) -> Step {
 test "they still agree after a long history" (seed: u32) {
   set_time_limit(5m)
   var rng = random.new(seed)
-  compare_with_model(List.filled_by(80, _ => likely_step(edit rng)))
+  compare_with_model(List.filled_by(90, _ => likely_step(edit rng)))
 }
 
 test "they agree in the turns that chance seldom takes" {

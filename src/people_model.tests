@@ -14,7 +14,7 @@ const names: List<Text> = ["admin", "bea", "cy", "di", "eve"]
 
 type Who = Int where 0 <= it <= 4
 
-type StaffStep = invite(Role) | set_role(Role) | set_disabled(Bool) | cancel
+type StaffStep = invite(Role) | set_role(Role) | set_disabled(Bool) | correct_name | cancel
 
 type Step = staff(actor: Who, Who, StaffStep) | use_link(Who) | join(Who) | restart | pass_time
 
@@ -103,6 +103,11 @@ fn Model.take_staff_step(edit self, actor: Who, who: Who, change: StaffStep) {
       offer = seat.offer.map(it => Offer { ..it, has_link: it.has_link and not is_disabled })
       @seats[who] = Seat { ..seat, is_disabled, offer }
     }
+    (:correct_name, some(seat)) => {
+      corrected: Text = "{name}, says {names[actor]}"
+      client.send(Server.people.correct_name(id_of(client, name), corrected))
+      @seats[who] = Seat { ..seat, name: corrected }
+    }
     (:cancel, some(seat)) if seat.offer is none => {
       expect client.send(Server.people.withdraw(id_of(client, name))) fails e and e.code == "in_use"
     }
@@ -149,7 +154,7 @@ fn Model.likely_step(self, edit rng: random.Rng) -> Step {
   (admins, role) = (@admins(), Role.all[rng.below(3)])
   actor = if rng.below(6) == 0 { anyone } else { admins[rng.below(admins.size)] }
   founder = Who.of(rng.below(2)) else never
-  match rng.below(34) {
+  match rng.below(38) {
     0..=8 => :staff(actor, who, :invite(role))
     9..=13 => :staff(actor, who, :set_role(role))
     14..=18 => :staff(actor, who, :set_disabled(rng.below(2) == 0))
@@ -159,6 +164,7 @@ fn Model.likely_step(self, edit rng: random.Rng) -> Step {
     26..=27 => :use_link(who)
     28 => :join(who)
     29..=32 => :pass_time
+    33..=36 => :staff(actor, who, :correct_name)
     else => :restart
   }
 }
@@ -170,7 +176,7 @@ test "accounts, invitations and links all agree with the model" (seed: u32) {
     var model = Model {}, rng = random.new(seed)
     model.seats[0] = Seat { name: "Admin", role: :admin }
     model.seats[1] = Seat { name: "bea", role: :admin }
-    for _ in 0..80 {
+    for _ in 0..90 {
       model.take_step(model.likely_step(edit rng))
       model.compare_people()
     }
