@@ -12,6 +12,7 @@ main { overflow-wrap: anywhere }
 .reading-column { width: 100%; max-width: 50rem; margin-inline: auto }
 .grow { flex-grow: 1 }
 .short-form { max-width: 28rem }
+.own-name { max-width: 12rem; overflow: hidden; text-overflow: ellipsis }
 .names-field { display: grid; gap: .4rem }
 
 /* An editor's own words keep their line breaks. */

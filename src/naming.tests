@@ -28,7 +28,7 @@ fn save_name(tab: BrowserTab, name: Str) {
   tab.click("Save name")
 }
 
-fn header_name(tab: BrowserTab) -> Text { tab.texts(css(".shell > header .wide-only")).join("") }
+fn header_name(tab: BrowserTab) -> Text { tab.texts(css(".own-name")).join("") }
 
 fn name_of(client: TestClient) -> Text { client.send(Server.account.my_name()) }
 
@@ -105,6 +105,16 @@ test "a name follows the same rule as on joining, and is shown as it's typed" wi
     expect names_found("/people", "bo@") == ["<b>Bo</b>"]
     save_name(tab, "   ")
     expect not tab.is_visible(saved)
+  })
+}
+
+test "the longest name stays inside the header" with test_tabs {
+  play(() => {
+    tab = editors_tab("/account")
+    tab.resize(1280, 800)
+    save_name(tab, "W".repeat(100))
+    [box] = tab.bounding_boxes(css(".own-name")) else never
+    expect box.x + box.width <= 1280
   })
 }
 

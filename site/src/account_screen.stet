@@ -54,6 +54,7 @@ view NameForm(name: Str) {
     }
   >
     <Field label="Name" name="name" value={name} autocomplete="name"/>
+    <p class="muted">"Receipts that you already have keep the name that's on them."</p>
     <button class="primary">"Save name"</button>
     <p role="status">
       if @is_saved { "Your name has been saved." }

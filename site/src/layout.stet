@@ -77,7 +77,7 @@ view AccountMenu(profile: Profile) {
   <menus.Menu class="ghost" aria-label="Account menu for {profile.name}">
     view label() {
       <Avatar name={profile.name}/>
-      <span class="wide-only">{profile.name}</span>
+      <span class="wide-only own-name">{profile.name}</span>
     }
     if profile.is_editor {
       <menus.MenuLink href="/choices">"Your own choices"</menus.MenuLink>
