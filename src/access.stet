@@ -17,6 +17,11 @@ claim Role.customer.rank() == 0 and 0 < Role.editor.rank() < Role.admin.rank()
 
 // Whether a user may disable this account, and so correct its name.
 pub fn may_change(user: User, member: Member) -> Bool {
+  claim if user.role == Role.editor.rank() { result == (member.role < Role.editor.rank()) }
+  claim if user.role == Role.admin.rank() and member.id != user.id {
+    result == (member.role <= Role.admin.rank())
+  }
+
   member.role < user.role
     or (member.role == user.role and user.role >= Role.admin.rank() and member.id != user.id)
 }

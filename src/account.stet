@@ -15,6 +15,11 @@ pub fn name_of(db: State, user_id: Str) -> Text { db.names.get(user_id) else "" 
 export query my_name(user: User, db: State) -> Text { name_of(db, user.id) }
 
 export mutation change_name(user: User, edit db: State, edit tx: Tx, name: UserName) {
+  claim succeeds
+    and db.names.row(user.id) == name
+    and db.names.differs_only_at(old db.names, user.id)
+  claim identical(tx.members, (old tx).members)
+
   naming.rename(edit db, user.id, name, tx.now)
 }
 

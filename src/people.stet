@@ -95,6 +95,14 @@ export mutation set_role(staff: Staff, edit db: State, edit tx: Tx, id: Text, ro
 }
 
 export mutation correct_name(staff: Staff, edit db: State, edit tx: Tx, id: Text, name: UserName) {
+  claim succeeds
+    == ((old tx).members.get(id) is some(them) and access.may_change(User.of_staff(staff), them))
+  claim if succeeds {
+    db.names.row(id) == name and db.names.differs_only_at(old db.names, id)
+  }
+
+  claim identical(tx.members, (old tx).members)
+
   member = tx.members.get(id) else fail calls.not_found("That person can't be found.")
   if not access.may_change(User.of_staff(staff), member) {
     fail calls.forbidden("You aren't allowed to do that.")

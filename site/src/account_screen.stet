@@ -39,10 +39,10 @@ view AccountScreen() at "/account" in Shell {
   </form>
 }
 
-// The later of two saves stands, so this doesn't edit a draft, which would stop to ask.
 view NameForm(name: Str) {
   var is_saved = false
 
+  // allow(unchecked-edit): the later of two saves stands, and the form has just that one field.
   <form
     class="card short-form"
     on.input={@is_saved = false}

@@ -82,6 +82,7 @@ view PersonMenu(person: Person, is_admin: Bool, on.correct) {
 
 view NameDialog(person: Person, on.close) {
   <Dialog aria-label="Name of {person.email}" on.close={on.close()}>
+    // allow(unchecked-edit): the later of two saves stands, and the form has just that one field.
     <form
       key={person.id}
       on.submit={
@@ -92,7 +93,9 @@ view NameDialog(person: Person, on.close) {
     >
       <hgroup><h2>"Correct the name"</h2><p>{person.email}</p></hgroup>
       <Field label="Their name" name="name" value={person.name} autocomplete="off"/>
-      <p class="muted">"Earlier receipts, and Coverage at a past time, keep the name that they had."</p>
+      <p class="muted">
+        "Earlier receipts, and Coverage at a past time, keep the name that they had."
+      </p>
       <footer>
         <button type="button" on.click={on.close()}>"Cancel"</button>
         <button class="primary">"Save name"</button>

@@ -43,7 +43,9 @@ view OutcomeText(receipt: FullReceipt) {
     :outgrown(version) | :outgrown_then_removed(version) => {
       <a href="/notice/{version}">"Version {version}"</a>
       " asked for more, which ended this agreement. "
-      if receipt.is_own and receipt.outcome is :outgrown(_) { <a href="/choices">"Answer again"</a> }
+      if receipt.is_own and receipt.outcome is :outgrown(_) {
+        <a href="/choices">"Answer again"</a>
+      }
     }
     :replaced(latest) => {
       "A later answer has replaced this one: "
