@@ -1,7 +1,8 @@
 #!/bin/sh
 # Publishes 50 versions of the largest notice through the built server, and checks that agreements
 # to the first are still counted until a 51st asks for more. Each version changes the case of every
-# name, which is the most work to compare. It prints how long the slowest call of each kind took.
+# name, which is the most work to compare. The longest name then replaces the one on those receipts.
+# It prints how long the slowest call of each kind took.
 exec python3 - <<'PYTHON'
 import http.client, json, os, subprocess, tempfile, time, uuid
 
@@ -76,6 +77,17 @@ def check():
     assert len(call("endings/purposes")) == 40
     [row] = call("endings/list", id=ids[0], query={})["page"]["rows"]
     assert (row["receipt"], row["reason"]) == (1, {"grew": 51})
+
+    longest = "\U0001d51e" * 100
+    call("account/change_name", name=longest)
+    assert call("account/my_name") == longest
+    assert [row["customer"] for row in call("receipts/mine")] == ["Admin"] * 40
+    assert call("ledger/list", query={"search": longest})["total"] == 40
+
+    for index, id in enumerate(ids):
+        call("draft/remove_purpose", seen={"id": id, "terms": largest_terms(index, 1153)})
+    publish()
+    assert call("receipts/numbered", number=1)["outcome"] == {"outgrown_then_removed": 51}
 
 
 with tempfile.TemporaryDirectory() as data:
