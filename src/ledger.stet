@@ -43,11 +43,16 @@ fn search(db: State, accounts: [Member], query: Query) -> List<Int> {
 // A customer's present name finds all of their receipts, and a former one those that show it.
 fn receipts_naming(db: State, member: Member, words: [Text]) -> List<Int> {
   has_present_name = fits(account.name_of(db, member.id), member, words)
-  if not has_present_name and db.receipt_names.count_under(member.id) == 0 { return [] }
+  if not has_present_name and not had_fitting_name(db, member, words) { return [] }
 
   db.receipts.all_with_key(it => it.customer, member.id).keys().filter(number => {
     has_present_name or fits(naming.on_receipt(db, member.id, number), member, words)
   })
+}
+
+fn had_fitting_name(db: State, member: Member, words: [Text]) -> Bool {
+  db.receipt_names.count_under(member.id) > 0
+    and db.receipt_names.all().under(member.id).values().any(name => fits(name, member, words))
 }
 
 fn fits(name: Str, member: Member, words: [Text]) -> Bool {

@@ -65,7 +65,7 @@ pub fn summarize(db: State, editor: User, accounts: [Member], time: Moment) -> S
   var tallies = List<Tally>(), counted = Set<Text>(), waiting = Set<Text>()
   for purpose in published.wording.purposes {
     breaks = history.breaks_in(db, purpose.id)
-    rows = customer_rows(db, editor, accounts, purpose.id, breaks, time)
+    rows = unnamed_rows(db, editor, accounts, purpose.id, breaks, time)
     tallies.push(coverage.tally(purpose, grown_in(db, purpose.id, breaks, version), rows))
     for row in rows {
       _ = counted.add(row.id)
@@ -113,13 +113,29 @@ pub fn customer_rows(
 ) -> List<CustomerRow> {
   require access.is_editor(editor)
 
+  var rows = unnamed_rows(db, editor, accounts, purpose_id, breaks, time)
+  for edit row in rows { row.name = naming.at_time(db, row.id, time) }
+  rows
+}
+
+// The summary only counts its rows, and finding their names would slow it by a third.
+fn unnamed_rows(
+  db: State,
+  editor: User,
+  accounts: [Member],
+  purpose_id: Str,
+  breaks: [Event],
+  time: Moment,
+) -> List<CustomerRow> {
+  require access.is_editor(editor)
+
   accounts.filter_map(member => {
     status = periods.status_at(history.events_of(db, editor, member.id, purpose_id, breaks), time)
     if status.is_disabled { return none }
     latest = try status.latest
     CustomerRow {
       id: member.id,
-      name: naming.at_time(db, member.id, time),
+      name: "",
       email: member.name,
       standing: latest.standing,
       receipt: latest.receipt,
