@@ -64,7 +64,7 @@ Periods of cover:
 - In the ledger, a search for 4 finds that receipt, and also those of anyone with a 4 in their name or address. A receipt is found by the name on it, and by its customer's present name.
 - Anyone who is signed in can change their own name, with no password. Editors and admins can correct that of anyone whom they may disable, even someone who is disabled or only invited.
 - A name isn't blank and has at most 100 characters, and two people may share one. Saving the present name changes nothing, and of two corrections the later save stands. An email address can't be changed.
-- The present name is the one in the header, People, today's lists and spreadsheets, the lists of endings and the head of a record.
+- The present name is the one in the header, People, today's lists and spreadsheets, the lists of endings and the head of a record. Coverage, the draft and the ledger show someone else's correction as it's made, and any other open screen once its user moves on or saves something.
 - Correcting an invitation's name sends no mail, and leaves its link, its week and the admin that it rests on as they were.
 - Coverage counts every customer, and any editor who has answered something. It leaves out invitations that haven't been accepted, and disabled accounts, whose owners can't sign in to withdraw. Their agreements count again once they're enabled.
 - Disabling or demoting an admin cancels, in the same step and for good, the open invitations as an editor or an admin that rest on them, even disabled ones. Invitations as a customer stay.

@@ -6,6 +6,8 @@ A privacy notice that customers agree to purpose by purpose, and that asks them 
 - **Editors** share a draft, see how many agreements it would end, and publish it. They see who is covered for each purpose, download that list, and search every receipt. They can also see who was covered at a past time, open anyone's record, and download whose cover has ended, with a date to delete their data by.
 - **Anyone** can read each version of the notice, and what changed in it.
 
+Everyone can change their name under Your account, and editors can correct one in People. Earlier receipts and past views keep the name that they had.
+
 NOTES.md has the rules.
 
 ## Starting it
@@ -22,6 +24,7 @@ An invitation that isn't accepted in a week is removed, unless it's disabled, an
 For every change that the server can make (src/state.stet):
 - A published version or a receipt is never changed or removed, and a new one takes the next number.
 - A saved disabling or enabling is never changed or removed, and a new one has the time of its change.
+- A former name that has been kept is never changed or removed.
 - Only editors change the draft or publish it, and a new version is the draft as it stood.
 - No two purposes in the draft or in a version have the same id.
 - Nobody answers for someone else, and an answer is only saved against a purpose in the current version.
@@ -37,7 +40,7 @@ Who is covered (src/consent.stet, and each reply's own file):
 - A customer is covered exactly when their latest saved answer is a yes, and no version since has added data, a recipient or keeping time to that purpose, or left it out. A no is never asked again.
 - However many versions pass, a yes never covers data, a recipient or a keeping time beyond what its receipt has.
 - The questions that a customer is sent, the editors' counts and list for each purpose, the spreadsheet's lines and what a receipt says became of its answer all agree with that. None leaves out a purpose or a customer that it should have, the spreadsheet has as many lines as there are customers covered, and coverage has no disabled or invited account. Nor does a receipt say that a disabled account's yes stands.
-- Every question that's asked again, and no other, is sent with the version that ended its agreement. That's the first after the receipt's to add to the purpose or leave it out. The terms that its marks start from are those of the version before. An outgrown receipt is sent with that version too.
+- Every question that's asked again, and no other, is sent with the version that ended its agreement. That's the first after the receipt's to add to the purpose or leave it out. The terms that its marks start from are those of the version before. An outgrown receipt is sent with that version too, even once its purpose has been removed.
 
 Periods of cover (src/periods.stet), for any list of one customer's events for one purpose:
 - They're covered at a time exactly when one of their periods has that time, and by that period's receipt. No period runs backward or overlaps another.
@@ -51,8 +54,13 @@ Gathering those events, what each does to a standing, and making the replies fro
 - A record can be opened by its customer and the editors, and nobody else (src/records.stet).
 
 Receipts (src/receipts.stet, src/access.stet):
-- A receipt is sent with its saved answer, version and time, its customer's name and address, and the wording of the version that was answered. Those are the terms that its question was sent with.
+- A receipt is sent with its saved answer, version and time, its customer's address, the name that was kept for it or else their present one, and the wording of the version that was answered. Those are the terms that its question was sent with.
 - Its customer and the editors can open it, and nobody else. A customer's list has all of their receipts and no others.
+
+Changing a name (src/naming.stet, src/account.stet, src/people.stet, src/access.stet):
+- Your account sets its user's name, and nobody else's. A correction in People sets only the name that it's for. An editor's succeeds for just the customers, and an admin's for anyone else who has an account or an invitation.
+- Neither changes any account's role, address, password or sessions. Nor does a change of name touch a receipt, version, disabling or invitation, and saving the present name changes none of the app's tables.
+- Every receipt has the same name after it as before. So does everyone who has answered, at every earlier time. That later receipts and minutes get the new name, and that a past list asks for the right time, are only tested.
 
 Publishing (src/publishing.stet, share/changes.stet):
 - A review is sent with the whole draft, and says truly which purposes are new, grown, narrowed, reworded, unchanged or removed.
@@ -71,7 +79,7 @@ Secrets (src/privacy.stet):
 - Coverage is proved for the list of accounts that it's given, and before that's searched, sorted, paged or written as CSV.
 
 ## What's checked at run time
-- Each change is checked against the rule that only editors set someone else's name.
+- Each change is checked against the rule that only editors set someone else's name, and only admins another editor's or admin's.
 - It's also checked that an invitation records whoever set its role, and that nobody accepts one as an editor or an admin while that person is disabled or isn't an admin.
 - A new release won't start on saved data that has a gap in its numbers, a repeated purpose id, or a receipt whose version lacks its purpose.
 
@@ -80,13 +88,14 @@ Secrets (src/privacy.stet):
 - What each edit does to the draft, whether a customer is told that the words have changed, and that the public notice shows the version that was asked for.
 - That only editors can read the draft, the coverage, the endings, the ledger and the list of people, and that no other reply gives away the draft, an answer or an address.
 - That a past view is what Coverage said then, that every disabling and enabling is saved, and each ending's reason and place in its list.
+- That those who can correct a name are just those who can disable its account, that correcting one sends no mail, and that People, the endings and a record have the present name.
 - Which invitations are canceled when an admin is disabled or demoted, and when one expires.
 - Two people acting at once, lost replies, crashes and restarts.
 - Everything on the page, including that it sends the yes or no that was pressed, the version numbers that it shows, and whether a question says "grown" or "dropped".
 
-src/model.tests plays generated histories through the whole server and a plain model. They write, respell, move, remove and restore three purposes, answer from old screens, disable accounts and restart. Afterwards it compares the past view of every minute with what Coverage said then, and with the records and the endings. src/people_model.tests does the same for five people's invitations, roles and links, as weeks pass.
+src/model.tests plays generated histories through the whole server and a plain model. They write, respell, move, remove and restore three purposes, answer from old screens, disable accounts, change names and restart. Afterwards it compares the past view of every minute with what Coverage said then, and with the records and the endings. src/people_model.tests does the same for five people's invitations, roles, names and links, as weeks pass.
 
-test/largest.sh runs 52 versions of the largest notice, each with every name respelled. Growth and coverage are worked out afresh on each request, so there a customer's questions or record take about 3 s. No test has more than 120 customers. Measured by hand with 10 purposes, coverage takes 0.25 s for 10,000 and 2.5 s for 100,000. For 100,000, past coverage takes 6 s, and one purpose's past list, endings or spreadsheet 0.8 s.
+test/largest.sh runs 52 versions of the largest notice, each with every name respelled. Growth and coverage are worked out afresh on each request, so there a customer's questions or record take about 3 s. No test has more than 120 customers. Measured by hand with 10 purposes, coverage takes 0.25 s for 10,000 and 2.5 s for 100,000. For 100,000, past coverage takes 6 s, and one purpose's past list, endings or spreadsheet 0.8 s. Searching their receipts takes 0.3 s if each has a former name.
 
 Disabling or demoting an admin goes through every account, which took 0.06 s for 99,000. Canceling 99,000 of that admin's invitations took 3.3 s. That's all one change, which may take 10 s, so at that rate an admin with 300,000 couldn't be removed until some had expired or been canceled.
 
@@ -99,6 +108,8 @@ The page uses Stet's look, data_table, sortable, diff_view, MultiSelect, dialogs
 Stet's pages are experimental, and `stet doc KNOWN.pages` lists their known bugs.
 
 **Receipts are held in memory, and a full server can't save any answer, not even a withdrawal.** Each takes about 250 bytes, and twice that on its first day. The server is full at three quarters of its memory limit, which is STET_MEMORY, or else the container's or the machine's. So 64 MB filled at about 200,000 receipts, and 1 GB for each million leaves room. One account can add some 4,000 in each version of the largest notice, and nothing limits what many accounts add together.
+
+**Former names are kept for good, in memory too.** One is kept only if its customer has answered something, and the longest takes about 600 bytes. Nothing limits how often a name changes, but apart from one for each receipt, at most one a minute is kept. So one account can add up to 0.9 MB a day. A release from before names could change won't start on data that has a former one.
 
 **Disablings from before this app saved them are unknown.** An account that was already disabled counts as disabled from the first start of a release that saves them, and as covered until then if its agreement stood. One that was disabled and enabled again before that shows no gap. Earlier receipts and versions count at their own times. The older release won't start on data that has a saved disabling.
 
