@@ -58,7 +58,7 @@ Receipts (src/receipts.stet, src/access.stet):
 - Its customer and the editors can open it, and nobody else. A customer's list has all of their receipts and no others.
 
 Changing a name (src/naming.stet, src/account.stet, src/people.stet, src/access.stet):
-- Your account sets its user's name, and nobody else's. A correction in People sets only the name that it's for. An editor's succeeds for just the customers, and an admin's for anyone else who has an account or an invitation.
+- Your account sets its user's name, and nobody else's. A correction in People sets only the name that it's for. An editor's succeeds for just the customers, and an admin's for every other account or invitation.
 - Neither changes any account's role, address, password or sessions. Nor does a change of name touch a receipt, version, disabling or invitation, and saving the present name changes none of the app's tables.
 - Every receipt has the same name after it as before. So does everyone who has answered, at every earlier time. That later receipts and minutes get the new name, and that a past list asks for the right time, are only tested.
 
