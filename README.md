@@ -28,43 +28,50 @@ For every change that the server can make (src/state.stet):
 - Only editors change the draft or publish it, and a new version is the draft as it stood.
 - No two purposes in the draft or in a version have the same id.
 - Nobody answers for someone else, and an answer is only saved against a purpose in the current version.
-- Once a customer has 100 receipts for one purpose in one version, all that's saved is the withdrawal of a yes. Counting them is only tested.
+- A customer's limit is 100 receipts for one purpose in one version. After that, they only get one for withdrawing a yes.
 
 Answering (src/choices.stet):
 - An answer that names any version but the current one is refused.
-- A no to a purpose in the current version is accepted. So is a yes, unless the customer isn't covered and either their screen didn't show their latest receipt or they've had those 100. So a yes can't undo a no that its screen didn't show.
-- An accepted answer saves one receipt, with that yes or no, purpose, version and time. A refused one saves nothing, and nor does a yes that already stands, or a no that's repeated after those 100.
-- After an accepted yes the customer is covered, and after a no they aren't. A yes that comes next, from a screen that was drawn before that no, is refused.
+- A no to a purpose in the current version is accepted, and the customer then isn't covered.
+- A yes is accepted if the customer is already covered, or if their screen showed their latest receipt and they're under the limit. They're then covered.
+- Any other yes is refused, so a yes can't undo a no that its screen didn't show.
+- An accepted answer saves one receipt, with that yes or no, purpose, version and time. The exceptions are a yes that already stands, and a no that's repeated at the limit. Like a refused answer, they save none.
 
-Who is covered (src/consent.stet, and each reply's own file):
-- A customer is covered exactly when their latest saved answer is a yes, and no version since has added data, a recipient or keeping time to that purpose, or left it out. A no is never asked again.
+Who is covered today (src/consent.stet, src/choices.stet, src/coverage.stet, src/covered_sheet.stet):
+- An agreement stands exactly when it's the customer's latest answer, and no version since has left its purpose out or added data, a recipient or keeping time to it. A purpose's title and explanation aren't compared.
 - However many versions pass, a yes never covers data, a recipient or a keeping time beyond what its receipt has.
-- The questions that a customer is sent, the editors' counts and list for each purpose, the spreadsheet's lines and what a receipt says became of its answer all agree with that. None leaves out a purpose or a customer that it should have, the spreadsheet has as many lines as there are customers covered, and coverage has no disabled or invited account. Nor does a receipt say that a disabled account's yes stands.
-- Every question that's asked again, and no other, is sent with the version that ended its agreement. That's the first after the receipt's to add to the purpose or leave it out. The terms that its marks start from are those of the version before. An outgrown receipt is sent with that version too, even once its purpose has been removed.
+- A customer's questions, the editors' counts and lists, and the spreadsheet all follow that rule, and leave out nobody and no purpose that they should have. The spreadsheet has one line for each customer who is covered.
+- Disabled and invited accounts are never counted.
+- A no is never asked again.
+- A question that's asked again names the first version that ended its agreement, and is compared with the version before that one. No other question names such a version.
 
-Periods of cover (src/periods.stet), for any list of one customer's events for one purpose:
-- They're covered at a time exactly when one of their periods has that time, and by that period's receipt. No period runs backward or overlaps another.
-- Events after a time make no difference to how they stood at that time.
+Receipts and records (src/receipts.stet, src/records.stet, src/access.stet):
+- A receipt has its saved answer, version and time, and its customer's address. Its wording is that of the version which was answered, just as the question had it.
+- It has the former name that was kept for it, or else the customer's present one.
+- It says truly whether its answer stands, or was replaced, outgrown or removed. An outgrown one names the version that grew, even once its purpose has been removed. A disabled account's yes is never said to stand.
+- A receipt or a record can be opened by its customer and the editors, and nobody else. A customer's list has all of their receipts and no others.
+
+The past (src/periods.stet, src/history.stet, src/past_coverage.stet, src/endings.stet):
+- A customer was covered at a time exactly when one of their periods includes it, and by that period's receipt. No period runs backward or overlaps another.
+- Later events make no difference to how they stood at that time.
 - If they were covered at a time, they're either covered now or have an ending after it, and never both.
+- The versions that end periods are just those that end agreements today.
+- Delete by is the ending's UTC date plus the purpose's months.
+- A time is refused exactly when it can't be read or is in the future. The version in force is the last that was published by then.
 
-Gathering those events, what each does to a standing, and making the replies from them are only tested, apart from these:
-- A version is judged to end a purpose's periods exactly when it stops agreements from counting in today's coverage (src/history.stet).
-- Delete by is the ending's UTC date plus the months in one version (src/endings.stet). That this is the last version that covered them is only tested.
-- A time is refused exactly when it can't be read or is in the future, and the version in force is the last that was published by then (src/past_coverage.stet).
-- A record can be opened by its customer and the editors, and nobody else (src/records.stet).
+Those are proved of the steps that work out the past, and not of what's shown. So past coverage, its spreadsheet, the endings and a record's periods are only tested as a whole. That includes finding a customer's events, that a withdrawal or a disabling ends a period, and which version's months Delete by uses.
 
-Receipts (src/receipts.stet, src/access.stet):
-- A receipt is sent with its saved answer, version and time, its customer's address, the name that was kept for it or else their present one, and the wording of the version that was answered. Those are the terms that its question was sent with.
-- Its customer and the editors can open it, and nobody else. A customer's list has all of their receipts and no others.
+Changing a name (src/account.stet, src/people.stet, src/access.stet, src/naming.stet):
+- Your account sets its user's name, and nobody else's. A correction in People sets only the name that it's for.
+- An editor can correct just customers' names, and an admin anyone else's.
+- Neither way changes any account's role, address, password or sessions.
+- The step that saves a name leaves every receipt and every earlier time with the name that it had. It changes no answer, version, disabling or invitation, and nothing at all if the name is the same.
 
-Changing a name (src/naming.stet, src/account.stet, src/people.stet, src/access.stet):
-- Your account sets its user's name, and nobody else's. A correction in People sets only the name that it's for. An editor's succeeds for just the customers, and an admin's for every other account or invitation.
-- Neither changes any account's role, address, password or sessions. Nor does a change of name touch a receipt, version, disabling or invitation, and saving the present name changes none of the app's tables.
-- Every receipt has the same name after it as before. So does everyone who has answered, at every earlier time. That later receipts and minutes get the new name, and that a past list asks for the right time, are only tested.
+It's only tested that Your account and People use that step and change nothing else, that later receipts and minutes get the new name, and that a past list shows the names for its own time.
 
 Publishing (src/publishing.stet, share/changes.stet):
-- A review is sent with the whole draft, and says truly which purposes are new, grown, narrowed, reworded, unchanged or removed.
-- Publishing succeeds exactly when there's something to publish, and neither the draft nor the current version differs from the review's. This assumes that no two drafts have the same SHA-256.
+- A review has the whole draft, and says truly which purposes are new, grown, narrowed, reworded, unchanged or removed.
+- Publishing succeeds exactly when there's something to publish, and neither the draft nor the current version has changed since the review. This assumes that no two drafts have the same SHA-256.
 
 Invitations (src/invitations.stet, src/main.stet):
 - Expiry never removes a disabled invitation.
@@ -74,8 +81,10 @@ Secrets (src/privacy.stet):
 - Neither the draft nor anyone else's answers make any difference to a customer's questions or to the public notice, even in a refusal.
 
 ### Where the proofs stop
-- They end at what the server's functions return, and don't rule out a panic.
-- They take Stet's libraries on trust, including its store, its way of comparing names, and who it says is signed in.
+- They end at what the server's functions return, so they say nothing of the page, and don't rule out a panic.
+- "Accepted" and "succeeds" assume that the server can save. A full one refuses even a withdrawal. The limit on receipts doesn't prevent that, since a call that saves no receipt still takes memory.
+- Counting a customer's receipts toward the limit is only tested.
+- They take Stet's libraries on trust, including its store, who it says is signed in, and its way of comparing the names of data and recipients, which ignores case.
 - Coverage is proved for the list of accounts that it's given, and before that's searched, sorted, paged or written as CSV.
 
 ## What's checked at run time
