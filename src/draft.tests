@@ -91,7 +91,7 @@ test "a customer can't read or change the draft" {
 
 // ## Through the page
 
-fn add_name(tab: BrowserTab, field: Str, name: Str) {
+pub fn add_name(tab: BrowserTab, field: Str, name: Str) {
   tab.type(field, name)
   tab.press_in(field, "enter")
 }
