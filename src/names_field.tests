@@ -4,9 +4,9 @@ import server/scenarios { TestClient }
 import ../share/wording { Terms }
 import ./account { joined, signed_in }
 import ./choices { say_yes }
-import ./draft { add_name }
+import ./draft { add_name, add_titled, rewrite }
 import ./main { play }
-import ./publishing { publish_draft }
+import ./publishing { first_notice, publish_draft }
 import ./receipts
 
 with scenarios
@@ -71,5 +71,113 @@ test "a name that's corrected to a part of itself asks everyone again" with test
     expect tab.texts(css(".purpose .badge"))[0] == "Asks for more"
     publish_draft(editor)
     expect ann.open_tab("/").texts(css("ins")) == ["Address"]
+  })
+}
+
+// ## Any run of entries
+
+// Another purpose has these, so they're suggested.
+const suggested: List<Text> = ["Email address", "Pages viewed", "Age of the account"]
+
+// Each is a suggestion, or a part of one.
+const typable: List<Text> = ["Email address", "Address", "Email", "Age", "e"]
+
+const saved_at_first: List<Text> = ["Postcode", "Age"]
+
+type Ending = enter | tab | comma_and_enter
+
+// A u8 chooses from one of the lists above, or from the names that the field has.
+type Step =
+  | type(u8, Ending)
+  | paste(u8, u8)
+  | pick(u8, by_click: Bool)
+  | correct(u8, to: u8)
+  | open_and_leave(u8)
+  | remove(u8)
+  | enter_nothing
+
+fn one_of(names: [Text], choice: u8) -> Text { names[Int(choice) % names.size] }
+
+// Takes the step in the form, and puts in `meant` what its editor would expect.
+fn take_step(tab: BrowserTab, field: Str, step: Step, edit meant: Set<Text>) {
+  held = meant.into_list()
+  match step {
+    :type(choice, ending) => {
+      name = one_of(typable, choice)
+      tab.type(field, if ending is :comma_and_enter { "{name}, " } else { name })
+      tab.press(if ending is :tab { "tab" } else { "enter" })
+      _ = meant.add(name)
+    }
+    :paste(first, second) => {
+      names = [one_of(typable, first), one_of(typable, second)]
+      tab.paste(field, names.join(", "))
+      for name in names { _ = meant.add(name) }
+    }
+    :pick(choice, by_click) => {
+      name = one_of(suggested, choice)
+      if not meant.add(name) { return }
+      tab.type(field, name[1..name.size - 1])
+      if by_click {
+        tab.click(role(:option, name))
+      } else {
+        for key in ["down", "enter"] { tab.press(key) }
+      }
+    }
+    :correct(choice, to) => {
+      (before, after) = (one_of(held, choice), one_of(typable, to))
+      tab.click(role(:button, before))
+      add_name(tab, field, after)
+      _ = meant.swap_remove(before)
+      _ = meant.add(after)
+    }
+    :open_and_leave(choice) => {
+      tab.click(role(:button, one_of(held, choice)))
+      tab.press("enter")
+    }
+    :remove(choice) => {
+      if held.size == 1 { return }
+      name = one_of(held, choice)
+      tab.click("Remove: {name}")
+      _ = meant.swap_remove(name)
+    }
+    :enter_nothing => {
+      tab.click(field)
+      tab.press("enter")
+    }
+  }
+}
+
+fn names_shown(tab: BrowserTab, is_data: Bool) -> List<Text> {
+  id: Text = if is_data { "data-used" } else { "recipients" }
+  tab.texts(css(".names-field:has(#{id}) .chip > :first-child"))
+}
+
+test "the draft has just the names that its editor typed or picked" (
+  steps: List<Step>,
+  is_data: Bool,
+) with test_tabs {
+  set_time_limit(5m)
+  play(() => {
+    (editor, id) = first_notice()
+    for (purpose_id, names) in [(id, saved_at_first), (add_titled(editor, "Other"), suggested)] {
+      rewrite(editor, purpose_id, it => {
+        it.data_used = if is_data { names } else { ["Orders"] }
+        it.recipients = if is_data { ["Us"] } else { names }
+      })
+    }
+
+    var meant = Set.of(saved_at_first)
+    tab = editor.open_tab("/draft/purposes/{id}")
+    for step in steps {
+      take_step(tab, if is_data { data_used } else { recipients }, step, edit meant)
+
+      // Enter in an empty field may send the form.
+      if tab.address() == "/draft" { tab.click("Edit Newsletter") }
+      expect names_shown(tab, is_data).sorted() == meant.into_list().sorted()
+    }
+
+    terms = save(tab, editor, id)
+    expect (if is_data { terms.data_used } else { terms.recipients }).sorted()
+      == meant.into_list().sorted()
   })
 }
