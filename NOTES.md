@@ -22,6 +22,7 @@ Invitations:
 The notice:
 - A published version is never changed or removed.
 - Versions are numbered 1, 2, 3 and so on.
+- The draft has just the data and recipients that its editor typed or picked.
 - The version that's published is the draft that its editor reviewed.
 - No two purposes in a version, or in the draft, have the same id.
 
@@ -56,6 +57,7 @@ Periods of cover:
 - A yes is refused if the customer has had a receipt for that purpose since their screen was drawn, unless they're already covered. So a yes can't undo a no that its screen didn't show.
 - The months say how long data is kept. An agreement doesn't run out by itself.
 - Names of data and recipients are compared ignoring case, order and spaces at their ends. Any other change to a name counts as an addition.
+- In those two lists, Enter keeps what was typed, and adds nothing if that's blank. A suggestion is picked only by a click or the arrow keys, though a name that differs from one only in case may take its spelling.
 - Taking a purpose out of the notice ends its agreements. If it's added again later, it's a new purpose.
 - Restoring a removed purpose puts it back after those that it was published after.
 - Editors share one draft. It can't be published if it has changed since the editor reviewed it, or if it says the same as the current version.

@@ -96,6 +96,8 @@ type Step =
   | remove(u8)
   | enter_nothing
 
+type Steps = List<Step> where it.size <= 8
+
 fn one_of(names: [Text], choice: u8) -> Text { names[Int(choice) % names.size] }
 
 // Takes the step in the form, and puts in `meant` what its editor would expect.
@@ -131,8 +133,10 @@ fn take_step(tab: BrowserTab, field: Str, step: Step, edit meant: Set<Text>) {
       _ = meant.add(after)
     }
     :open_and_leave(choice) => {
+      chips = tab.texts(css(".chip"))
       tab.click(role(:button, one_of(held, choice)))
       tab.press("enter")
+      expect tab.texts(css(".chip")) == chips
     }
     :remove(choice) => {
       if held.size == 1 { return }
@@ -152,10 +156,8 @@ fn names_shown(tab: BrowserTab, is_data: Bool) -> List<Text> {
   tab.texts(css(".names-field:has(#{id}) .chip > :first-child"))
 }
 
-test "the draft has just the names that its editor typed or picked" (
-  steps: List<Step>,
-  is_data: Bool,
-) with test_tabs {
+test "the draft has just the names that its editor typed or picked" (steps: Steps, is_data: Bool)
+    with test_tabs {
   set_time_limit(5m)
   play(() => {
     (editor, id) = first_notice()

@@ -2,13 +2,12 @@
 import drafts
 import editing { Draft }
 import router
-import text_search
-import widgets/combobox { MultiSelect, Option }
 import ../../share/changes { Change }
 import ../../share/growth
-import ../../share/wording { Names, Terms }
+import ../../share/wording { Terms }
 import ../../src/draft
 import ./layout { EditorShell, Field }
+import ./names_field { NamesField }
 
 view NewPurpose() at "/draft/new" in EditorShell {
   live overview = await Server.draft.overview()
@@ -110,29 +109,4 @@ view TermsFields(edit terms: Draft<Terms>, changes: [Change]) {
     known={@known.flat_map(it => it.recipients)}
   />
   <Field label="Months it's kept" inputmode="numeric" value={edit @terms.months} required/>
-}
-
-fn as_option(name: Str) -> Option { Option { value: name, label: name } }
-
-view NamesField(id: HtmlName, label: Str, edit names: Draft<Names>, known: [Text]) {
-  var search = ""
-  live matches = Set.of(known).into_list().filter(name => text_search.contains(name, @search))
-
-  <div class="names-field">
-    <label for={id}>{label}</label>
-    <MultiSelect
-      id={id}
-      form-part={edit @names}
-      allows_custom={true}
-      placeholder="Type one and press Enter"
-      chosen={@names.map(name => as_option(name.text()))}
-      options={@matches.map(name => as_option(name))}
-      on.search={@search = value}
-      on.change={
-        @names.clear()
-        for option in value { @names.add().set(option.value) }
-      }
-    />
-    <small class="muted">"If a name has a comma in it, put it in double quotes."</small>
-  </div>
 }
