@@ -3,10 +3,10 @@ import test_tabs { BrowserTab, css, role }
 import server/scenarios { TestClient }
 import ../share/wording { Terms }
 import ./account { joined, signed_in }
-import ./choices { say_yes }
+import ./choices { say_yes, topic_of }
 import ./draft { add_name, add_titled, rewrite }
 import ./main { play }
-import ./publishing { first_notice, publish_draft }
+import ./publishing { first_notice, publish_draft, republish }
 import ./receipts
 
 with scenarios
@@ -71,6 +71,38 @@ test "a name that's corrected to a part of itself asks everyone again" with test
     expect tab.texts(css(".purpose .badge"))[0] == "Asks for more"
     publish_draft(editor)
     expect ann.open_tab("/").texts(css("ins")) == ["Address"]
+  })
+}
+
+test "the double quotes around a name are dropped, and those inside one are kept" with test_tabs {
+  play(() => {
+    (editor, _, id) = example_notice()
+    tab = editor.open_tab("/draft/purposes/{id}")
+    add_name(tab, recipients, `"Acme, Inc."`)
+    tab.paste(recipients, `"Beta, Ltd", Gamma`)
+    add_name(tab, recipients, `The "Best" Shop`)
+    expected: List<Text> = ["Our shop team", "Acme, Inc.", "Beta, Ltd", "Gamma", `The "Best" Shop`]
+    expect save(tab, editor, id).recipients == expected
+
+    tab.click("Edit Personal recommendations")
+    tab.click("Acme, Inc.")
+    tab.press("enter")
+    expect save(tab, editor, id).recipients == expected
+  })
+}
+
+test "a name that was published with quotes keeps them, so agreements carry forward"
+    with test_tabs {
+  play(() => {
+    ((editor, id), ann) = (first_notice(), joined("ann"))
+    republish(editor, id, it => { it.recipients = [`"Acme, Inc."`] })
+    say_yes(ann, id)
+    tab = editor.open_tab("/draft/purposes/{id}")
+    tab.type("Months it's kept", "6")
+    expect tab.has_text(css(".alert"), "Agreements will carry forward")
+    expect save(tab, editor, id).recipients == [`"Acme, Inc."`]
+    publish_draft(editor)
+    expect topic_of(ann, id).standing == :covered
   })
 }
 
