@@ -1,5 +1,5 @@
 // How a purpose's data and recipients get from its form to the draft.
-import test_tabs { BrowserTab, css, role }
+import test_tabs { BrowserTab, css, in_row, role }
 import server/scenarios { TestClient }
 import ../share/wording { Terms }
 import ./account { joined, signed_in }
@@ -108,13 +108,34 @@ test "a name that was published with quotes keeps them, so agreements carry forw
 
 // ## Any run of entries
 
-// Another purpose has these, so they're suggested.
-const suggested: List<Text> = ["Email address", "Pages viewed", "Age of the account"]
+// Another purpose has these, so they're suggested. Quotes could once be saved around a name.
+const suggested: List<Text> = [
+  "Email address",
+  "Pages viewed",
+  "Age of the account",
+  `"Acme, Inc."`,
+  "Gamma; Sons",
+]
 
-// Each is a suggestion, or a part of one.
-const typable: List<Text> = ["Email address", "Address", "Email", "Age", "e"]
+const saved_at_first: List<Text> = ["Postcode", "Age", `"Old, Co"`, "Beta, Ltd"]
 
-const saved_at_first: List<Text> = ["Postcode", "Age"]
+// What an editor types, and the name that they mean. Most are a suggestion, or a part of one.
+const typable: List<(Text, Text)> = [
+  ("Email address", "Email address"),
+  ("Address", "Address"),
+  ("Email", "Email"),
+  ("Age", "Age"),
+  ("e", "e"),
+  (`"Age"`, "Age"),
+  (`" Email "`, "Email"),
+  (`"Acme, Inc."`, "Acme, Inc."),
+  (`"Old, Co"`, "Old, Co"),
+  (`"Beta, Ltd"`, "Beta, Ltd"),
+  (`"Gamma; Sons"`, "Gamma; Sons"),
+  (`The "Best, Ever" Shop`, `The "Best, Ever" Shop`),
+  (`"The "Best" Shop, Ltd"`, `The "Best" Shop, Ltd`),
+  (`"Best" and "Worst"`, `"Best" and "Worst"`),
+]
 
 type Ending = enter | tab | comma_and_enter
 
@@ -124,28 +145,29 @@ type Step =
   | paste(u8, u8)
   | pick(u8, by_click: Bool)
   | correct(u8, to: u8)
+  | change_a_letter(u8)
   | open_and_leave(u8)
   | remove(u8)
   | enter_nothing
 
 type Steps = List<Step> where it.size <= 8
 
-fn one_of(names: [Text], choice: u8) -> Text { names[Int(choice) % names.size] }
+fn one_of<T: Copy>(items: [T], choice: u8) -> T { items[Int(choice) % items.size] }
 
 // Takes the step in the form, and puts in `meant` what its editor would expect.
 fn take_step(tab: BrowserTab, field: Str, step: Step, edit meant: Set<Text>) {
   held = meant.into_list()
   match step {
     :type(choice, ending) => {
-      name = one_of(typable, choice)
-      tab.type(field, if ending is :comma_and_enter { "{name}, " } else { name })
+      (keys, name) = one_of(typable, choice)
+      tab.type(field, if ending is :comma_and_enter { "{keys}, " } else { keys })
       tab.press(if ending is :tab { "tab" } else { "enter" })
       _ = meant.add(name)
     }
     :paste(first, second) => {
-      names = [one_of(typable, first), one_of(typable, second)]
-      tab.paste(field, names.join(", "))
-      for name in names { _ = meant.add(name) }
+      pasted = [one_of(typable, first), one_of(typable, second)]
+      tab.paste(field, "{pasted[0].0}, {pasted[1].0}")
+      for (_, name) in pasted { _ = meant.add(name) }
     }
     :pick(choice, by_click) => {
       name = one_of(suggested, choice)
@@ -158,11 +180,19 @@ fn take_step(tab: BrowserTab, field: Str, step: Step, edit meant: Set<Text>) {
       }
     }
     :correct(choice, to) => {
-      (before, after) = (one_of(held, choice), one_of(typable, to))
+      (before, (keys, after)) = (one_of(held, choice), one_of(typable, to))
       tab.click(role(:button, before))
-      add_name(tab, field, after)
+      add_name(tab, field, keys)
       _ = meant.swap_remove(before)
       _ = meant.add(after)
+    }
+    :change_a_letter(choice) => {
+      before = one_of(held, choice)
+      if before.starts_with(`"`) { return }
+      tab.click(role(:button, before))
+      add_name(tab, field, tab.value(field).replace("t", "x"))
+      _ = meant.swap_remove(before)
+      _ = meant.add(before.replace("t", "x"))
     }
     :open_and_leave(choice) => {
       chips = tab.texts(css(".chip"))
@@ -173,7 +203,7 @@ fn take_step(tab: BrowserTab, field: Str, step: Step, edit meant: Set<Text>) {
     :remove(choice) => {
       if held.size == 1 { return }
       name = one_of(held, choice)
-      tab.click("Remove: {name}")
+      tab.click(in_row(name, css(".chip-remove")))
       _ = meant.swap_remove(name)
     }
     :enter_nothing => {
