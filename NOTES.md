@@ -58,6 +58,8 @@ Periods of cover:
 - The months say how long data is kept. An agreement doesn't run out by itself.
 - Names of data and recipients are compared ignoring case, order and spaces at their ends. Any other change to a name counts as an addition.
 - In those two lists, Enter keeps what was typed, and adds nothing if that's blank. A suggestion is picked only by a click or the arrow keys, though a name that differs from one only in case may take its spelling.
+- A comma or a semicolon ends a name that's typed or pasted, unless it's in double quotes. A pair of those around the whole name is dropped, and any inside it are kept. A name that has a comma is shown in quotes while it's being corrected.
+- A saved name that's left alone, or opened and entered unchanged, stays exactly as it is, even with quotes around it. So does a suggestion that's picked. Taking its quotes off counts as an addition.
 - Taking a purpose out of the notice ends its agreements. If it's added again later, it's a new purpose.
 - Restoring a removed purpose puts it back after those that it was published after.
 - Editors share one draft. It can't be published if it has changed since the editor reviewed it, or if it says the same as the current version.

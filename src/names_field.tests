@@ -1,5 +1,5 @@
 // How a purpose's data and recipients get from its form to the draft.
-import test_tabs { BrowserTab, css, in_row, role }
+import test_tabs { BrowserTab, css, role }
 import server/scenarios { TestClient }
 import ../share/wording { Terms }
 import ./account { joined, signed_in }
@@ -147,12 +147,20 @@ type Step =
   | correct(u8, to: u8)
   | change_a_letter(u8)
   | open_and_leave(u8)
-  | remove(u8)
+  | remove(u8, by_click: Bool)
   | enter_nothing
 
 type Steps = List<Step> where it.size <= 8
 
 fn one_of<T: Copy>(items: [T], choice: u8) -> T { items[Int(choice) % items.size] }
+
+fn chips_of(field: Str) -> Text {
+  ".names-field:has(#{if field == data_used { "data-used" } else { "recipients" }}) .chip"
+}
+
+fn names_shown(tab: BrowserTab, field: Str) -> List<Text> {
+  tab.texts(css("{chips_of(field)} > :first-child"))
+}
 
 // Takes the step in the form, and puts in `meant` what its editor would expect.
 fn take_step(tab: BrowserTab, field: Str, step: Step, edit meant: Set<Text>) {
@@ -172,11 +180,12 @@ fn take_step(tab: BrowserTab, field: Str, step: Step, edit meant: Set<Text>) {
     :pick(choice, by_click) => {
       name = one_of(suggested, choice)
       if not meant.add(name) { return }
-      tab.type(field, name[1..name.size - 1])
+      tab.type(field, name[1..4])
       if by_click {
         tab.click(role(:option, name))
       } else {
-        for key in ["down", "enter"] { tab.press(key) }
+        for _ in 0..(tab.texts(role(:option)).find(name) else never) { tab.press("down") }
+        tab.press("enter")
       }
     }
     :correct(choice, to) => {
@@ -200,10 +209,17 @@ fn take_step(tab: BrowserTab, field: Str, step: Step, edit meant: Set<Text>) {
       tab.press("enter")
       expect tab.texts(css(".chip")) == chips
     }
-    :remove(choice) => {
+    :remove(choice, by_click) => {
       if held.size == 1 { return }
-      name = one_of(held, choice)
-      tab.click(in_row(name, css(".chip-remove")))
+      place = Int(choice) % held.size
+      name = names_shown(tab, field)[place]
+      if by_click {
+        tab.click(css("{chips_of(field)}:nth-child({place + 1}) .chip-remove"))
+      } else {
+        tab.click(role(:button, name))
+        add_name(tab, field, "")
+      }
+
       _ = meant.swap_remove(name)
     }
     :enter_nothing => {
@@ -211,11 +227,6 @@ fn take_step(tab: BrowserTab, field: Str, step: Step, edit meant: Set<Text>) {
       tab.press("enter")
     }
   }
-}
-
-fn names_shown(tab: BrowserTab, is_data: Bool) -> List<Text> {
-  id: Text = if is_data { "data-used" } else { "recipients" }
-  tab.texts(css(".names-field:has(#{id}) .chip > :first-child"))
 }
 
 test "the draft has just the names that its editor typed or picked" (steps: Steps, is_data: Bool)
@@ -231,13 +242,14 @@ test "the draft has just the names that its editor typed or picked" (steps: Step
     }
 
     var meant = Set.of(saved_at_first)
-    tab = editor.open_tab("/draft/purposes/{id}")
+    (tab, field) =
+      (editor.open_tab("/draft/purposes/{id}"), if is_data { data_used } else { recipients })
     for step in steps {
-      take_step(tab, if is_data { data_used } else { recipients }, step, edit meant)
+      take_step(tab, field, step, edit meant)
 
       // Enter in an empty field may send the form.
       if tab.address() == "/draft" { tab.click("Edit Newsletter") }
-      expect names_shown(tab, is_data).sorted() == meant.into_list().sorted()
+      expect names_shown(tab, field).sorted() == meant.into_list().sorted()
     }
 
     terms = save(tab, editor, id)

@@ -3,19 +3,26 @@ import editing { Draft }
 import text_search
 import widgets/combobox { MultiSelect, Option }
 import ../../share/wording { Names }
+import ./quoting { as_entry, typed_name }
 
 // Begins the value of each row in the list. Nobody can type it, so no row is taken for a chip, which
 // MultiSelect would leave out of the list.
 const row_mark = "\n"
 
-fn as_row(name: Str) -> Option { Option { value: "{row_mark}{name}", label: name } }
+fn as_row(name: Str) -> Option { Option { value: "{row_mark}{name}", label: as_entry(name) } }
 
-fn as_chip(name: Str) -> Option { Option { value: name, label: name } }
+fn as_chip(name: Str) -> Option { Option { value: as_entry(name), label: as_entry(name) } }
+
+// A row, or a chip that has been left alone, stands for its name exactly. Anything else was typed.
+fn name_for(text: Str, chosen: [Text]) -> Text {
+  if text.strip_prefix(row_mark) is some(picked) { return picked }
+  chosen.first_where(name => as_entry(name) == text) else typed_name(text)
+}
 
 pub view NamesField(id: HtmlName, label: Str, edit names: Draft<Names>, known: [Text]) {
   var search = ""
   live chosen = @names.map(name => Text(name.text()))
-  live typed = @chosen.first_where(name => name == @search) else Text(@search.trim())
+  live typed = name_for(@search, @chosen)
   live suggestions = Set.of(known).into_list().filter(
     name => name != @typed and not @chosen.has(name) and text_search.contains(name, @typed)
   )
@@ -24,7 +31,7 @@ pub view NamesField(id: HtmlName, label: Str, edit names: Draft<Names>, known: [
   live rows = if @suggestions.is_empty() { [] } else { [@typed] + @suggestions }
 
   fn choose(options: [Option]) {
-    entered = options.map(option => Text(option.value.strip_prefix(row_mark) else option.value))
+    entered = options.map(option => name_for(option.value, @chosen))
     @names.clear()
     for name in Set.of(entered) {
       if not name.is_blank() { @names.add().set(name) }
@@ -43,9 +50,10 @@ pub view NamesField(id: HtmlName, label: Str, edit names: Draft<Names>, known: [
       on.search={@search = value}
       on.change={choose(value)}
     >
+      view chip(option) { {name_for(option.value, @chosen)} }
       view row(option) {
         if option != as_row(@typed) {
-          {option.label}
+          {name_for(option.value, @chosen)}
         } else if @typed.is_empty() {
           <span class="muted">"Type a name, or pick one of these"</span>
         } else {
