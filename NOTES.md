@@ -64,6 +64,7 @@ Periods of cover:
 - Restoring a removed purpose puts it back after those that it was published after.
 - Editors share one draft. It can't be published if it has changed since the editor reviewed it, or if it says the same as the current version.
 - A purpose that an editor is writing stays on their device until they save or cancel it, even through a sign-out. If someone removes that purpose meanwhile, their text is shown for them to copy, but not its lists of data and recipients.
+- If a dialog has unsaved changes, Escape or a click beside it asks before discarding them. Cancel doesn't ask.
 - If an agreement is outgrown and its purpose is later removed, its receipt goes on naming the version that grew, and doesn't offer "Answer again".
 - In the ledger, a search for 4 finds that receipt, and also those of anyone with a 4 in their name or address. A receipt is found by the name on it, and by its customer's present name.
 - Anyone who is signed in can change their own name, with no password. Editors and admins can correct that of anyone whom they may disable, even someone who is disabled or only invited.

@@ -1,16 +1,16 @@
 // The dialogs that edit the draft's opening, and put its purposes in order.
 import editing { Draft }
 import extra/sortable { Sortable }
-import widgets/dialog { Dialog }
 import ../../share/wording { Opening, Purpose }
 import ../../src/draft
-import ./layout { Field }
+import ./layout { CarefulDialog, Field }
 
 pub view OpeningDialog(opening: Opening, on.close) {
   var typed = Draft.of(opening)
 
-  <Dialog aria-label="The notice's opening" on.close={on.close()}>
+  <CarefulDialog label="The notice's opening" form_id="opening" on.close={on.close()}>
     <form
+      id="opening"
       edits={edit @typed}
       key={1}
       on.submit={
@@ -30,7 +30,7 @@ pub view OpeningDialog(opening: Opening, on.close) {
         <button class="primary">"Save to the draft"</button>
       </footer>
     </form>
-  </Dialog>
+  </CarefulDialog>
 }
 
 pub view OrderDialog(purposes: List<Purpose>, on.close) {
@@ -46,7 +46,7 @@ pub view OrderDialog(purposes: List<Purpose>, on.close) {
     rows
   }
 
-  <Dialog aria-label="Order of the purposes" on.close={on.close()}>
+  <CarefulDialog label="Order of the purposes" on.close={on.close()}>
     <div class="stack">
       <h2>"Drag the purposes into order"</h2>
       <Sortable
@@ -60,5 +60,5 @@ pub view OrderDialog(purposes: List<Purpose>, on.close) {
       </Sortable>
       <button class="primary" on.click={on.close()}>"Done"</button>
     </div>
-  </Dialog>
+  </CarefulDialog>
 }

@@ -1,6 +1,7 @@
 // The frame around the screens, and the small parts that they share.
 import avatar { Avatar }
 import drafts
+import form_state
 import icons { Icon }
 import router
 import widgets/dialog
@@ -92,3 +93,22 @@ view AccountMenu(profile: Profile) {
 // An input and its label. If what's typed is refused, Stet puts the reason after the label, inside
 // the div.
 pub view Field(label: Str, ...input) {<div><label>{label} <input .../></label></div>}
+
+// A dialog that asks before Escape or a click beside it discards what's been entered in its form.
+pub view CarefulDialog(label: Str, form_id: Str? = none, on.close, children: view()) {
+  action dismiss() {
+    skip if running
+
+    has_changes = form_id is some(id) and form_state.is_dirty(id)
+    if not has_changes or await dialog.confirm(
+      "Discard your changes?",
+      accept: "Discard",
+      decline: "Keep editing",
+      is_destructive: true,
+    ) {
+      await on.close()
+    }
+  }
+
+  <dialog.Dialog aria-label={label} on.close={dismiss()}>children()</dialog.Dialog>
+}

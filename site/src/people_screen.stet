@@ -1,13 +1,12 @@
 // The editors' list of accounts. For anyone else the query is refused, and they get the error page.
 import icons { Icon }
 import extra/data_table { DataTable }
-import widgets/dialog { Dialog }
 import widgets/menus { Menu, MenuItem }
 import widgets/toasts
 import ../../src/account
 import ../../src/people { Person }
 import ../../src/roles { Role }
-import ./layout { Field, Shell }
+import ./layout { CarefulDialog, Field, Shell }
 
 view PeopleScreen() at "/people" in Shell {
   live everyone = await Server.people.list()
@@ -81,9 +80,10 @@ view PersonMenu(person: Person, is_admin: Bool, on.correct) {
 }
 
 view NameDialog(person: Person, on.close) {
-  <Dialog aria-label="Name of {person.email}" on.close={on.close()}>
+  <CarefulDialog label="Name of {person.email}" form_id="correction" on.close={on.close()}>
     // allow(unchecked-edit): the later of two saves stands, and the form has just that one field.
     <form
+      id="correction"
       key={person.id}
       on.submit={
         await Server.people.correct_name(person.id, form)
@@ -101,12 +101,13 @@ view NameDialog(person: Person, on.close) {
         <button class="primary">"Save name"</button>
       </footer>
     </form>
-  </Dialog>
+  </CarefulDialog>
 }
 
 view InviteDialog(is_admin: Bool, on.close) {
-  <Dialog aria-label="Invitation" on.close={on.close()}>
+  <CarefulDialog label="Invitation" form_id="invitation" on.close={on.close()}>
     <form
+      id="invitation"
       on.submit={
         await Server.people.invite(form)
         toasts.show("The invitation is on its way.", kind: :success)
@@ -132,5 +133,5 @@ view InviteDialog(is_admin: Bool, on.close) {
         <button class="primary">"Invite"</button>
       </footer>
     </form>
-  </Dialog>
+  </CarefulDialog>
 }
