@@ -2,8 +2,10 @@
 import test_tabs { BrowserTab, css }
 import server/scenarios { TestClient, wait }
 import ./account { joined }
+import ./choices { say_no, say_yes }
+import ./draft { add_titled, rewrite, rewrite_opening, seen_purpose }
 import ./main { play }
-import ./publishing { first_notice, republish }
+import ./publishing { first_notice, publish_draft, republish }
 import ./receipts
 
 with scenarios
@@ -54,5 +56,130 @@ test "the first Agree works if only one wording has been shown since coming back
     wait(4s)
     tab.click(agree)
     expect months_on_receipts(ann) == [if is_replaced { 60 } else { 12 }]
+  })
+}
+
+// ## Any change, however it arrives
+
+type Part = months | title | explanation | data_used | recipients | introduction | whole_purpose
+
+type Way =
+  | back
+  | forward
+  | tab_shown_again
+  | online_again
+  | link_to_same_screen
+  | link_from_questions
+  | with_another_answer
+  | with_her_own_no
+  | long_before_another_answer
+  | before_a_trip_to_receipts
+
+type EarlierAnswer = nothing | yes | no
+
+// Publishes a version in which Newsletter, the first purpose, reads differently.
+fn reword(editor: TestClient, id: Str, part: Part) {
+  match part {
+    :months => rewrite(editor, id, it => { it.months = 60 })
+    :title => rewrite(editor, id, it => { it.title = "Adverts" })
+    :explanation => rewrite(editor, id, it => { it.explanation = "We sell it." })
+    :data_used => rewrite(editor, id, it => { it.data_used = ["Birthday"] })
+    :recipients => rewrite(editor, id, it => { it.recipients = ["Adverts Inc"] })
+    :introduction => rewrite_opening(editor, it => { it.introduction = "We means anyone." })
+    :whole_purpose => {
+      next_id = editor.send(Server.draft.overview()).changes[1].purpose.id
+      editor.send(Server.draft.remove_purpose(seen_purpose(editor, id)))
+      editor.send(Server.draft.move_purpose(add_titled(editor, "Newsletter"), next_id))
+    }
+  }
+
+  publish_draft(editor)
+}
+
+// The tab starts at Your choices. It shows the old wording, and then what `publish` makes it.
+fn swap_on_screen(tab: BrowserTab, way: Way, publish: fn()) {
+  match way {
+    :back => {
+      tab.click("Receipts")
+      publish()
+      go_back_slowly(tab)
+    }
+    :forward => {
+      tab.back()
+      publish()
+      tab.set_network(:late_reply(1.5s), only: "choices/mine")
+      tab.forward()
+    }
+    :tab_shown_again | :long_before_another_answer | :before_a_trip_to_receipts => {
+      tab.hide()
+      publish()
+      tab.show()
+    }
+    :online_again => {
+      tab.set_network(:offline, optional: true)
+      publish()
+      tab.set_network(:ok)
+    }
+    :link_to_same_screen => {
+      publish()
+      tab.click("Choices")
+    }
+    :link_from_questions => {
+      tab.click("Questions")
+      publish()
+      tab.click("Choices")
+    }
+    :with_another_answer => {
+      publish()
+      tab.click("Decline: Surveys")
+    }
+    :with_her_own_no => {
+      tab.set_network(:late_reply(1s))
+      tab.click(css("article:first-of-type .answers > :first-child"))
+      publish()
+    }
+  }
+
+  wait(4s)
+  if way is :long_before_another_answer {
+    wait(11m)
+    for _ in 0..2 {
+      if tab.is_visible("Decline: Surveys") { tab.click("Decline: Surveys") }
+    }
+  } else if way is :before_a_trip_to_receipts {
+    for link in ["Receipts", "Choices"] { tab.click(link) }
+  }
+}
+
+test "no yes is saved for wording that replaced what was shown, until its customer is told" (
+  part: Part,
+  way: Way,
+  earlier: EarlierAnswer,
+) with test_tabs {
+  set_time_limit(5m)
+  if way is :link_from_questions and earlier is not :nothing { return }  // It isn't a question.
+  if way is :with_her_own_no and earlier is :no { return }
+  play(() => {
+    ((editor, id), ann) = (first_notice(), joined("ann"))
+    _ = add_titled(editor, "Surveys")
+    publish_draft(editor)
+    if earlier is :yes { say_yes(ann, id) } else if earlier is :no { say_no(ann, id) }
+    tab = ann.open_tab("/receipts")
+    tab.click("Choices")
+    swap_on_screen(tab, way, () => reword(editor, id, part))
+
+    // New words alone leave her covered, with nothing to agree to.
+    is_covered = earlier is :yes
+      and way is not :with_her_own_no
+      and part is :title | :explanation | :introduction
+    if is_covered { return }
+
+    (receipts, button) =
+      (ann.send(Server.receipts.mine()), css("article:first-of-type .answers > :last-child"))
+    tab.click(button)
+    expect ann.send(Server.receipts.mine()) == receipts and is_told(tab)
+    tab.click(button)
+    expect ann.send(Server.receipts.mine()).size == receipts.size + 1
+    expect tab.texts(css(".given"))[0] == "Agreed"
   })
 }
