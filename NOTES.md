@@ -34,6 +34,7 @@ Answers:
 - Nobody is asked again about a purpose that hasn't grown. New words alone don't ask again.
 - The version that a question or an outgrown receipt names is the one that ended that customer's agreement: the first after their receipt's in which the purpose grew.
 - An answer sent from a notice that has since been replaced is refused, even a withdrawal.
+- Nobody's yes is saved for wording that replaced what they were reading, until they've been told.
 
 Receipts:
 - Every recorded answer has a receipt, and receipts are numbered 1, 2, 3 and so on, in one series for the whole ledger.
@@ -55,6 +56,7 @@ Periods of cover:
 - A question that's asked again links to the version that ended the agreement, and marks what differs from the version before that. With no addition to mark, it doesn't say that the purpose has grown, but that what was added has since been dropped.
 - Repeating a yes that stands makes no second receipt. Repeating a no does, so that it stops any yes that's still on its way.
 - A yes is refused if the customer has had a receipt for that purpose since their screen was drawn, unless they're already covered. So a yes can't undo a no that its screen didn't show.
+- If a purpose's terms or the notice's opening change while they're on a customer's screen, the next Agree to it saves nothing and says so, and the one after works. That includes Back, going between Questions and Choices, and a purpose that appears as another leaves the notice. It lasts until the page is reloaded. An Agree that's refused because the notice has been replaced counts as being told.
 - The months say how long data is kept. An agreement doesn't run out by itself.
 - Names of data and recipients are compared ignoring case, order and spaces at their ends. Any other change to a name counts as an addition.
 - In those two lists, Enter keeps what was typed, and adds nothing if that's blank. A suggestion is picked only by a click or the arrow keys, though a name that differs from one only in case may take its spelling.

@@ -3,6 +3,7 @@ import calls { Seen }
 import server/backend { Tx, User }
 import server/private_rows { Private }
 import ../share/growth
+import ../share/refusals { replaced_message }
 import ../share/standing { Standing }
 import ../share/wording { Opening, Purpose, Terms }
 import ./access
@@ -123,8 +124,6 @@ fn last_answer(db: State, entry: Entry, current: Terms) -> LastAnswer {
 fn opening_of(db: State, number: Int) -> Opening? {
   db.versions.read(number, version => copy version.wording.opening)
 }
-
-const replaced_message = "The notice has been replaced, so your answer wasn't recorded. Please read the new version and answer again."
 
 const answered_elsewhere_message = "You've since answered this somewhere else, so this answer wasn't recorded. Please check and answer again."
 

@@ -59,6 +59,39 @@ test "the first Agree works if only one wording has been shown since coming back
   })
 }
 
+test "an Agree that's refused before the swap is the only one that's stopped" with test_tabs {
+  play(() => {
+    ((editor, id), ann) = (first_notice(), joined("ann"))
+    tab = ann.open_tab("/")
+    tab.click("Receipts")
+    republish(editor, id, it => { it.months = 60 })
+    go_back_slowly(tab)
+    wait(each(0s, 1s))
+    if each(false, true) { tab.set_network(:late_reply(1.5s)) }
+    tab.click(agree)
+    wait(4s)
+    expect tab.has_text(css("body"), "The notice has been replaced") and tab.is_visible("60 months")
+    tab.click(agree)
+    expect months_on_receipts(ann) == [60]
+  })
+}
+
+test "after Back, a no isn't held up, and nor is a yes to a purpose that's the same"
+    with test_tabs {
+  play(() => {
+    ((editor, id), ann) = (first_notice(), joined("ann"))
+    _ = add_titled(editor, "Surveys")
+    publish_draft(editor)
+    tab = ann.open_tab("/")
+    tab.click("Receipts")
+    republish(editor, id, it => { it.months = 60 })
+    go_back_slowly(tab)
+    wait(4s)
+    for target in ["Decline: Newsletter", "Agree: Surveys"] { tab.click(target) }
+    expect tab.texts(css(".given")) == ["Declined", "Agreed"]
+  })
+}
+
 // ## Any change, however it arrives
 
 type Part = months | title | explanation | data_used | recipients | introduction | whole_purpose
@@ -134,7 +167,7 @@ fn swap_on_screen(tab: BrowserTab, way: Way, publish: fn()) {
       tab.click("Decline: Surveys")
     }
     :with_her_own_no => {
-      tab.set_network(:late_reply(1s))
+      tab.set_network(:lost_reply(1))
       tab.click(css("article:first-of-type .answers > :first-child"))
       publish()
     }

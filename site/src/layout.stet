@@ -100,12 +100,13 @@ pub view CarefulDialog(label: Str, form_id: Str? = none, on.close, children: vie
     skip if running
 
     has_changes = form_id is some(id) and form_state.is_dirty(id)
-    if not has_changes or await dialog.confirm(
-      "Discard your changes?",
-      accept: "Discard",
-      decline: "Keep editing",
-      is_destructive: true,
-    ) {
+    if not has_changes
+        or await dialog.confirm(
+          "Discard your changes?",
+          accept: "Discard",
+          decline: "Keep editing",
+          is_destructive: true,
+        ) {
       await on.close()
     }
   }

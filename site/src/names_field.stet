@@ -5,8 +5,8 @@ import widgets/combobox { MultiSelect, Option }
 import ../../share/wording { Names }
 import ./quoting { as_entry, typed_name }
 
-// Begins the value of each row in the list. Nobody can type it, so no row is taken for a chip, which
-// MultiSelect would leave out of the list.
+// Begins the value of each row in the list. Nobody can type it, so no row is taken for a chip,
+// which MultiSelect would leave out of the list.
 const row_mark = "\n"
 
 fn as_row(name: Str) -> Option { Option { value: "{row_mark}{name}", label: as_entry(name) } }
@@ -23,9 +23,9 @@ pub view NamesField(id: HtmlName, label: Str, edit names: Draft<Names>, known: [
   var search = ""
   live chosen = @names.map(name => Text(name.text()))
   live typed = name_for(@search, @chosen)
-  live suggestions = Set.of(known).into_list().filter(
-    name => name != @typed and not @chosen.has(name) and text_search.contains(name, @typed)
-  )
+  live suggestions = Set.of(known)
+    .into_list()
+    .filter(name => name != @typed and not @chosen.has(name) and text_search.contains(name, @typed))
 
   // Enter picks MultiSelect's first row unless an arrow has been pressed, so that's what was typed.
   live rows = if @suggestions.is_empty() { [] } else { [@typed] + @suggestions }
