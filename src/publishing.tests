@@ -1,6 +1,6 @@
 import tasks
 import test_tabs { css }
-import server/scenarios { TestClient, anonymous, becomes_true }
+import server/scenarios { TestClient, anonymous, becomes_true, wait }
 import ../share/wording { Terms }
 import ./account { joined, signed_in }
 import ./coverage { six_customers }
@@ -201,5 +201,31 @@ test "Publish is stopped once if another editor changes the draft during the rev
     tab.click("Publish")
     expect tab.has_text(css("body"), "has changed since")
     expect anonymous().send(Server.notice.history()).size == 1
+  })
+}
+
+test "Publish is stopped once if Back showed an earlier draft first" with test_tabs {
+  play(() => {
+    ((editor, id), is_edited) = (first_notice(), each(false, true))
+    rewrite(editor, id, it => { it.months = 13 })
+    tab = editor.open_tab("/draft/publish")
+    tab.click("Notice")
+    if is_edited {
+      rewrite(editor, id, it => { it.months = 60 })
+    }
+
+    tab.set_network(:late_reply(1.5s), only: "publishing/review")
+    tab.back()
+    expect tab.texts(css("ins")) == ["13 months"]
+    wait(4s)
+    tab.type("Summary of the changes", "Longer.")
+    tab.click("Publish")
+    if is_edited {
+      expect published_months(2) fails e and e.kind is :not_found
+      expect tab.screen().contains("has changed")
+      tab.click("Publish")
+    }
+
+    expect published_months(2) == if is_edited { 60 } else { 13 }
   })
 }
