@@ -64,7 +64,7 @@ Periods of cover:
 - A saved name that's left alone, or opened and entered unchanged, stays exactly as it is, even with quotes around it. So does a suggestion that's picked. Taking its quotes off counts as an addition.
 - Taking a purpose out of the notice ends its agreements. If it's added again later, it's a new purpose.
 - Restoring a removed purpose puts it back after those that it was published after.
-- Editors share one draft. It can't be published if it has changed since the editor reviewed it, or if it says the same as the current version.
+- Editors share one draft. It can't be published if it has changed since the editor reviewed it, or if it says the same as the current version. If it changes on the review's screen, even after Back, the next Publish is stopped.
 - A purpose that an editor is writing stays on their device until they save or cancel it, even through a sign-out. If someone removes that purpose meanwhile, their text is shown for them to copy, but not its lists of data and recipients.
 - If a dialog has unsaved changes, Escape or a click beside it asks before discarding them. Cancel doesn't ask.
 - If an agreement is outgrown and its purpose is later removed, its receipt goes on naming the version that grew, and doesn't offer "Answer again".
