@@ -40,7 +40,8 @@ Receipts:
 - Every recorded answer has a receipt, and receipts are numbered 1, 2, 3 and so on, in one series for the whole ledger.
 - A receipt is never changed or removed. It keeps the name that its customer had when it was issued.
 - A receipt always shows the exact wording that the customer saw.
-- No customer can fill the ledger. After 100 receipts for one purpose in one version, they can still withdraw, but can't agree until the next version. There's no further limit.
+- No customer can fill the ledger. After 100 receipts for one purpose in one version, they can still withdraw, but can't agree until the next version.
+- What one customer can make the server keep, in a day under one version, has a small limit, and reaching it stops nobody else from withdrawing. README.md gives it. An account that has reached it is refused even its own answers.
 
 Periods of cover:
 - A period starts with a yes. It ends at the first withdrawal, version in which the purpose grows, version that removes it, or disabling of the account. Rewording or narrowing doesn't split it.

@@ -19,10 +19,11 @@ import ./records
 import ./reset
 import ./state { database }
 
-// To keep one user from filling the server, add `calls_per_tenant` (`stet doc OVERLOAD`).
 pub fn config() -> http.Config {
   http.Config {
     logged_params: ["id"],  // The log shows each mutation's id, so it mustn't be a secret.
+    // Or a few long requests could take the memory that a withdrawal needs.
+    max_body: 64 << 10,
   }
 }
 
@@ -31,7 +32,7 @@ pub fn add(edit router: backend.Router) {
   account.add_routes(edit router)
   choices.add_routes(edit router)
   coverage.add_routes(edit router)
-  draft.add_routes(edit router)
+  router.with(http.Options { max_body: 2_000_000 }, group => draft.add_routes(edit group))
   endings.add_routes(edit router)
   ledger.add_routes(edit router)
   notice.add_routes(edit router)

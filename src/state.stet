@@ -168,6 +168,10 @@ pub const database = saved_state.Database<State>.new()
 
 // Users sign in with an email address that they've shown is theirs. Their session is in a cookie.
 pub const store_options: saved_state.Options = saved_state.Options {
+  // The store remembers each call that it saves for a day, in memory, even one that changes
+  // nothing. This is enough for 5,000 invitations, or for all the receipts that one version allows
+  // a customer.
+  max_idempotency_keys_per_caller: 6_000,
   members: members.Options {
     token_transport: :cookie,
     names: :confirmed_emails,

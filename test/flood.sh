@@ -1,6 +1,7 @@
 #!/bin/sh
 # On a 64 MB server, two customers repeat a call on 16 connections each, every time as a new request.
-# Ann says no every 2 seconds and once they've stopped, and has to get a receipt each time.
+# Ann says no every 2 seconds and once they've stopped, and has to get a receipt each time. An
+# editor then invites 5,000 people.
 # Each of FLOODS has a server of its own, and lasts FLOOD_SECONDS. slow/floods.sh runs them all.
 exec python3 - <<'PYTHON'
 import collections, http.client, json, multiprocessing, os, re, subprocess, tempfile, threading, time, uuid
@@ -69,6 +70,7 @@ floods = {
     "same_name": lambda client, name, question: client.post("account/change_name", name=name),
     "standing_yes": lambda client, name, question: client.post("choices/answer", seen=question, agrees=True),
     "new_names": lambda client, name, question: client.post("account/change_name", name=str(uuid.uuid4())),
+    "long_names": lambda client, name, question: client.post("account/change_name", name="x" * 60_000),
 }
 
 
@@ -110,6 +112,9 @@ def check(flood, log):
             withdraw(ann)
             time.sleep(2)
         print(flood, dict(sum(counts.get(), collections.Counter())), flush=True)
+    withdraw(ann)
+    for number in range(5000):
+        admin.call("people/invite", name="New", email=f"new{number}@example.com", role="customer")
     withdraw(ann)
 
 
