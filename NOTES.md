@@ -1,8 +1,7 @@
 # Notes
 
 ## Open questions
-1. **Should a corrected name also show on earlier receipts and in past views?** The ticket on names lists where the new one shows, and leaves those out. A receipt is never changed, and a past view is what Coverage said then, so both keep the name that they had, even a mistyped one.
-2. **Should there be a limit on changing one's name?** The ticket gives none, so there's none. But the names that past views show are kept for good, so a customer who has answered and changes theirs every minute adds one a minute. README.md says what memory that takes.
+None.
 
 ## Rules that must always hold
 Who may see and do what:
@@ -13,6 +12,7 @@ Who may see and do what:
 
 Names:
 - A customer can change no name but their own, and an editor none but their own and customers'.
+- A customer changes their own name at most 10 times under each version, and 10 times before the first.
 - Changing a name never changes who is covered, anyone's role, or how they sign in.
 
 Invitations:
@@ -72,6 +72,7 @@ Periods of cover:
 - In the ledger, a search for 4 finds that receipt, and also those of anyone with a 4 in their name or address. A receipt is found by the name on it, and by its customer's present name.
 - Anyone who is signed in can change their own name, with no password. Editors and admins can correct that of anyone whom they may disable, even someone who is disabled or only invited.
 - A name isn't blank and has at most 100 characters, and two people may share one. Saving the present name changes nothing, and of two corrections the later save stands. An email address can't be changed.
+- A customer's eleventh change is refused with "You've changed your name too often. Ask us to correct it.", and their name stays. Saving the present name still succeeds. That doesn't count, and nor do refusals, corrections in People, changes from before there was a limit, or those made while they were an editor or an admin. Editors and admins have no such limit, for their own names or anyone's.
 - The present name is the one in the header, People, today's lists and spreadsheets, the lists of endings and the head of a record. Coverage, the draft and the ledger show someone else's correction as it's made, and any other open screen once its user moves on or saves something.
 - Correcting an invitation's name sends no mail, and leaves its link, its week and the admin that it rests on as they were.
 - Coverage counts every customer, and any editor who has answered something. It leaves out invitations that haven't been accepted, and disabled accounts, whose owners can't sign in to withdraw. Their agreements count again once they're enabled.
