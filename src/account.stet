@@ -6,7 +6,7 @@ import ./access
 import ./account_mail
 import ./naming
 import ./roles { Role }
-import ./state { database, State }
+import ./state { database, max_name_changes, NameChanges, State }
 
 pub type UserName = state.UserName
 
@@ -15,10 +15,28 @@ pub fn name_of(db: State, user_id: Str) -> Text { db.names.get(user_id) else "" 
 export query my_name(user: User, db: State) -> Text { name_of(db, user.id) }
 
 export mutation change_name(user: User, edit db: State, edit tx: Tx, name: UserName) {
-  claim succeeds
-    and db.names.row(user.id) == name
-    and db.names.differs_only_at(old db.names, user.id)
+  spec counts = user.role < Role.editor.rank() and (old db).names.row(user.id) != name
+  spec made = (old db).name_change_count(user.id)
+  claim fails == (counts and made >= 10)
+  claim if fails {
+    identical(db, old db)
+  } else {
+    db.names.row(user.id) == name
+      and db.names.differs_only_at(old db.names, user.id)
+      and db.name_change_count(user.id) == made + if counts { 1 } else { 0 }
+      and db.name_changes.differs_only_at(old db.name_changes, user.id)
+  }
+
   claim identical(tx.members, (old tx).members)
+
+  if not access.is_editor(user) and db.names.get(user.id) != name {
+    count = db.name_change_count(user.id)
+    if count >= max_name_changes {
+      fail calls.invalid("You've changed your name too often. Ask us to correct it.")
+    }
+
+    db.name_changes.put(user.id, NameChanges { version: db.current_number(), count: count + 1 })
+  }
 
   naming.rename(edit db, user.id, name, tx.now)
 }

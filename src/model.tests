@@ -119,6 +119,7 @@ type Person {
   name: Text,
   is_disabled: Bool = false,
   old_screen: List<(Subject, Question)> = [],
+  renamed_under: List<Int> = [],  // the version in force at each change that they made
 }
 
 type Model {
@@ -193,8 +194,15 @@ fn Model.take_step(edit self, step: Step, index: Int) {
       name: Text = "{names[who]} {surname.name}"
       if by_editor or @people[who].is_disabled {
         @editor.send(Server.people.correct_name(@people[who].id, name))
-      } else {
+      } else if name == @people[who].name {
         @people[who].client.send(Server.account.change_name(name))
+      } else if @people[who].renamed_under.count(version => version == @version) < 10 {
+        @people[who].client.send(Server.account.change_name(name))
+        @people[who].renamed_under.push(@version)
+      } else {
+        expect @people[who].client.send(Server.account.change_name(name)) fails e
+          and e.message == "You've changed your name too often. Ask us to correct it."
+        return
       }
 
       @people[who].name = name
@@ -571,6 +579,19 @@ test "they still agree after a long history" (seed: u32) {
   set_time_limit(5m)
   var rng = random.new(seed)
   compare_with_model(List.filled_by(90, _ => likely_step(edit rng)))
+}
+
+test "they agree when a customer runs out of changes of name" {
+  renames = List.filled_by(12, i => Step.rename(0, Surname.all[i % 3], by_editor: false))
+  between: List<Step> = [
+    :answer(0, :news, true),
+    :rename(0, :cedar, by_editor: true),
+    :rename(0, :cedar, by_editor: false),
+    :change(:news, :move_to_end),
+    :publish,
+  ]
+
+  compare_with_model(renames + between + renames)
 }
 
 test "they agree in the turns that chance seldom takes" {

@@ -12,7 +12,9 @@ import ./people { id_of, invited }
 import ./receipts { receipts_found }
 import ./records { record_tab }
 import ./roles { Role }
-import ./story { agree_on, editor, editors_tab, go_to, mail_and_ads, set_disabled_on }
+import ./story {
+  agree_on, editor, editors_tab, go_to, mail_and_ads, set_disabled_on, set_months_on,
+}
 
 with scenarios
 
@@ -135,6 +137,86 @@ test "two people can have the same name" with test_tabs {
     expect column(tab, 1) == ["Sam Lee", "Sam Lee"]
     expect column(tab, 2) == ["flo@example.com", "gil@example.com"]
     expect column(tab, 3) == ["Covered", "Not answered"]
+  })
+}
+
+// ## How often
+
+const too_often = "You've changed your name too often. Ask us to correct it."
+
+// Tries this many new names, and returns how many were saved.
+fn changes_saved(client: TestClient, count: Int) -> Int {
+  var saved_count = 0
+  for _ in 0..count {
+    before = name_of(client)
+    client.send(Server.account.change_name("{before}.")) catch e {
+      expect e.message == too_often and name_of(client) == before
+      continue
+    }
+
+    saved_count += 1
+  }
+
+  saved_count
+}
+
+test "Bo can change his name ten times under each version" with test_tabs {
+  play(() => {
+    ((mail, _), (bo, id)) = (mail_and_ads(), invited("bo"))
+    say_yes(bo, mail)
+    expect changes_saved(bo, 9) == 9
+    bo.send(Server.account.change_name("Bo Ten"))
+    expect bo.send(Server.account.change_name("Bo Eleven")) fails e and e.message == too_often
+    restart()
+    tab = bo.open_tab("/account")
+    save_name(tab, "Bo Eleven")
+    expect tab.is_visible(too_often) and not tab.is_visible(saved) and header_name(tab) == "Bo Ten"
+    save_name(tab, "Bo Ten")
+    expect tab.is_visible(saved)
+    say_no(bo, mail)
+
+    editor().send(Server.people.correct_name(id, "Bo Smith"))
+    expect changes_saved(bo, 1) == 0 and name_of(bo) == "Bo Smith"
+    set_months_on("03-02", mail, 6)
+    expect changes_saved(bo, 11) == 10
+    expect bo.send(Server.receipts.mine()).map(it => it.customer) == ["Bo Ten", "bo"]
+  })
+}
+
+test "only a customer's own new names count, and there are ten before the first version" {
+  play(() => {
+    ((cy, id), di) = (invited("cy"), joined("di"))
+    for number in 0..11 {
+      editor().send(Server.people.correct_name(id, "Cy {number}"))
+      cy.send(Server.account.change_name("Cy {number}"))
+    }
+
+    expect changes_saved(cy, 12) == 10 and changes_saved(di, 1) == 1
+    _ = mail_and_ads()
+    expect changes_saved(cy, 12) == 10
+  })
+}
+
+test "editors and admins have no limit, and what they changed doesn't count once they're demoted" {
+  play(() => {
+    (ed, id) = invited("ed", each(Role.editor, Role.admin))
+    expect changes_saved(ed, 11) == 11
+    editor().send(Server.people.set_role(id, :customer))
+    expect changes_saved(signed_in("ed"), 11) == 10
+    editor().send(Server.people.set_role(id, :editor))
+    expect changes_saved(signed_in("ed"), 1) == 1
+  })
+}
+
+test "of three changes that race for the tenth, one is saved" {
+  play(() => {
+    bo = joined("bo")
+    expect changes_saved(bo, 9) == 9
+    simulate(only: [], () => {
+      replies = tasks.map_index(3, i => bo.post_call(Server.account.change_name("Bo {i}")))
+      expect replies.map(it => it.status()).sorted() == [200, 400, 400]
+      expect replies.find_where(it => it.status() == 200) is some(i) and name_of(bo) == "Bo {i}"
+    })
   })
 }
 
@@ -367,7 +449,11 @@ test "a former name is only kept if a receipt or a past view shows it" {
     wait(1m)
     jo.send(Server.account.change_name("Jo"))
     expect stored_rows("receipt_names").is_empty() and stored_rows("past_names").is_empty()
-    for number in 0..20 { jo.send(Server.account.change_name("Jo {number}")) }
+    for number in 0..9 { jo.send(Server.account.change_name("Jo {number}")) }
+    for number in 9..20 {
+      editor().send(Server.people.correct_name(id_of(editor(), "jo"), "Jo {number}"))
+    }
+
     expect stored_rows("receipt_names").size == 1 and stored_rows("past_names").size == 1
   })
 }

@@ -101,7 +101,7 @@ export mutation correct_name(staff: Staff, edit db: State, edit tx: Tx, id: Text
     db.names.row(id) == name and db.names.differs_only_at(old db.names, id)
   }
 
-  claim identical(tx.members, (old tx).members)
+  claim identical(tx.members, (old tx).members) and identical(db.name_changes, old db.name_changes)
 
   member = tx.members.get(id) else fail calls.not_found("That person can't be found.")
   if not access.may_change(User.of_staff(staff), member) {

@@ -15,6 +15,12 @@ pub type UserName = Text
 // shows the name. It's also shown in the places before that, back to the user's previous row.
 pub type FormerNames = store.Table<(Text, Int), UserName>
 
+// Former names are kept for good, so a customer may change their own this often under one version.
+pub const max_name_changes = 10
+
+// How many changes a customer made under the last version in which they made any.
+pub data NameChanges { version: Int, count: Int }
+
 pub data OpenInvitation {
   backer_id: Text,             // whoever last sent it or set its role
   expires_at: Moment? = none,  // none if it was last sent before these were saved
@@ -85,6 +91,7 @@ pub type State {
   pub past_names: FormerNames = store.Table(),              // The places are minutes since 1970.
   pub versions: store.Table<Int, Version> = store.Table(),  // by number
   pub draft: Wording = Wording { opening: first_opening, purposes: [] },
+  pub name_changes: store.Table<Text, NameChanges> = store.Table(),  // by user id
 
   // By number. Each row's owner is the customer who answered.
   pub receipts: store.Table<Int, Private<Receipt>, store.InMemory, ReceiptIndexes> = store.Table(),
@@ -129,6 +136,12 @@ pub fn State.answer_count(self, customer_id: Str, purpose_id: Str) -> Int {
 
   key = (customer_id, purpose_id, @current_number())
   @receipts.count_by(it => it.customer_purpose_and_version, key)
+}
+
+// How many times a customer has changed their own name under the current version.
+pub fn State.name_change_count(self, customer_id: Str) -> Int {
+  changes = @name_changes.get(customer_id) else return 0
+  if changes.version == @current_number() { changes.count } else { 0 }
 }
 
 fn State.last_said_yes(self, customer_id: Str, purpose_id: Str) -> Bool {
@@ -196,6 +209,7 @@ pub State is saved_state.Stored {
       past_names,
       versions,
       draft,
+      name_changes,
       receipts,
       invitations,
       account_changes,
@@ -211,6 +225,23 @@ pub State is saved_state.Stored {
     })
 
     tx.guard_rule("only admins can set another editor's or admin's name", spares_staff)
+
+    is_counted = is_editor or names.all_changes(before.names, (id, old_name, new_name) => {
+      old_name is none
+        or new_name is none
+        or old_name == new_name
+        or after.name_change_count(id) > before.name_change_count(id)
+    })
+
+    tx.guard_rule("a customer's change of name is counted", is_counted)
+
+    counts_up = name_changes.all_changes(before.name_changes, (id, _, _) => {
+      after.name_change_count(id) == before.name_change_count(id) + 1
+        and after.name_change_count(id) <= max_name_changes
+    })
+
+    kept_counts = tx.keeps_rule("a count of changes of name only goes up, to its limit", counts_up)
+    proved require kept_counts
 
     former_names_stay = receipt_names.all_old_rows(before.receipt_names, _ => false)
       and past_names.all_old_rows(before.past_names, _ => false)
@@ -324,6 +355,7 @@ pub State is saved_state.Stored {
       past_names: _,
       versions,
       draft,
+      name_changes: _,
       receipts,
       invitations: _,
       account_changes: _,

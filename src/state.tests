@@ -53,6 +53,22 @@ test "only editors can set someone else's name" {
   expect is_allowed("bo", Role.editor.rank(), current => current.names.put("ann", "Ann"))
 }
 
+test "a customer's change of name is counted, up to ten, and the count is never put back" {
+  (made, counted, is_renamed) = (each(1, 9, 10), each(-1, 0, 1, 2), each(false, true))
+  var before = State {}, tx = saved_state.fake_tx("ann", Moment.epoch())
+  before.names.insert("ann", "Ann")
+  before.name_changes.insert("ann", NameChanges { version: 0, count: made })
+  var after = copy before
+  if is_renamed { after.names.put("ann", "Anne") }
+  if counted != 0 {
+    after.name_changes.put("ann", NameChanges { version: 0, count: made + counted })
+  }
+
+  saved_state.run_rules(before, after, edit tx)
+  expect (tx.broken_rule is none)
+    == ((counted == 1 and made < 10) or (counted == 0 and not is_renamed))
+}
+
 test "a former name is never changed or removed, even by an admin" {
   var before = State {}, tx = saved_state.fake_tx("ed", Moment.epoch(), Role.admin.rank())
   before.receipt_names.insert(("ann", 1), "Ann")
