@@ -31,7 +31,7 @@ test "every field of every dialog keeps its entry until that's discarded" with t
     untouched = tab.value(field)
     tab.type(field, entry)
 
-    // Every other Escape declines the question. A browser would close a plain dialog at the second.
+    // Escape also declines the question, and a browser lets no page refuse several in a row.
     for _ in 0..4 { dismiss(tab, false) }
     expect tab.count(css("dialog form")) == 1 and tab.value(field) == entry
 
