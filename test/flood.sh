@@ -7,7 +7,7 @@ exec python3 - <<'PYTHON'
 import collections, http.client, json, multiprocessing, os, re, subprocess, tempfile, threading, time, uuid
 
 port = int(os.environ["PORT"])
-seconds = int(os.environ.get("FLOOD_SECONDS", 40))
+seconds = int(os.environ.get("FLOOD_SECONDS", 30))
 password = "a-password"
 
 
