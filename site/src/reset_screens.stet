@@ -1,6 +1,5 @@
 // A form that asks for a link by email, and the form that a reset link or an invitation opens.
 import router
-import ../../share/joining { anyone_may_join }
 import ../../src/reset
 import ./layout { Field, Shell }
 
@@ -21,9 +20,7 @@ view ForgotPassword() at "/forgot-password" in Shell {
     <button class="primary">"Send a link"</button>
     <p role="status">
       if @is_sent {
-        "If that address has an account, a link is on its way. We send at most one every ten minutes. If your invitation has expired, "
-        if anyone_may_join { "create an account, or " }
-        "ask to be invited again."
+        "If that address has an account, a link is on its way. We send at most one every ten minutes. If your invitation has expired, create an account, or ask to be invited again."
       }
     </p>
     <a href="/">"Back"</a>
