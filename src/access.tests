@@ -12,7 +12,7 @@ import ./coverage
 import ./endings
 
 // This fails if a user can see or change what's another's, or use what's only for staff. It finds
-// each export by itself. If the app is meant to share something, list that here.
+// each export by itself, and is told only what's meant to be shared.
 test "each route keeps users apart" with scenarios {
   set_time_limit(5m)
   access_test.run(play_with_notice, set_up_users, [
@@ -72,14 +72,14 @@ fn play_with_notice(scene: fn()) {
   })
 }
 
-// List what a lower role may use after `except`, so that a route that's added later is refused too.
+// What an editor may use follows `except`, so that a route that's added later is refused too.
 const only_for_admins = """
   /_calls/people/* except /_calls/people/list /_calls/people/invite /_calls/people/withdraw
   /_calls/people/set_disabled /_calls/people/correct_name
   """
 
-// This is called for each of two users, on one server. If the test can't make an export work, it
-// prints a line to add here, and a release waits for that.
+// This is called for each of two users, on one server. It makes the calls that the test can't get
+// to succeed by itself.
 fn set_up_users(name: Str) -> Customer {
   (user, signed_out, admin) = (joined(name), joined("old-{name}"), signed_in("admin"))
   expect signed_out.post("/_calls/sign_out", "").status() == 204

@@ -5,7 +5,7 @@ import ./account { joined }  // so that stet eval has it
 // Starts the server and runs a scene.
 pub fn play(scene: fn()) { play_with(main, scene) }
 
-// Put any settings that the server needs here, as in "LIMIT=5".
+// The same, for a program that does something before it calls main.
 pub fn play_with(program: concurrent fn() -> u8, autostart: Bool = true, scene: fn()) {
   settings: [Str] = [
     "ADMIN_EMAIL=admin@example.com",
