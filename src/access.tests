@@ -2,14 +2,14 @@ import extra/data_table { Query }
 import server/access_test { Customer }
 import server/scenarios { anonymous, wait }
 import server/two_worlds
-import ./account { joined, signed_in }
 import ./choices { question_for, say_no, say_yes }
-import ./draft { add_titled, rewrite, seen_purpose }
-import ./main { play }
-import ./people { invited }
-import ./publishing { first_notice }
 import ./coverage
+import ./draft { add_titled, rewrite, seen_purpose }
 import ./endings
+import ./helpers { admin, invited, joined }
+import ./main { play }
+import ./people
+import ./publishing { first_notice }
 
 // This fails if a user can see or change what's another's, or use what's only for staff. It finds
 // each export by itself, and is told only what's meant to be shared.
@@ -29,12 +29,12 @@ test "each route keeps users apart" with scenarios {
 test "only editors can tell what a customer's email address is" with scenarios {
   set_time_limit(5m)
   two_worlds.run(play, worlds => {
-    (admin, (bo, _)) = (signed_in("admin"), invited("bo"))
+    (staff, (bo, _)) = (admin(), invited("bo"))
     _ = worlds.secretly_either(
-      owner: admin,
+      owner: staff,
       outsiders: [bo, anonymous()],
-      () => admin.post_call(Server.people.invite("Ann", "ann@example.com", :customer)),
-      () => admin.post_call(Server.people.invite("Ann", "amy@example.com", :customer)),
+      () => staff.post_call(Server.people.invite("Ann", "ann@example.com", :customer)),
+      () => staff.post_call(Server.people.invite("Ann", "amy@example.com", :customer)),
     )
     for outsider in [bo, anonymous()] { _ = outsider.post_call(Server.draft.start_from_example()) }
   })
@@ -81,33 +81,33 @@ const only_for_admins = """
 // This is called for each of two users, on one server. It makes the calls that the test can't get
 // to succeed by itself.
 fn set_up_users(name: Str) -> Customer {
-  (user, signed_out, admin) = (joined(name), joined("old-{name}"), signed_in("admin"))
+  (user, signed_out, staff) = (joined(name), joined("old-{name}"), admin())
   expect signed_out.post("/_calls/sign_out", "").status() == 204
   ((clerk, _), (leaver, leaver_id)) =
     (invited("clerk-{name}", :editor), invited("left-{name}", :editor))
-  (first_id, second_id) = (add_titled(admin, "First"), add_titled(admin, "Second"))
-  admin.send(Server.draft.move_purpose(second_id, first_id))
+  (first_id, second_id) = (add_titled(staff, "First"), add_titled(staff, "Second"))
+  staff.send(Server.draft.move_purpose(second_id, first_id))
   for id in [first_id, second_id] {
-    admin.send(Server.draft.remove_purpose(seen_purpose(admin, id)))
+    staff.send(Server.draft.remove_purpose(seen_purpose(staff, id)))
   }
 
   choices = user.send(Server.choices.mine()) else panic("there's a notice")
   purpose_id = choices.topics[0].question.purpose_id
   say_yes(user, purpose_id)
   say_no(user, purpose_id)
-  _ = admin.send(Server.coverage.summary(a_past_time))
-  _ = admin.send(Server.coverage.roster(purpose_id, Query {}, a_past_time))
-  _ = admin.send(Server.endings.list(purpose_id, Query {}, a_past_time))
-  _ = add_titled(admin, "Unpublished for {name}")
-  _ = admin.send(Server.publishing.review())
+  _ = staff.send(Server.coverage.summary(a_past_time))
+  _ = staff.send(Server.coverage.roster(purpose_id, Query {}, a_past_time))
+  _ = staff.send(Server.endings.list(purpose_id, Query {}, a_past_time))
+  _ = add_titled(staff, "Unpublished for {name}")
+  _ = staff.send(Server.publishing.review())
   Customer {
     people: [user],
-    staff: [copy admin, copy clerk],  // They may see every user's data.
+    staff: [copy staff, copy clerk],  // They may see every user's data.
     staff_only: [
       "/_calls/people/*", "/_calls/coverage/*", "/_calls/draft/*", "/_calls/ledger/*",
       "/_calls/publishing/*", "/_calls/endings/*", "/sheets/*",
     ],
     refused: [(signed_out, "/_calls/account/my_name"), (clerk, only_for_admins)],
-    leavers: [(leaver, admin.new_call(Server.people.set_disabled(leaver_id, true)))],
+    leavers: [(leaver, staff.new_call(Server.people.set_disabled(leaver_id, true)))],
   }
 }

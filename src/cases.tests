@@ -10,10 +10,10 @@ import server/scenarios { anonymous, kill, start, wait }
 import server/store
 import ../share/growth { newsletter }
 import ../share/wording { Opening, Purpose, Terms, Wording }
-import ./account { joined, signed_in }
 import ./coverage { column }
 import ./draft { add_titled }
 import ./endings { endings_of }
+import ./helpers { admin, joined, restart, signed_in }
 import ./main { play, play_with }
 import ./past_coverage { sheet_lines, standings_at }
 import ./publishing { publish_draft, republish }
@@ -21,16 +21,10 @@ import ./receipts
 import ./records { record_lines, record_tab }
 import ./state { Receipt, ReceiptIndexes, UserName, Version }
 import ./story {
-  agree_on, editor, editors_tab, go_to, mail_and_ads, refuse_on, remove_on, set_disabled_on,
-  set_months_on,
+  admins_tab, agree_on, go_to, mail_and_ads, refuse_on, remove_on, set_disabled_on, set_months_on,
 }
 
 with scenarios
-
-fn restart() {
-  kill()
-  start([])
-}
 
 test "Ann withdraws and agrees again" with test_tabs {
   play(() => {
@@ -87,8 +81,8 @@ test "Cy agrees to two purposes that are both called Ads" with test_tabs {
     agree_on("03-02", "cy", ads)
     remove_on("03-10", ads)
     go_to("03-12")
-    new_ads = add_titled(editor(), "Ads")
-    publish_draft(editor())
+    new_ads = add_titled(admin(), "Ads")
+    publish_draft(admin())
     agree_on("03-13", "cy", new_ads)
 
     expect record_lines(record_tab("cy")) == [
@@ -107,9 +101,9 @@ test "Cy agrees to two purposes that are both called Ads" with test_tabs {
     expect endings_of(ads) == ["cy: Removed in version 2, delete by 2027-09-10"]
     expect endings_of(new_ads).is_empty()
 
-    tab = editors_tab("/coverage?at=2027-03-05T12:00")
+    tab = admins_tab("/coverage?at=2027-03-05T12:00")
     tab.click("Ads")
-    agreed_at = editor().send(Server.receipts.numbered(1)).answered_at
+    agreed_at = admin().send(Server.receipts.numbered(1)).answered_at
     expect sheet_lines(tab.attribute("Download who was covered", "href") else "")[1..]
       == ["cy|cy@example.com|Ads|1|1|{agreed_at}|2027-03-05T12:00:00.000Z"]
     tab.visit("/coverage?at=2027-03-11T12:00")
@@ -125,7 +119,7 @@ test "Di is disabled while one of her purposes grows" with test_tabs {
     for id in [mail, ads] { agree_on("03-02", "di", id) }
     for day in ["03-04", "03-05"] { set_disabled_on(day, "di", true) }
     go_to("03-06")
-    republish(editor(), ads, it => { it.recipients = ["Our shop", "Mailroom Ltd", "Adverts Ltd"] })
+    republish(admin(), ads, it => { it.recipients = ["Our shop", "Mailroom Ltd", "Adverts Ltd"] })
     restart()
 
     for day in ["03-07", "03-09"] {
@@ -158,7 +152,7 @@ test "Eve declines, and Flo answers nothing" with test_tabs {
     go_to("03-04")
     expect record_lines(record_tab("eve")) == ["Mail", "Added in version 1", "Never covered"]
     expect standings_at("03-03T12:00", mail) == [("eve", :declined)]
-    expect column(editors_tab("/coverage/{mail}"), 1) == ["eve", "flo"]
+    expect column(admins_tab("/coverage/{mail}"), 1) == ["eve", "flo"]
     expect endings_of(mail).is_empty() and endings_of(ads).is_empty()
   })
 }
@@ -167,11 +161,11 @@ test "before version 1 there was no notice" with test_tabs {
   play(() => {
     (mail, _) = mail_and_ads()
     for address in ["/coverage", "/coverage/{mail}"] {
-      tab = editors_tab("{address}?at=2027-02-28T12:00")
+      tab = admins_tab("{address}?at=2027-02-28T12:00")
       expect tab.has_text(css("main"), "There was no notice at that time")
     }
 
-    expect editor().get("/sheets/{mail}/covered.csv?at=2027-02-28T12:00").status() == 404
+    expect admin().get("/sheets/{mail}/covered.csv?at=2027-02-28T12:00").status() == 404
   })
 }
 

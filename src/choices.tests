@@ -1,8 +1,8 @@
 import tasks
 import test_tabs { BrowserTab, css, open_tab }
 import server/scenarios { TestClient, anonymous, kill, start, wait }
-import ./account { join_by_form, joined, sign_in_by_form, signed_in }
 import ./draft { add_titled, rewrite, rewrite_opening, seen_purpose }
+import ./helpers { admin, join_by_form, joined, sign_in_by_form, signed_in }
 import ./main { play }
 import ./publishing { first_notice, publish_draft, republish, reviewed }
 import ./receipts
@@ -210,7 +210,7 @@ test "a newcomer agrees, withdraws, and gets a receipt for each" with test_tabs 
 test "after a rewrite, a customer is asked only about what's new or has outgrown their yes"
     with test_tabs {
   play(() => {
-    (editor, ann) = (signed_in("admin"), joined("ann"))
+    (editor, ann) = (admin(), joined("ann"))
     titles = ["Data", "Recipient", "Time", "Narrower", "Reworded", "Same", "Declined"]
     ids = titles.map(title => add_titled(editor, title))
     publish_draft(editor)

@@ -1,10 +1,10 @@
 import test_tabs { BrowserTab, css }
 import server/scenarios { TestClient, becomes_true }
-import ./account { joined, signed_in }
 import ./choices { say_no, say_yes }
 import ./draft { add_titled }
+import ./helpers { admin, invited, joined }
 import ./main { play }
-import ./people { invited }
+import ./people
 import ./publishing { first_notice, publish_draft, republish }
 
 with scenarios
@@ -19,7 +19,7 @@ with scenarios
 //   ed        covered (10)           not answered
 //   flo       not answered           not answered
 pub fn six_customers() -> (TestClient, Text) {
-  editor = signed_in("admin")
+  editor = admin()
   (news, surveys) = (add_titled(editor, "Newsletter"), add_titled(editor, "Surveys"))
   publish_draft(editor)
   [_, ed, di, cy, bo, ann] =

@@ -1,7 +1,7 @@
 import test_tabs
 import server/scenarios { anonymous }
-import ./account { signed_in }
 import ./coverage { six_customers }
+import ./helpers { signed_in }
 import ./main { play }
 
 test "the spreadsheet has just those who are covered, and is only for editors"

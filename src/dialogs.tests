@@ -1,8 +1,8 @@
 // No dialog throws away what's been entered in it, unless its user says so.
 import test_tabs { BrowserTab, css }
 import server/scenarios
-import ./account { joined, signed_in }
 import ./draft { dismiss }
+import ./helpers { admin, joined }
 import ./main { play }
 
 with scenarios
@@ -26,7 +26,7 @@ test "every field of every dialog keeps its entry until that's discarded" with t
   play(() => {
     ((address, presses, field, entry), by_click) = (entries[each(0..6)], each(false, true))
     _ = joined("cy")
-    tab = signed_in("admin").open_tab(address)
+    tab = admin().open_tab(address)
     open(tab, presses)
     untouched = tab.value(field)
     tab.type(field, entry)

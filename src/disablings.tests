@@ -1,8 +1,8 @@
 import tasks
 import server/scenarios { kill, start, stored_rows }
-import ./account { signed_in }
+import ./helpers { admin, id_of, invited, restart }
 import ./main { play }
-import ./people { id_of, invited }
+import ./people
 
 with scenarios
 
@@ -10,11 +10,10 @@ fn saved_count() -> Int { stored_rows("account_changes").size }
 
 test "a disabling or an enabling is saved once, through repeats and restarts" {
   play(() => {
-    (admin, (_, id)) = (signed_in("admin"), invited("ann"))
+    (staff, (_, id)) = (admin(), invited("ann"))
     for (is_disabled, count) in [(false, 0), (true, 1), (true, 1), (false, 2), (false, 2)] {
-      admin.send(Server.people.set_disabled(id, is_disabled))
-      kill()
-      start([])
+      staff.send(Server.people.set_disabled(id, is_disabled))
+      restart()
       expect saved_count() == count
     }
   })
@@ -22,7 +21,7 @@ test "a disabling or an enabling is saved once, through repeats and restarts" {
 
 test "two editors who disable someone at once save one disabling" {
   play(() => {
-    ((_, id), editors) = (invited("ann"), [signed_in("admin"), invited("ed", :editor).0])
+    ((_, id), editors) = (invited("ann"), [admin(), invited("ed", :editor).0])
     _ = tasks.map(editors, editor => editor.send(Server.people.set_disabled(id, true)))
     expect saved_count() == 1
   })
@@ -30,10 +29,10 @@ test "two editors who disable someone at once save one disabling" {
 
 test "nothing is saved for an invitation, or for a disabling that's refused" {
   play(() => {
-    (admin, (ed, _)) = (signed_in("admin"), invited("ed", :editor))
-    admin.send(Server.people.invite("di", "di@example.com", :customer))
-    admin.send(Server.people.set_disabled(id_of(admin, "di"), true))
-    expect ed.send(Server.people.set_disabled(id_of(admin, "admin"), true)) fails _
+    (staff, (ed, _)) = (admin(), invited("ed", :editor))
+    staff.send(Server.people.invite("di", "di@example.com", :customer))
+    staff.send(Server.people.set_disabled(id_of(staff, "di"), true))
+    expect ed.send(Server.people.set_disabled(id_of(staff, "admin"), true)) fails _
     expect saved_count() == 0
   })
 }

@@ -1,9 +1,8 @@
 import test_tabs { BrowserTab, css }
 import server/scenarios { TestClient, wait }
 import ../share/growth { newsletter }
-import ./account { joined, signed_in }
+import ./helpers { admin, invited, joined }
 import ./main { play }
-import ./people { invited }
 import ./publishing { first_notice }
 
 with scenarios
@@ -37,7 +36,7 @@ fn titles(editor: TestClient) -> List<Text> {
 
 test "an editor adds, moves, rewrites and removes purposes" {
   play(() => {
-    editor = signed_in("admin")
+    editor = admin()
     (a, b, c) = (add_titled(editor, "A"), add_titled(editor, "B"), add_titled(editor, "C"))
     editor.send(Server.draft.move_purpose(a, c))
     expect titles(editor) == ["B", "A", "C"]
@@ -50,7 +49,7 @@ test "an editor adds, moves, rewrites and removes purposes" {
 
 test "an editor can't overwrite or remove a change that they haven't seen" {
   play(() => {
-    (first, (second, _)) = (signed_in("admin"), invited("ed", :editor))
+    (first, (second, _)) = (admin(), invited("ed", :editor))
     id = add_titled(first, "Newsletter")
     stale = seen_purpose(second, id)
     rewrite(first, id, it => { it.months = 3 })
@@ -64,7 +63,7 @@ test "an editor can't overwrite or remove a change that they haven't seen" {
 
 test "titles are all different, and there are at most 40" {
   play(() => {
-    editor = signed_in("admin")
+    editor = admin()
     for number in 1..=40 { _ = add_titled(editor, "Purpose {number}") }
     expect add_titled(editor, "purpose 1 ") fails e and e.message.contains("already has that title")
     expect add_titled(editor, "More") fails e and e.message.contains("up to 40 purposes")
@@ -73,7 +72,7 @@ test "titles are all different, and there are at most 40" {
 
 test "the example only fills an empty draft" {
   play(() => {
-    editor = signed_in("admin")
+    editor = admin()
     editor.send(Server.draft.start_from_example())
     expect editor.send(Server.draft.start_from_example()) fails e
       and e.message == "The draft already has purposes."
@@ -98,7 +97,7 @@ pub fn add_name(tab: BrowserTab, field: Str, name: Str) {
 
 test "an editor writes a purpose, and is told what it lacks" with test_tabs {
   play(() => {
-    tab = signed_in("admin").open_tab("/draft")
+    tab = admin().open_tab("/draft")
     tab.click("Add a purpose")
     tab.type("Title", "Surveys")
     tab.type("What you do, and why", "We ask how we did.")
@@ -210,7 +209,7 @@ test "an editor is warned as they type that a purpose has grown, and can undo th
 
 test "an editor starts from the example, and changes its opening and its order" with test_tabs {
   play(() => {
-    tab = signed_in("admin").open_tab("/draft")
+    tab = admin().open_tab("/draft")
     tab.click("Start from an example")
     tab.click("Edit the opening")
     tab.type("Title", "Your data at Fernway")
@@ -236,7 +235,7 @@ pub fn dismiss(tab: BrowserTab, by_click: Bool) {
 
 test "a stray click or Escape asks before it discards a rewritten opening" with test_tabs {
   play(() => {
-    (editor, by_click) = (signed_in("admin"), each(true, false))
+    (editor, by_click) = (admin(), each(true, false))
     (tab, saved) = (editor.open_tab("/draft"), editor.send(Server.draft.overview()).opening)
     tab.click("Edit the opening")
     tab.type("Introduction", "New legal words.")

@@ -1,15 +1,14 @@
 import test_tabs { css }
 import server/scenarios { move_clock, wait }
-import ./account { joined, signed_in }
 import ./choices { say_no }
 import ./coverage { column }
+import ./helpers { admin, id_of, joined, signed_in }
 import ./main { play }
 import ./past_coverage { sheet_lines }
-import ./people { id_of }
+import ./people
 import ./publishing { republish }
 import ./story {
-  agree_on, editor, editors_tab, go_to, mail_and_ads, refuse_on, remove_on, set_disabled_on,
-  set_months_on,
+  admins_tab, agree_on, go_to, mail_and_ads, refuse_on, remove_on, set_disabled_on, set_months_on,
 }
 
 with scenarios
@@ -17,7 +16,7 @@ with scenarios
 // `after` is a time such as "03-05T12:00".
 pub fn endings_of(id: Str, after: Str? = none) -> List<Text> {
   since = after.map(given => "2027-{given}") else ""
-  rows = editor().send(Server.endings.list(id, Query {}, since)).page.rows
+  rows = admin().send(Server.endings.list(id, Query {}, since)).page.rows
   rows.map(row => "{row.name}: {row.reason.label()}, delete by {row.delete_by}")
 }
 
@@ -29,7 +28,7 @@ fn three_endings() -> Text {
   refuse_on("03-03", "eve", mail)
   refuse_on("03-04", "ann", mail)
   go_to("03-05")
-  republish(editor(), mail, it => {
+  republish(admin(), mail, it => {
     it.title = "Post"
     it.months = 3
   })
@@ -43,7 +42,7 @@ fn three_endings() -> Text {
 test "a list of endings has the latest first, and can be searched and narrowed" with test_tabs {
   play(() => {
     _ = three_endings()
-    tab = editors_tab("/coverage")
+    tab = admins_tab("/coverage")
     tab.click("Whose cover has ended")
     tab.click("Post")
     expect tab.texts(css("thead th"))
@@ -89,11 +88,11 @@ test "endings are listed in the order that they happened, even with the same tim
     for name in ["ann", "bo", "cy", "di"] { agree_on("03-02", name, mail) }
     refuse_on("03-03", "di", mail)
     move_clock(-50s)  // The store's time stands still until the clock catches up.
-    editor().send(Server.people.set_disabled(id_of(editor(), "bo"), true))
+    admin().send(Server.people.set_disabled(id_of(admin(), "bo"), true))
     say_no(signed_in("cy"), mail)
-    republish(editor(), mail, it => { it.months = 24 })
+    republish(admin(), mail, it => { it.months = 24 })
 
-    rows = editor().send(Server.endings.list(mail, Query {})).page.rows
+    rows = admin().send(Server.endings.list(mail, Query {})).page.rows
     expect rows.all(row => row.ended_at == rows[0].ended_at)
     expect rows.map(row => row.name) == ["ann", "cy", "bo", "di"]
   })
@@ -101,23 +100,23 @@ test "endings are listed in the order that they happened, even with the same tim
 
 test "every purpose that was ever published has a list, and no other" with test_tabs {
   play(() => {
-    expect editors_tab("/coverage/ended").is_visible("No notice has been published yet")
+    expect admins_tab("/coverage/ended").is_visible("No notice has been published yet")
     (mail, _) = mail_and_ads()
     remove_on("03-02", mail)
-    tab = editors_tab("/coverage/ended")
+    tab = admins_tab("/coverage/ended")
     expect tab.texts(css(".list :is(a, small)"))
       == ["Mail", "Added in version 1, removed in version 2", "Ads", "Added in version 1"]
     tab.click("Mail")
     expect tab.is_visible("There are no such endings.")
-    expect editors_tab("/coverage/ended/other").is_visible("That purpose has never been published.")
-    expect editor().get("/sheets/other/ended.csv").status() == 404
+    expect admins_tab("/coverage/ended/other").is_visible("That purpose has never been published.")
+    expect admin().get("/sheets/other/ended.csv").status() == 404
   })
 }
 
 test "a list of endings refuses a future or malformed time" {
   play(() => {
     ((mail, _), after) = (mail_and_ads(), each("2027-03-02T12:00", "2027-02-30T12:00"))
-    expect editor().send(Server.endings.list(mail, Query {}, after)) fails e and e.kind is :invalid
-    expect editor().get("/sheets/{mail}/ended.csv?after={after}").status() == 400
+    expect admin().send(Server.endings.list(mail, Query {}, after)) fails e and e.kind is :invalid
+    expect admin().get("/sheets/{mail}/ended.csv?after={after}").status() == 400
   })
 }

@@ -1,7 +1,8 @@
 // What one account can make the server keep, counting the store's own rows.
 import server/scenarios { TestClient, anonymous, served_routes, stored_rows }
-import ./account { joined }
+import ./account
 import ./choices { question_for, say_no, say_yes, topic_of }
+import ./helpers { joined }
 import ./main { play }
 import ./publishing { first_notice }
 

@@ -6,10 +6,12 @@ import server/rules
 import server/saved_state
 import server/scenarios { TestClient, anonymous, checkpoint, day, kill, start, stored_rows, wait }
 import server/store
-import ./account { joined, mailed_code, signed_in }
 import ./coverage
+import ./helpers {
+  accept, admin, id_of, invited, join_as, joined, listed, restart, send_invitation, signed_in,
+}
 import ./main { play, play_with }
-import ./people { id_of, invited }
+import ./people
 import ./publishing { first_notice }
 import ./reset
 import ./roles { Role }
@@ -17,49 +19,11 @@ import ./state
 
 with scenarios
 
-// Returns the code in the link that's mailed to them.
-pub fn send_invitation(sender: TestClient, name: Str, role: Role) -> Text {
-  since = checkpoint()
-  sender.send(Server.people.invite(name, "{name}@example.com", role))
-  mailed_code(name, since)
-}
-
-// Returns whether the link worked.
-pub fn accept(link: Str) -> Bool {
-  anonymous().send(Server.reset.set_password(link, "a-password")) catch e {
-    expect e.code == "bad-link"
-    return false
-  }
-
-  true
-}
-
-pub type Joining = joined | invited | taken | disabled
-
-// Creates an account with a mailed code, or says why that was refused.
-pub fn join_as(name: Str, typed_name: Str) -> Joining {
-  (email, since) = ("{name}@example.com", checkpoint())
-  anonymous().send(Server.account.join(typed_name, email, "a-password", none))
-  code = mailed_code(name, since)
-  anonymous().send(Server.account.join(typed_name, email, "a-password", code)) catch e {
-    if e.code == "invited" { return :invited }
-    if e.code == "taken" { return :taken }
-    expect e.message == "That account has been disabled."
-    return :disabled
-  }
-
-  :joined
-}
-
-fn listed(staff: TestClient) -> List<Text> {
-  staff.send(Server.people.list()).map(person => "{person.name}: {person.role.name}")
-}
-
 // ## When an admin leaves
 
 test "disabling an admin cancels their open invitations as an editor or an admin, for good" {
   play(() => {
-    (first, (bea, bea_id)) = (signed_in("admin"), invited("bea", :admin))
+    (first, (bea, bea_id)) = (admin(), invited("bea", :admin))
     (cy, di) = (send_invitation(bea, "cy", :admin), send_invitation(bea, "di", :editor))
     eve = send_invitation(bea, "eve", :customer)
     expect accept(send_invitation(bea, "flo", :editor))
@@ -76,11 +40,10 @@ test "disabling an admin cancels their open invitations as an editor or an admin
 
 test "an invitation rests on the admin who last set its role, even after a restart" {
   play(() => {
-    (first, (bea, bea_id)) = (signed_in("admin"), invited("bea", :admin))
+    (first, (bea, bea_id)) = (admin(), invited("bea", :admin))
     cy = send_invitation(first, "cy", :customer)
     bea.send(Server.people.set_role(id_of(bea, "cy"), :admin))
-    kill()
-    start([])
+    restart()
     first.send(Server.people.set_role(bea_id, :editor))
     expect not accept(cy)
   })
@@ -88,7 +51,7 @@ test "an invitation rests on the admin who last set its role, even after a resta
 
 test "an invitation that's sent again rests on its new sender" {
   play(() => {
-    (first, (bea, bea_id)) = (signed_in("admin"), invited("bea", :admin))
+    (first, (bea, bea_id)) = (admin(), invited("bea", :admin))
     role = each(Role.editor, Role.admin)
     _ = send_invitation(bea, "di", role)
     second = send_invitation(first, "di", role)
@@ -100,7 +63,7 @@ test "an invitation that's sent again rests on its new sender" {
 test "People tells admins the rule, and drops an invitation as its admin is demoted"
     with test_tabs {
   play(() => {
-    ((bea, _), tab) = (invited("bea", :admin), signed_in("admin").open_tab("/account"))
+    ((bea, _), tab) = (invited("bea", :admin), admin().open_tab("/account"))
     _ = send_invitation(bea, "cy", :admin)
     tab.click("People")
     expect tab.has_text(css(".alert"), "is canceled for good") and tab.is_visible("cy@example.com")
@@ -113,7 +76,7 @@ test "People tells admins the rule, and drops an invitation as its admin is demo
 
 test "no invitation is left open by an admin who sends it as they're removed" {
   play(() => {
-    (first, (bea, bea_id)) = (signed_in("admin"), invited("bea", :admin))
+    (first, (bea, bea_id)) = (admin(), invited("bea", :admin))
     calls = [
       bea.new_call(Server.people.invite("cy", "cy@example.com", :admin)),
       first.new_call(
@@ -130,7 +93,7 @@ test "no invitation is left open by an admin who sends it as they're removed" {
 
 test "a link that races its admin's removal either gives a lasting account or fails" {
   play(() => {
-    (first, (bea, bea_id)) = (signed_in("admin"), invited("bea", :admin))
+    (first, (bea, bea_id)) = (admin(), invited("bea", :admin))
     link = send_invitation(bea, "cy", :editor)
     calls = [
       anonymous().new_call(Server.reset.set_password(link, "a-password")),
@@ -148,7 +111,7 @@ test "a link that races its admin's removal either gives a lasting account or fa
 
 test "a demotion and its cancellations are saved together, even if the server crashes" {
   play(() => {
-    (first, (bea, bea_id)) = (signed_in("admin"), invited("bea", :admin))
+    (first, (bea, bea_id)) = (admin(), invited("bea", :admin))
     _ = send_invitation(bea, "cy", :admin)
     _ = simulate(() => first.post_call(Server.people.set_role(bea_id, :editor)))
     expect listed(first).has("cy: admin") == listed(first).has("bea: admin")
@@ -173,7 +136,7 @@ test "once an invitation has expired, its addressee joins as a customer under th
 
 test "sending an invitation again starts its week afresh" {
   play(() => {
-    first = signed_in("admin")
+    first = admin()
     _ = send_invitation(first, "eve", :customer)
     wait(day * 5)
     second = send_invitation(first, "eve", :customer)
@@ -184,7 +147,7 @@ test "sending an invitation again starts its week afresh" {
 
 test "an invitation lasts just a week, despite a new role, a new link or a restart" {
   play(() => {
-    first = signed_in("admin")
+    first = admin()
     _ = send_invitation(first, "di", :customer)
     wait(day * 7 - 1m)
     first.send(Server.people.set_role(id_of(first, "di"), :editor))
@@ -202,7 +165,7 @@ test "an invitation lasts just a week, despite a new role, a new link or a resta
 
 test "a disabled invitation holds its address past its week, until it's enabled" {
   play(() => {
-    first = signed_in("admin")
+    first = admin()
     _ = send_invitation(first, "di", :editor)
     first.send(Server.people.set_disabled(id_of(first, "di"), true))
     wait(day * 15)
@@ -257,8 +220,7 @@ fn start_on_earlier_data() -> u8 {
 
 test "an editor's invitation with no known sender goes when any admin does, and no sooner" {
   play_with(start_on_earlier_data, () => {
-    (first, (_, bea_id), (_, flo_id)) =
-      (signed_in("admin"), invited("bea", :admin), invited("flo", :editor))
+    (first, (_, bea_id), (_, flo_id)) = (admin(), invited("bea", :admin), invited("flo", :editor))
     _ = send_invitation(first, "cy", :admin)
     for id in [flo_id, id_of(first, "cy")] {
       first.send(Server.people.set_disabled(id, true))

@@ -1,8 +1,8 @@
 import test_tabs
 import server/scenarios
-import ./account { joined }
 import ./choices { say_yes }
 import ./coverage { column, six_customers }
+import ./helpers { joined }
 import ./main { play }
 import ./publishing { first_notice }
 import ./receipts { receipts_found }

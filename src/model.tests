@@ -8,15 +8,16 @@ import server/scenarios { TestClient, anonymous, kill, start, wait }
 import ../share/reason { Reason }
 import ../share/standing { Standing }
 import ../share/wording { Purpose, Terms }
-import ./account { signed_in }
+import ./account
 import ./choices { Question }
 import ./coverage { CustomerRow, Summary }
 import ./draft { rewrite, seen_purpose }
 import ./endings
+import ./helpers { admin, invited, restart, signed_in }
 import ./ledger
 import ./main { play }
 import ./notice
-import ./people { invited }
+import ./people
 import ./publishing { publish_draft }
 import ./receipts { Outcome }
 import ./records
@@ -207,10 +208,7 @@ fn Model.take_step(edit self, step: Step, index: Int) {
 
       @people[who].name = name
     }
-    :restart => {
-      kill()
-      start([])
-    }
+    :restart => restart()
   }
 }
 
@@ -523,7 +521,7 @@ fn compare_with_model(history: [Step]) {
       Person { client, id, name }
     })
 
-    var model = Model { editor: signed_in("admin"), people }
+    var model = Model { editor: admin(), people }
     for subject in [Subject.news, :surveys] {
       model.change_draft(subject, :write(widest), "First.")
     }

@@ -2,9 +2,9 @@
 import test_tabs { BrowserTab, css, role }
 import server/scenarios { TestClient }
 import ../share/wording { Terms }
-import ./account { joined, signed_in }
 import ./choices { say_yes, topic_of }
 import ./draft { add_name, add_titled, rewrite }
+import ./helpers { admin, joined }
 import ./main { play }
 import ./publishing { first_notice, publish_draft, republish }
 import ./receipts
@@ -16,7 +16,7 @@ const recipients = "Who receives it"
 
 // Publishes the example. Returns an editor, and the ids of its news and its recommendations.
 fn example_notice() -> (TestClient, Text, Text) {
-  editor = signed_in("admin")
+  editor = admin()
   editor.send(Server.draft.start_from_example())
   publish_draft(editor)
   ids = editor.send(Server.draft.overview()).changes.map(change => change.purpose.id)

@@ -1,29 +1,24 @@
 import tasks
 import test_tabs { BrowserTab, css }
 import server/scenarios { TestClient, anonymous, checkpoint, kill, start, stored_rows, wait }
-import ./account { joined, mailed_code, signed_in }
+import ./account
 import ./choices { question_for, say_no, say_yes }
 import ./coverage { column }
 import ./endings { endings_of }
-import ./invitations { accept, join_as }
+import ./helpers {
+  accept, admin, id_of, invited, join_as, joined, listed_as, mailed_code, restart, signed_in,
+}
 import ./main { play }
 import ./past_coverage { sheet_lines, standings_at }
-import ./people { id_of, invited }
+import ./people
 import ./receipts { receipts_found }
 import ./records { record_tab }
 import ./roles { Role }
-import ./story {
-  agree_on, editor, editors_tab, go_to, mail_and_ads, set_disabled_on, set_months_on,
-}
+import ./story { admins_tab, agree_on, go_to, mail_and_ads, set_disabled_on, set_months_on }
 
 with scenarios
 
 const saved = "Your name has been saved."
-
-fn restart() {
-  kill()
-  start([])
-}
 
 fn save_name(tab: BrowserTab, name: Str) {
   tab.type("Name", name)
@@ -36,7 +31,7 @@ fn name_of(client: TestClient) -> Text { client.send(Server.account.my_name()) }
 
 // The links in a table's first column, after a search.
 fn names_found(address: Str, search: Str) -> List<Text> {
-  tab = editors_tab(address)
+  tab = admins_tab(address)
   tab.type(css("input[type=search]"), search)
   wait(2s)
   tab.texts(css("tbody tr > :first-child a"))
@@ -79,7 +74,7 @@ test "Ann corrects her name, before or after she agrees" with test_tabs {
 
 test "the first admin takes a name, and keeps it and her role through a restart" with test_tabs {
   play(() => {
-    dana = signed_in("admin")
+    dana = admin()
     tab = dana.open_tab("/account")
     save_name(tab, "Dana Cole")
     expect header_name(tab) == "Dana Cole" and dana.send(Server.account.is_admin())
@@ -112,7 +107,7 @@ test "a name follows the same rule as on joining, and is shown as it's typed" wi
 
 test "the longest name stays inside the header" with test_tabs {
   play(() => {
-    tab = editors_tab("/account")
+    tab = admins_tab("/account")
     tab.resize(1280, 800)
     save_name(tab, "W".repeat(100))
     [box] = tab.bounding_boxes(css(".own-name")) else never
@@ -133,7 +128,7 @@ test "two people can have the same name" with test_tabs {
     ((mail, _), flo, gil) = (mail_and_ads(), joined("flo"), joined("gil"))
     for client in [flo, gil] { client.send(Server.account.change_name("Sam Lee")) }
     say_yes(flo, mail)
-    tab = editors_tab("/coverage/{mail}")
+    tab = admins_tab("/coverage/{mail}")
     expect column(tab, 1) == ["Sam Lee", "Sam Lee"]
     expect column(tab, 2) == ["flo@example.com", "gil@example.com"]
     expect column(tab, 3) == ["Covered", "Not answered"]
@@ -175,7 +170,7 @@ test "Bo can change his name ten times under each version" with test_tabs {
     expect tab.is_visible(saved)
     say_no(bo, mail)
 
-    editor().send(Server.people.correct_name(id, "Bo Smith"))
+    admin().send(Server.people.correct_name(id, "Bo Smith"))
     expect changes_saved(bo, 1) == 0 and name_of(bo) == "Bo Smith"
     set_months_on("03-02", mail, 6)
     expect changes_saved(bo, 11) == 10
@@ -187,7 +182,7 @@ test "only a customer's own new names count, and there are ten before the first 
   play(() => {
     ((cy, id), di) = (invited("cy"), joined("di"))
     for number in 0..11 {
-      editor().send(Server.people.correct_name(id, "Cy {number}"))
+      admin().send(Server.people.correct_name(id, "Cy {number}"))
       cy.send(Server.account.change_name("Cy {number}"))
     }
 
@@ -201,9 +196,9 @@ test "editors and admins have no limit, and what they changed doesn't count once
   play(() => {
     (ed, id) = invited("ed", each(Role.editor, Role.admin))
     expect changes_saved(ed, 11) == 11
-    editor().send(Server.people.set_role(id, :customer))
+    admin().send(Server.people.set_role(id, :customer))
     expect changes_saved(signed_in("ed"), 11) == 10
-    editor().send(Server.people.set_role(id, :editor))
+    admin().send(Server.people.set_role(id, :editor))
     expect changes_saved(signed_in("ed"), 1) == 1
   })
 }
@@ -225,12 +220,6 @@ test "of three changes that race for the tenth, one is saved" {
 fn start_correcting(tab: BrowserTab, user: Str) {
   tab.click("Change {user}@example.com")
   tab.click("Correct the name")
-}
-
-// What People says of someone, or none if they aren't listed.
-fn listing(staff: TestClient, user: Str) -> Text? {
-  person = try staff.send(Server.people.list()).first_where(it => it.email == "{user}@example.com")
-  "{person.name}: {person.role.name}"
 }
 
 test "an editor corrects the name of a disabled customer, who stays disabled" with test_tabs {
@@ -258,7 +247,7 @@ test "an editor corrects the name of a disabled customer, who stays disabled" wi
 
 test "a name can be corrected by just those who can disable its account" {
   play(() => {
-    (first, (ed, _), (cy, _)) = (signed_in("admin"), invited("ed", :editor), invited("cy"))
+    (first, (ed, _), (cy, _)) = (admin(), invited("ed", :editor), invited("cy"))
     _ = (invited("di"), invited("flo", :editor), invited("bea", :admin))
     for role in Role.all {
       first.send(Server.people.invite("new", "new-{role.name}@example.com", role))
@@ -288,11 +277,11 @@ test "a name can be corrected by just those who can disable its account" {
 
 test "an editor can't rename an invited editor by inviting them again" {
   play(() => {
-    (first, (ed, _)) = (signed_in("admin"), invited("ed", :editor))
+    (first, (ed, _)) = (admin(), invited("ed", :editor))
     first.send(Server.people.invite("Eve", "eve@example.com", :editor))
     expect ed.send(Server.people.invite("Evil", "eve@example.com", :customer)) fails e
       and e.kind is :forbidden
-    expect listing(first, "eve") == "Eve: editor"
+    expect listed_as(first, "eve") == "Eve: editor"
   })
 }
 
@@ -303,8 +292,8 @@ test "correcting an invitation sends no mail, and leaves its link, its week and 
     _ = invited("bea", :admin)
     go_to("03-02")
     sending = checkpoint()
-    editor().send(Server.people.invite("Eev", "eve@example.com", :editor))
-    (link, id) = (mailed_code("eve", sending), id_of(editor(), "eve"))
+    admin().send(Server.people.invite("Eev", "eve@example.com", :editor))
+    (link, id) = (mailed_code("eve", sending), id_of(admin(), "eve"))
     go_to("03-05")
     (bea, correcting) = (signed_in("bea"), checkpoint())
     bea.send(Server.people.correct_name(id, "Eve"))
@@ -314,18 +303,18 @@ test "correcting an invitation sends no mail, and leaves its link, its week and 
     match each(Sequel.all) {
       :uses_link => {
         go_to("03-08")
-        expect accept(link) and listing(signed_in("eve"), "eve") == "Eve: editor"
+        expect accept(link) and listed_as(signed_in("eve"), "eve") == "Eve: editor"
       }
       :never_does => {
         go_to("03-10")
         wait(1m)
-        expect listing(editor(), "eve") is none
-        expect editor().send(Server.people.correct_name(id, "Eva")) fails e and e.kind is :not_found
+        expect listed_as(admin(), "eve") is none
+        expect admin().send(Server.people.correct_name(id, "Eva")) fails e and e.kind is :not_found
       }
       :sender_leaves => {
         go_to("03-06")
         bea.send(Server.people.set_disabled(id_of(bea, "admin"), true))
-        expect listing(bea, "eve") is none and not accept(link)
+        expect listed_as(bea, "eve") is none and not accept(link)
       }
       :corrector_leaves => {
         set_disabled_on("03-06", "bea", true)
@@ -338,7 +327,7 @@ test "correcting an invitation sends no mail, and leaves its link, its week and 
 test "of two corrections the later stands, even if it puts the first name back" with test_tabs {
   play(() => {
     (cy, id) = invited("cy")
-    (own, office) = (cy.open_tab("/account"), editors_tab("/people"))
+    (own, office) = (cy.open_tab("/account"), admins_tab("/people"))
     start_correcting(office, "cy")
     save_name(own, "Cyril")
     office.type("Their name", "Cyrus")
@@ -353,7 +342,7 @@ test "a correction is in the header of its person's next screen, with no reload"
   play(() => {
     (cy, id) = invited("cy")
     tab = cy.open_tab("/choices")
-    editor().send(Server.people.correct_name(id, "Cyrus"))
+    admin().send(Server.people.correct_name(id, "Cyrus"))
     tab.click("Receipts")
     expect header_name(tab) == "Cyrus"
   })
@@ -365,7 +354,7 @@ test "an answer that races two corrections has one name for good, even through a
     calls = [
       cy.new_call(Server.choices.answer(question_for(cy, mail), true)),
       cy.new_call(Server.account.change_name("Cyril")),
-      editor().new_call(Server.people.correct_name(id, "Cyrus")),
+      admin().new_call(Server.people.correct_name(id, "Cyrus")),
     ]
 
     _ = simulate(() => tasks.map_index(3, i => calls[i].send()))
@@ -393,7 +382,7 @@ test "each receipt keeps the name that it was issued under, and is found by it" 
     expect jo.open_tab("/receipts/2").is_visible("Jo Ash (jo@example.com)")
     expect jo.send(Server.receipts.mine()).map(it => it.customer)
       == ["Jo Birch", "Jo Ash", "Jo Ash"]
-    ledger = editors_tab("/ledger")
+    ledger = admins_tab("/ledger")
     expect column(ledger, 2) == ["Jo Birch", "bo", "Jo Ash", "Jo Ash"]
     expect receipts_found(ledger, "Ash jo@") == ["No. 000002", "No. 000001"]
     expect receipts_found(ledger, "Birch") == ["No. 000004"]
@@ -451,7 +440,7 @@ test "a former name is only kept if a receipt or a past view shows it" {
     expect stored_rows("receipt_names").is_empty() and stored_rows("past_names").is_empty()
     for number in 0..9 { jo.send(Server.account.change_name("Jo {number}")) }
     for number in 9..20 {
-      editor().send(Server.people.correct_name(id_of(editor(), "jo"), "Jo {number}"))
+      admin().send(Server.people.correct_name(id_of(admin(), "jo"), "Jo {number}"))
     }
 
     expect stored_rows("receipt_names").size == 1 and stored_rows("past_names").size == 1

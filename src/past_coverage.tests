@@ -3,23 +3,23 @@ import tasks
 import test_tabs { css }
 import server/scenarios { anonymous, set_disk_fault, wait }
 import ../share/standing { Standing }
-import ./account { joined, signed_in }
 import ./choices { question_for, say_no, say_yes }
 import ./coverage { column, six_customers }
+import ./helpers { admin, joined, signed_in }
 import ./main { play }
-import ./story { agree_on, editor, editors_tab, go_to, mail_and_ads, refuse_on, set_months_on }
 import ./receipts
+import ./story { admins_tab, agree_on, go_to, mail_and_ads, refuse_on, set_months_on }
 
 with scenarios
 
 // A spreadsheet's lines, each with bars between its cells.
 pub fn sheet_lines(address: Str) -> List<Text> {
-  csv.rows(editor().get(address).body.replace("\u{feff}", ""), ',').map(cells => cells.join("|"))
+  csv.rows(admin().get(address).body.replace("\u{feff}", ""), ',').map(cells => cells.join("|"))
 }
 
 // `time` is one such as "03-05T12:00".
 pub fn standings_at(time: Str, id: Str) -> List<(Text, Standing)> {
-  roster = editor().send(Server.coverage.roster(id, Query {}, "2027-{time}"))
+  roster = admin().send(Server.coverage.roster(id, Query {}, "2027-{time}"))
   roster.page.rows.map(row => (row.name, row.standing))
 }
 
@@ -31,7 +31,7 @@ test "a time stays in the address, through a purpose's list to its spreadsheet" 
     say_yes(signed_in("flo"), news)
     set_months_on("03-10", news, 36)
 
-    tab = editors_tab("/coverage")
+    tab = admins_tab("/coverage")
     tab.type("At a past time (UTC)", "2027-03-05T12:00")
     tab.click("Show")
     tab.reload()
@@ -53,7 +53,7 @@ test "a time stays in the address, through a purpose's list to its spreadsheet" 
     wait(2s)
     expect column(tab, 3) == ["Asked again"] and tab.address().contains("at=2027-03-05T12")
 
-    agreed_at = [10, 8].map(number => editor().send(Server.receipts.numbered(number)).answered_at)
+    agreed_at = [10, 8].map(number => admin().send(Server.receipts.numbered(number)).answered_at)
     expect sheet_lines(tab.attribute("Download who was covered", "href") else "") == [
       "Name|Email|Purpose|Version in force|Receipt|Agreed at|Covered at",
       "ed|ed@example.com|Newsletter|2|10|{agreed_at[0]}|2027-03-05T12:00:00.000Z",
@@ -76,16 +76,16 @@ test "a future or malformed time is refused" with test_tabs {
       ("2027-03-01", "That isn't a date and time."),
     )
 
-    expect editors_tab("/coverage?at={time}").is_visible(refusal)
-    expect editors_tab("/coverage/{mail}?at={time}").is_visible(refusal)
-    expect editor().get("/sheets/{mail}/covered.csv?at={time}").status() == 400
+    expect admins_tab("/coverage?at={time}").is_visible(refusal)
+    expect admins_tab("/coverage/{mail}?at={time}").is_visible(refusal)
+    expect admin().get("/sheets/{mail}/covered.csv?at={time}").status() == 400
   })
 }
 
 test "the form refuses a future time, and stays on its screen" with test_tabs {
   play(() => {
     _ = mail_and_ads()
-    tab = editors_tab("/coverage")
+    tab = admins_tab("/coverage")
     tab.type("At a past time (UTC)", "2027-03-02T12:00")
     tab.click("Show")
     expect tab.has_text(css("form"), "That time is in the future.") and tab.address() == "/coverage"
@@ -96,7 +96,7 @@ test "an answer that's still being saved as a minute starts doesn't change that 
   play(() => {
     ((mail, _), _) = (mail_and_ads(), joined("ann"))
     agree_on("03-02", "ann", mail)
-    (ann, reader) = (signed_in("ann"), editor())
+    (ann, reader) = (signed_in("ann"), admin())
     question = question_for(ann, mail)
     go_to("03-05", clock: "11:59:59.800")
     set_disk_fault(:slow(600ms))
@@ -118,7 +118,7 @@ test "while a slow reply is on its way, no figures are shown under the wrong tim
     ((mail, _), _) = (mail_and_ads(), joined("ann"))
     agree_on("03-02", "ann", mail)
     refuse_on("03-05", "ann", mail)
-    tab = editors_tab("/coverage")
+    tab = admins_tab("/coverage")
     tab.set_network(:late_request(5s), only: "/_calls/coverage/summary")
     tab.type("At a past time (UTC)", "2027-03-03T12:00")
     tab.click("Show")

@@ -1,35 +1,20 @@
 import test_tabs { css, open_tab }
 import server/scenarios { TestClient, anonymous, checkpoint }
-import ./account { mailed_code, signed_in }
+import ./helpers { accept, admin, id_of, invited, mailed_code, signed_in }
 import ./main { play }
 import ./people
-import ./reset
-import ./roles { Role }
-
-// Returns someone whom the admin has invited, and their account's id.
-pub fn invited(name: Str, role: Role = :customer) -> (TestClient, Text) {
-  (admin, since) = (signed_in("admin"), checkpoint())
-  admin.send(Server.people.invite(name, "{name}@example.com", role))
-  anonymous().send(Server.reset.set_password(mailed_code(name, since), "a-password"))
-  (signed_in(name), id_of(admin, name))
-}
-
-pub fn id_of(staff: TestClient, name: Str) -> Text {
-  everyone = staff.send(Server.people.list())
-  copy (everyone.first_where(it => it.email == "{name}@example.com") else panic("not listed")).id
-}
 
 test "an admin invites someone as an editor, demotes them, and disables them"
     with scenarios, test_tabs {
   play(() => {
-    (office, since) = (signed_in("admin").open_tab("/account"), checkpoint())
+    (office, since) = (admin().open_tab("/account"), checkpoint())
     office.click("People")
     office.click("Invite someone")
     office.type("Their name", "ann")
     office.type("Their email", "ann@example.com")
     office.type("Their role", "editor")
     office.click("Invite")
-    anonymous().send(Server.reset.set_password(mailed_code("ann", since), "a-password"))
+    expect accept(mailed_code("ann", since))
 
     ann = signed_in("ann")
     expect ann.send(Server.people.list()).size == 2
@@ -55,7 +40,7 @@ test "editors can't give a role, or change their equals or an admin" with scenar
 
 test "an admin can disable another, even the first, but not themselves" with scenarios {
   play(() => {
-    ((ann, ann_id), first) = (invited("ann", :admin), signed_in("admin"))
+    ((ann, ann_id), first) = (invited("ann", :admin), admin())
     ann.send(Server.people.set_disabled(id_of(ann, "admin"), true))
     expect first.send(Server.people.list()) fails e and e.kind is :signed_out
     expect ann.send(Server.people.set_disabled(ann_id, true)) fails e and e.kind is :forbidden
@@ -64,10 +49,10 @@ test "an admin can disable another, even the first, but not themselves" with sce
 
 test "a badge covers neither the name nor another badge" with scenarios, test_tabs {
   play(() => {
-    admin = signed_in("admin")
-    admin.send(Server.people.invite("Wilhelmina Brown", "di@example.com", :customer))
-    admin.send(Server.people.set_disabled(id_of(admin, "di"), true))
-    tab = admin.open_tab("/people")
+    staff = admin()
+    staff.send(Server.people.invite("Wilhelmina Brown", "di@example.com", :customer))
+    staff.send(Server.people.set_disabled(id_of(staff, "di"), true))
+    tab = staff.open_tab("/people")
     tab.resize(each(390, 1280), 800)
     parts = css("tbody tr:last-child .person > *")
     expect tab.texts(parts) == ["Wilhelmina Brown", "Invited", "Disabled"]

@@ -2,10 +2,9 @@
 // People has to list just what a plain model does, and a link has to work just when the model says.
 import random
 import server/scenarios { day, kill, start, wait }
-import ./account { signed_in }
-import ./invitations { Joining, accept, join_as, send_invitation }
+import ./helpers { Joining, accept, id_of, invited, join_as, restart, send_invitation, signed_in }
 import ./main { play }
-import ./people { id_of, invited }
+import ./people
 import ./roles { Role }
 
 with scenarios
@@ -41,10 +40,7 @@ fn Model.take_step(edit self, step: Step) {
     :staff(actor, who, change) => @take_staff_step(actor, who, change)
     :use_link(who) => @use_link(who)
     :join(who) => @join(who)
-    :restart => {
-      kill()
-      start([])
-    }
+    :restart => restart()
     :pass_time => @pass_time()
   }
 

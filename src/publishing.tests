@@ -2,11 +2,10 @@ import tasks
 import test_tabs { css }
 import server/scenarios { TestClient, anonymous, becomes_true, wait }
 import ../share/wording { Terms }
-import ./account { joined, signed_in }
 import ./coverage { six_customers }
 import ./draft { add_titled, rewrite, seen_purpose }
+import ./helpers { admin, invited, joined }
 import ./main { play }
-import ./people { invited }
 import ./notice
 
 with scenarios
@@ -21,7 +20,7 @@ pub fn publish_draft(editor: TestClient, summary: Str = "We've updated the notic
 
 // Publishes a first version whose one purpose is "Newsletter". Returns an editor and its id.
 pub fn first_notice() -> (TestClient, Text) {
-  editor = signed_in("admin")
+  editor = admin()
   id = add_titled(editor, "Newsletter")
   publish_draft(editor, "Our first notice.")
   (editor, id)
@@ -100,7 +99,7 @@ test "an edit that races Publish never gets into the version" {
 
 test "there's nothing to publish in an empty draft, or once every change is undone" {
   play(() => {
-    expect signed_in("admin").send(Server.publishing.review()) is none
+    expect admin().send(Server.publishing.review()) is none
     (editor, id) = first_notice()
     rewrite(editor, id, it => { it.months = 6 })
     seen = seen_purpose(editor, id)
@@ -128,7 +127,7 @@ type Presses = List<Place> where it.size <= 12
 // Each press removes a purpose, or restores it if it's been removed.
 test "removals that are all undone, in any order, leave nothing to publish" (presses: Presses) {
   play(() => {
-    editor = signed_in("admin")
+    editor = admin()
     purposes = ["A", "B", "C", "D"].map(title => seen_purpose(editor, add_titled(editor, title)))
     publish_draft(editor)
     var removed = Set<Place>()
@@ -148,7 +147,7 @@ test "removals that are all undone, in any order, leave nothing to publish" (pre
 
 test "a customer can't publish, even with an editor's review" {
   play(() => {
-    editor = signed_in("admin")
+    editor = admin()
     _ = add_titled(editor, "Newsletter")
     expect joined("ann").send(Server.publishing.publish(reviewed(editor), "Mine.")) fails e
       and e.kind is :forbidden

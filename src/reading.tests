@@ -1,9 +1,9 @@
 // What an Agree does once the wording has changed on its customer's screen.
 import test_tabs { BrowserTab, css }
 import server/scenarios { TestClient, wait }
-import ./account { joined }
 import ./choices { say_no, say_yes }
 import ./draft { add_titled, rewrite, rewrite_opening, seen_purpose }
+import ./helpers { joined }
 import ./main { play }
 import ./publishing { first_notice, publish_draft, republish }
 import ./receipts

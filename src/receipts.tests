@@ -2,11 +2,11 @@ import calls { Edit }
 import test_tabs { BrowserTab, css }
 import server/scenarios { TestClient, anonymous, kill, start, wait }
 import ../share/wording { Months }
-import ./account { joined }
 import ./choices { say_no, say_yes }
 import ./draft { seen_purpose }
+import ./helpers { invited, joined, restart }
 import ./main { play }
-import ./people { invited }
+import ./people
 import ./publishing { first_notice, publish_draft, republish }
 
 with scenarios
@@ -30,8 +30,7 @@ test "a receipt keeps its wording through a rewrite, a removal and a restart" wi
 
     editor.send(Server.draft.remove_purpose(seen_purpose(editor, id)))
     publish_draft(editor)
-    kill()
-    start([])
+    restart()
 
     tab = ann.open_tab("/receipts/1")
     expect tab.texts(css(".paper h1, .stamp, .paper h2")) == ["No. 000001", "Agreed", "Newsletter"]

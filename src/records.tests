@@ -1,13 +1,12 @@
 import test_tabs { BrowserTab, css, open_blank_tab }
 import server/scenarios { anonymous }
-import ./account { joined, sign_in_by_form, signed_in }
+import ./helpers { admin, id_of, joined, sign_in_by_form, signed_in }
 import ./main { play }
-import ./people { id_of }
-import ./story { agree_on, editor, editors_tab, mail_and_ads, refuse_on }
+import ./story { admins_tab, agree_on, mail_and_ads, refuse_on }
 
 with scenarios
 
-pub fn record_tab(name: Str) -> BrowserTab { editors_tab("/record/{id_of(editor(), name)}") }
+pub fn record_tab(name: Str) -> BrowserTab { admins_tab("/record/{id_of(admin(), name)}") }
 
 // What a record says of its purposes, in order. Noon is left out, to keep the lines short.
 pub fn record_lines(tab: BrowserTab) -> List<Text> {
@@ -22,7 +21,7 @@ test "editors reach a record from a purpose's list, a receipt and People" with t
     agree_on("03-02", "bo", mail)
     (address, link): (Text, Text) =
       each(("/coverage/{mail}", "bo"), ("/receipts/1", "Record of cover"), ("/people", "bo"))
-    tab = editors_tab(address)
+    tab = admins_tab(address)
     tab.click(link)
     expect tab.is_visible("bo (bo@example.com)")
     expect record_lines(tab)
@@ -49,9 +48,9 @@ test "someone else's record is refused just as one that doesn't exist is" {
   play(() => {
     ((mail, _), _, _) = (mail_and_ads(), joined("ann"), joined("bo"))
     agree_on("03-02", "bo", mail)
-    (ann, bo_id) = (signed_in("ann"), id_of(editor(), "bo"))
-    expect ann.send(Server.records.of(id_of(editor(), "ann"))).name == "ann"
-    for (reader, id) in [(copy ann, copy bo_id), (copy ann, "nobody"), (editor(), "nobody")] {
+    (ann, bo_id) = (signed_in("ann"), id_of(admin(), "bo"))
+    expect ann.send(Server.records.of(id_of(admin(), "ann"))).name == "ann"
+    for (reader, id) in [(copy ann, copy bo_id), (copy ann, "nobody"), (admin(), "nobody")] {
       expect reader.send(Server.records.of(id)) fails e
         and e.kind is :not_found
         and e.message == "That record can't be found."
