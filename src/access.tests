@@ -2,14 +2,17 @@ import extra/data_table { Query }
 import server/access_test { Customer }
 import server/scenarios { anonymous, wait }
 import server/two_worlds
-import ./choices { question_for, say_no, say_yes }
+import ./choices
 import ./coverage
-import ./draft { add_titled, rewrite, seen_purpose }
+import ./draft
 import ./endings
-import ./helpers { admin, invited, joined }
+import ./helpers {
+  add_titled, admin, first_notice, invited, joined, question_for, remove_from_draft, rewrite,
+  say_no, say_yes,
+}
 import ./main { play }
 import ./people
-import ./publishing { first_notice }
+import ./publishing
 
 // This fails if a user can see or change what's another's, or use what's only for staff. It finds
 // each export by itself, and is told only what's meant to be shared.
@@ -87,9 +90,7 @@ fn set_up_users(name: Str) -> Customer {
     (invited("clerk-{name}", :editor), invited("left-{name}", :editor))
   (first_id, second_id) = (add_titled(staff, "First"), add_titled(staff, "Second"))
   staff.send(Server.draft.move_purpose(second_id, first_id))
-  for id in [first_id, second_id] {
-    staff.send(Server.draft.remove_purpose(seen_purpose(staff, id)))
-  }
+  for id in [first_id, second_id] { remove_from_draft(staff, id) }
 
   choices = user.send(Server.choices.mine()) else panic("there's a notice")
   purpose_id = choices.topics[0].question.purpose_id

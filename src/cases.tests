@@ -10,18 +10,18 @@ import server/scenarios { anonymous, kill, start, wait }
 import server/store
 import ../share/growth { newsletter }
 import ../share/wording { Opening, Purpose, Terms, Wording }
-import ./coverage { column }
-import ./draft { add_titled }
-import ./endings { endings_of }
-import ./helpers { admin, joined, restart, signed_in }
+import ./coverage
+import ./endings
+import ./helpers {
+  add_titled, admin, admins_tab, column, joined, publish_draft, republish, restart, sheet_lines,
+  signed_in,
+}
 import ./main { play, play_with }
-import ./past_coverage { sheet_lines, standings_at }
-import ./publishing { publish_draft, republish }
 import ./receipts
-import ./records { record_lines, record_tab }
 import ./state { Receipt, ReceiptIndexes, UserName, Version }
 import ./story {
-  admins_tab, agree_on, go_to, mail_and_ads, refuse_on, remove_on, set_disabled_on, set_months_on,
+  agree_on, endings_of, go_to, mail_and_ads, record_lines, record_tab, refuse_on, remove_on,
+  set_disabled_on, set_months_on, standings_at,
 }
 
 with scenarios

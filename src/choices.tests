@@ -1,31 +1,17 @@
 import tasks
 import test_tabs { BrowserTab, css, open_tab }
 import server/scenarios { TestClient, anonymous, kill, start, wait }
-import ./draft { add_titled, rewrite, rewrite_opening, seen_purpose }
-import ./helpers { admin, join_by_form, joined, sign_in_by_form, signed_in }
+import ./draft
+import ./helpers {
+  add_titled, admin, first_notice, join_by_form, joined, publish_draft, publish_without,
+  question_for, republish, reviewed, rewrite, rewrite_opening, say_no, say_yes, seen_purpose,
+  sign_in_by_form, signed_in, topic_of,
+}
 import ./main { play }
-import ./publishing { first_notice, publish_draft, republish, reviewed }
+import ./publishing
 import ./receipts
 
 with scenarios
-
-pub fn topic_of(customer: TestClient, purpose_id: Str) -> Topic {
-  topics = customer.send(Server.choices.mine())?.topics else []
-  topics.first_where(it => it.question.purpose_id == purpose_id)
-    else panic("it isn't in the notice")
-}
-
-pub fn question_for(customer: TestClient, purpose_id: Str) -> Seen<Question> {
-  Seen.of(topic_of(customer, purpose_id).question)
-}
-
-pub fn say_yes(customer: TestClient, purpose_id: Str) {
-  _ = customer.send(Server.choices.answer(question_for(customer, purpose_id), true))
-}
-
-pub fn say_no(customer: TestClient, purpose_id: Str) {
-  _ = customer.send(Server.choices.answer(question_for(customer, purpose_id), false))
-}
 
 test "an answer from a replaced notice is refused, even if its own purpose is the same" {
   play(() => {
@@ -402,8 +388,7 @@ test "a customer is told if the purpose that they answer has just been removed" 
   play(() => {
     ((editor, id), ann) = (first_notice(), joined("ann"))
     tab = ann.open_tab("/")
-    editor.send(Server.draft.remove_purpose(seen_purpose(editor, id)))
-    publish_draft(editor)
+    publish_without(editor, id)
     tab.click("Agree: Newsletter")
     expect tab.has_text(css("body"), "The notice has been replaced")
       and tab.is_visible("You're up to date")

@@ -1,43 +1,10 @@
 import test_tabs { BrowserTab, css }
 import server/scenarios { TestClient, becomes_true }
-import ./choices { say_no, say_yes }
-import ./draft { add_titled }
-import ./helpers { admin, invited, joined }
+import ./helpers { column, first_notice, invited, joined, say_no, say_yes, six_customers }
 import ./main { play }
 import ./people
-import ./publishing { first_notice, publish_draft, republish }
 
 with scenarios
-
-// Newsletter grows in version 2, and Surveys doesn't. Returns an editor and Newsletter's id.
-//
-//   Customer  Newsletter (receipts)  Surveys (receipt)
-//   ann       covered (1, 8)         covered (5)
-//   bo        asked again (2)        covered (6)
-//   cy        withdrawn (3, 9)       covered (7)
-//   di        declined (4)           not answered
-//   ed        covered (10)           not answered
-//   flo       not answered           not answered
-pub fn six_customers() -> (TestClient, Text) {
-  editor = admin()
-  (news, surveys) = (add_titled(editor, "Newsletter"), add_titled(editor, "Surveys"))
-  publish_draft(editor)
-  [_, ed, di, cy, bo, ann] =
-    ["flo", "ed", "di", "cy", "bo", "ann"].map(name => joined(name)) else never
-  for customer in [ann, bo, cy] { say_yes(customer, news) }
-  say_no(di, news)
-  for customer in [ann, bo, cy] { say_yes(customer, surveys) }
-
-  republish(editor, news, it => { it.months = 24 })
-  say_yes(ann, news)
-  say_no(cy, news)
-  say_yes(ed, news)
-  (editor, news)
-}
-
-pub fn column(tab: BrowserTab, position: Int) -> List<Text> {
-  tab.texts(css("tbody tr > :nth-child({position})"))
-}
 
 test "the summary counts each standing for each purpose" with test_tabs {
   play(() => {

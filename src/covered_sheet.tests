@@ -1,7 +1,6 @@
 import test_tabs
 import server/scenarios { anonymous }
-import ./coverage { six_customers }
-import ./helpers { signed_in }
+import ./helpers { signed_in, six_customers }
 import ./main { play }
 
 test "the spreadsheet has just those who are covered, and is only for editors"

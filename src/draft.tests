@@ -1,34 +1,13 @@
 import test_tabs { BrowserTab, css }
 import server/scenarios { TestClient, wait }
 import ../share/growth { newsletter }
-import ./helpers { admin, invited, joined }
+import ./helpers {
+  add_name, add_titled, admin, first_notice, invited, joined, remove_from_draft, rewrite,
+  seen_purpose,
+}
 import ./main { play }
-import ./publishing { first_notice }
 
 with scenarios
-
-// Changes a purpose in the draft.
-pub fn rewrite(editor: TestClient, id: Str, change: fn(edit Terms)) {
-  before = editor.send(Server.draft.terms(id))
-  var after = copy before
-  change(edit after)
-  _ = editor.send(Server.draft.update_purpose(id, Edit.of(before, after)))
-}
-
-pub fn rewrite_opening(editor: TestClient, change: fn(edit Opening)) {
-  before = editor.send(Server.draft.overview()).opening
-  var after = copy before
-  change(edit after)
-  _ = editor.send(Server.draft.update_opening(Edit.of(before, after)))
-}
-
-pub fn add_titled(editor: TestClient, title: Str) -> Text {
-  editor.send(Server.draft.add_purpose(Terms { ..newsletter, title }))
-}
-
-pub fn seen_purpose(editor: TestClient, id: Str) -> Seen<Purpose> {
-  Seen.of(Purpose { id, terms: editor.send(Server.draft.terms(id)) })
-}
 
 fn titles(editor: TestClient) -> List<Text> {
   editor.send(Server.draft.overview()).changes.map(change => Text(change.purpose.terms.title))
@@ -42,7 +21,7 @@ test "an editor adds, moves, rewrites and removes purposes" {
     expect titles(editor) == ["B", "A", "C"]
     editor.send(Server.draft.move_purpose(b, none))
     rewrite(editor, c, it => { it.title = "D" })
-    editor.send(Server.draft.remove_purpose(seen_purpose(editor, a)))
+    remove_from_draft(editor, a)
     expect titles(editor) == ["D", "B"]
   })
 }
@@ -89,11 +68,6 @@ test "a customer can't read or change the draft" {
 }
 
 // ## Through the page
-
-pub fn add_name(tab: BrowserTab, field: Str, name: Str) {
-  tab.type(field, name)
-  tab.press_in(field, "enter")
-}
 
 test "an editor writes a purpose, and is told what it lacks" with test_tabs {
   play(() => {
@@ -177,7 +151,7 @@ test "an unsaved explanation can still be read if someone removes its purpose" w
     (editor, id) = first_notice()
     tab = invited("ed", :editor).0.open_tab("/draft/purposes/{id}")
     tab.type("What you do, and why", "We ask how we did.")
-    editor.send(Server.draft.remove_purpose(seen_purpose(editor, id)))
+    remove_from_draft(editor, id)
     wait(10s)
     expect tab.is_visible("That purpose is no longer in the draft.")
     expect tab.screen().contains("We ask how we did.")

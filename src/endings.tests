@@ -1,24 +1,15 @@
 import test_tabs { css }
 import server/scenarios { move_clock, wait }
-import ./choices { say_no }
-import ./coverage { column }
-import ./helpers { admin, id_of, joined, signed_in }
+import ./helpers {
+  admin, admins_tab, column, id_of, joined, republish, say_no, search_for, sheet_lines, signed_in,
+}
 import ./main { play }
-import ./past_coverage { sheet_lines }
 import ./people
-import ./publishing { republish }
 import ./story {
-  admins_tab, agree_on, go_to, mail_and_ads, refuse_on, remove_on, set_disabled_on, set_months_on,
+  agree_on, go_to, mail_and_ads, refuse_on, remove_on, set_disabled_on, set_months_on,
 }
 
 with scenarios
-
-// `after` is a time such as "03-05T12:00".
-pub fn endings_of(id: Str, after: Str? = none) -> List<Text> {
-  since = after.map(given => "2027-{given}") else ""
-  rows = admin().send(Server.endings.list(id, Query {}, since)).page.rows
-  rows.map(row => "{row.name}: {row.reason.label()}, delete by {row.delete_by}")
-}
 
 // Ann, Bo and Cy lose their cover for Mail in turn. Di has hers again, and Eve never had any.
 fn three_endings() -> Text {
@@ -60,8 +51,7 @@ test "a list of endings has the latest first, and can be searched and narrowed" 
     tab.type("Only endings after (UTC)", "2027-03-05T00:00")
     tab.click("Show")
     expect column(tab, 1) == ["cy", "bo"]
-    tab.type(css("input[type=search]"), "BO@")
-    wait(2s)
+    search_for(tab, "BO@")
     tab.reload()
     expect column(tab, 1) == ["bo"] and tab.has_text(css(".scope"), "after Mar 5, 2027, 12:00")
 

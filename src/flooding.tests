@@ -1,10 +1,9 @@
 // What one account can make the server keep, counting the store's own rows.
 import server/scenarios { TestClient, anonymous, served_routes, stored_rows }
 import ./account
-import ./choices { question_for, say_no, say_yes, topic_of }
-import ./helpers { joined }
+import ./choices
+import ./helpers { first_notice, joined, question_for, say_no, say_yes, topic_of }
 import ./main { play }
-import ./publishing { first_notice }
 
 with scenarios
 

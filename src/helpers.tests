@@ -1,11 +1,18 @@
 // The steps that scenes share. story.tests adds those that take days.
-import test_tabs { BrowserTab }
+import calls { Edit, Seen }
+import csv
+import test_tabs { BrowserTab, css }
 import server/scenarios {
   Checkpoint, Reply, TestClient, anonymous, as_user, becomes_true, checkpoint, kill, last_as_reply,
-  start,
+  start, wait,
 }
+import ../share/growth { newsletter }
+import ../share/wording { Opening, Purpose, Terms }
 import ./account
+import ./choices { Question, Topic }
+import ./draft
 import ./people { Person }
+import ./publishing { Proposal }
 import ./reset
 import ./roles { Role }
 
@@ -120,3 +127,134 @@ fn find(staff: TestClient, name: Str) -> Person? {
 }
 
 fn name_and_role(person: Person) -> Text { "{person.name}: {person.role.name}" }
+
+// ## The notice
+
+pub fn add_titled(editor: TestClient, title: Str) -> Text {
+  editor.send(Server.draft.add_purpose(Terms { ..newsletter, title }))
+}
+
+// Changes a purpose in the draft.
+pub fn rewrite(editor: TestClient, id: Str, change: fn(edit Terms)) {
+  before = editor.send(Server.draft.terms(id))
+  var after = copy before
+  change(edit after)
+  _ = editor.send(Server.draft.update_purpose(id, Edit.of(before, after)))
+}
+
+pub fn rewrite_opening(editor: TestClient, change: fn(edit Opening)) {
+  before = editor.send(Server.draft.overview()).opening
+  var after = copy before
+  change(edit after)
+  _ = editor.send(Server.draft.update_opening(Edit.of(before, after)))
+}
+
+pub fn seen_purpose(editor: TestClient, id: Str) -> Seen<Purpose> {
+  Seen.of(Purpose { id, terms: editor.send(Server.draft.terms(id)) })
+}
+
+pub fn remove_from_draft(editor: TestClient, id: Str) {
+  editor.send(Server.draft.remove_purpose(seen_purpose(editor, id)))
+}
+
+pub fn reviewed(editor: TestClient) -> Seen<Proposal> {
+  Seen.of((editor.send(Server.publishing.review()) else panic("nothing to publish")).proposal)
+}
+
+pub fn publish_draft(editor: TestClient, summary: Str = "We've updated the notice.") {
+  _ = editor.send(Server.publishing.publish(reviewed(editor), summary))
+}
+
+// Publishes a first version whose one purpose is "Newsletter". Returns the admin and its id.
+pub fn first_notice() -> (TestClient, Text) {
+  editor = admin()
+  id = add_titled(editor, "Newsletter")
+  publish_draft(editor, "Our first notice.")
+  (editor, id)
+}
+
+// Publishes a version in which one purpose has changed.
+pub fn republish(editor: TestClient, id: Str, change: fn(edit Terms)) {
+  rewrite(editor, id, change)
+  publish_draft(editor)
+}
+
+pub fn publish_without(editor: TestClient, id: Str) {
+  remove_from_draft(editor, id)
+  publish_draft(editor)
+}
+
+// ## Answers
+
+pub fn topic_of(customer: TestClient, purpose_id: Str) -> Topic {
+  topics = customer.send(Server.choices.mine())?.topics else []
+  topics.first_where(it => it.question.purpose_id == purpose_id)
+    else panic("it isn't in the notice")
+}
+
+pub fn question_for(customer: TestClient, purpose_id: Str) -> Seen<Question> {
+  Seen.of(topic_of(customer, purpose_id).question)
+}
+
+pub fn say_yes(customer: TestClient, purpose_id: Str) {
+  _ = customer.send(Server.choices.answer(question_for(customer, purpose_id), true))
+}
+
+pub fn say_no(customer: TestClient, purpose_id: Str) {
+  _ = customer.send(Server.choices.answer(question_for(customer, purpose_id), false))
+}
+
+// Newsletter grows in version 2, and Surveys doesn't. Returns the admin and Newsletter's id.
+//
+//   Customer  Newsletter (receipts)  Surveys (receipt)
+//   ann       covered (1, 8)         covered (5)
+//   bo        asked again (2)        covered (6)
+//   cy        withdrawn (3, 9)       covered (7)
+//   di        declined (4)           not answered
+//   ed        covered (10)           not answered
+//   flo       not answered           not answered
+pub fn six_customers() -> (TestClient, Text) {
+  editor = admin()
+  (news, surveys) = (add_titled(editor, "Newsletter"), add_titled(editor, "Surveys"))
+  publish_draft(editor)
+  [_, ed, di, cy, bo, ann] =
+    ["flo", "ed", "di", "cy", "bo", "ann"].map(name => joined(name)) else never
+  for customer in [ann, bo, cy] { say_yes(customer, news) }
+  say_no(di, news)
+  for customer in [ann, bo, cy] { say_yes(customer, surveys) }
+
+  republish(editor, news, it => { it.months = 24 })
+  say_yes(ann, news)
+  say_no(cy, news)
+  say_yes(ed, news)
+  (editor, news)
+}
+
+// ## Screens and spreadsheets
+
+pub fn admins_tab(address: Str) -> BrowserTab { admin().open_tab(address) }
+
+pub fn column(tab: BrowserTab, position: Int) -> List<Text> {
+  tab.texts(css("tbody tr > :nth-child({position})"))
+}
+
+// Types in a table's search box, and waits for its rows.
+pub fn search_for(tab: BrowserTab, words: Str) {
+  tab.type(css("input[type=search]"), words)
+  wait(2s)
+}
+
+pub fn receipts_found(tab: BrowserTab, search: Str) -> List<Text> {
+  search_for(tab, search)
+  tab.texts(css("tbody a"))
+}
+
+pub fn add_name(tab: BrowserTab, field: Str, name: Str) {
+  tab.type(field, name)
+  tab.press_in(field, "enter")
+}
+
+// A spreadsheet's lines, each with bars between its cells.
+pub fn sheet_lines(address: Str) -> List<Text> {
+  csv.rows(admin().get(address).body.replace("\u{feff}", ""), ',').map(cells => cells.join("|"))
+}

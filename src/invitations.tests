@@ -8,11 +8,11 @@ import server/scenarios { TestClient, anonymous, checkpoint, day, kill, start, s
 import server/store
 import ./coverage
 import ./helpers {
-  accept, admin, id_of, invited, join_as, joined, listed, restart, send_invitation, signed_in,
+  accept, admin, first_notice, id_of, invited, join_as, joined, listed, restart, send_invitation,
+  signed_in,
 }
 import ./main { play, play_with }
 import ./people
-import ./publishing { first_notice }
 import ./reset
 import ./roles { Role }
 import ./state

@@ -1,11 +1,7 @@
 import test_tabs
 import server/scenarios
-import ./choices { say_yes }
-import ./coverage { column, six_customers }
-import ./helpers { joined }
+import ./helpers { column, first_notice, joined, receipts_found, say_yes, six_customers }
 import ./main { play }
-import ./publishing { first_notice }
-import ./receipts { receipts_found }
 
 test "editors find receipts by customer, number and answer" with scenarios, test_tabs {
   play(() => {

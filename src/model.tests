@@ -11,14 +11,14 @@ import ../share/wording { Purpose, Terms }
 import ./account
 import ./choices { Question }
 import ./coverage { CustomerRow, Summary }
-import ./draft { rewrite, seen_purpose }
+import ./draft
 import ./endings
-import ./helpers { admin, invited, restart, signed_in }
+import ./helpers { admin, invited, publish_draft, remove_from_draft, restart, rewrite, signed_in }
 import ./ledger
 import ./main { play }
 import ./notice
 import ./people
-import ./publishing { publish_draft }
+import ./publishing
 import ./receipts { Outcome }
 import ./records
 import ./state { Choice }
@@ -282,7 +282,7 @@ fn Model.change_draft(edit self, subject: Subject, change: DraftChange, explanat
       }
     }
     (:remove, some(part)) => {
-      @editor.send(Server.draft.remove_purpose(seen_purpose(@editor, part.purpose.id)))
+      remove_from_draft(@editor, part.purpose.id)
       @drafted.retain(it => it.subject != subject)
     }
     (:move_to_end, some(part)) => {

@@ -2,11 +2,12 @@
 import test_tabs { BrowserTab, css, role }
 import server/scenarios { TestClient }
 import ../share/wording { Terms }
-import ./choices { say_yes, topic_of }
-import ./draft { add_name, add_titled, rewrite }
-import ./helpers { admin, joined }
+import ./draft
+import ./helpers {
+  add_name, add_titled, admin, first_notice, joined, publish_draft, republish, rewrite, say_yes,
+  topic_of,
+}
 import ./main { play }
-import ./publishing { first_notice, publish_draft, republish }
 import ./receipts
 
 with scenarios

@@ -2,19 +2,19 @@ import tasks
 import test_tabs { BrowserTab, css }
 import server/scenarios { TestClient, anonymous, checkpoint, kill, start, stored_rows, wait }
 import ./account
-import ./choices { question_for, say_no, say_yes }
-import ./coverage { column }
-import ./endings { endings_of }
+import ./choices
 import ./helpers {
-  accept, admin, id_of, invited, join_as, joined, listed_as, mailed_code, restart, signed_in,
+  accept, admin, admins_tab, column, id_of, invited, join_as, joined, listed_as, mailed_code,
+  question_for, receipts_found, restart, say_no, say_yes, search_for, sheet_lines, signed_in,
 }
 import ./main { play }
-import ./past_coverage { sheet_lines, standings_at }
 import ./people
-import ./receipts { receipts_found }
-import ./records { record_tab }
+import ./receipts
 import ./roles { Role }
-import ./story { admins_tab, agree_on, go_to, mail_and_ads, set_disabled_on, set_months_on }
+import ./story {
+  agree_on, endings_of, go_to, mail_and_ads, record_tab, set_disabled_on, set_months_on,
+  standings_at,
+}
 
 with scenarios
 
@@ -32,8 +32,7 @@ fn name_of(client: TestClient) -> Text { client.send(Server.account.my_name()) }
 // The links in a table's first column, after a search.
 fn names_found(address: Str, search: Str) -> List<Text> {
   tab = admins_tab(address)
-  tab.type(css("input[type=search]"), search)
-  wait(2s)
+  search_for(tab, search)
   tab.texts(css("tbody tr > :first-child a"))
 }
 

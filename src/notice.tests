@@ -1,8 +1,7 @@
 import test_tabs { css, open_tab }
 import server/scenarios
-import ./draft { add_titled, rewrite }
+import ./helpers { add_titled, first_notice, publish_draft, rewrite }
 import ./main { play }
-import ./publishing { first_notice, publish_draft }
 
 test "a visitor is told when there's no notice yet" with scenarios, test_tabs {
   play(() => {

@@ -1,27 +1,17 @@
-import csv
 import tasks
 import test_tabs { css }
 import server/scenarios { anonymous, set_disk_fault, wait }
-import ../share/standing { Standing }
-import ./choices { question_for, say_no, say_yes }
-import ./coverage { column, six_customers }
-import ./helpers { admin, joined, signed_in }
+import ./choices
+import ./coverage
+import ./helpers {
+  admin, admins_tab, column, joined, question_for, say_no, say_yes, search_for, sheet_lines,
+  signed_in, six_customers,
+}
 import ./main { play }
 import ./receipts
-import ./story { admins_tab, agree_on, go_to, mail_and_ads, refuse_on, set_months_on }
+import ./story { agree_on, go_to, mail_and_ads, refuse_on, set_months_on, standings_at }
 
 with scenarios
-
-// A spreadsheet's lines, each with bars between its cells.
-pub fn sheet_lines(address: Str) -> List<Text> {
-  csv.rows(admin().get(address).body.replace("\u{feff}", ""), ',').map(cells => cells.join("|"))
-}
-
-// `time` is one such as "03-05T12:00".
-pub fn standings_at(time: Str, id: Str) -> List<(Text, Standing)> {
-  roster = admin().send(Server.coverage.roster(id, Query {}, "2027-{time}"))
-  roster.page.rows.map(row => (row.name, row.standing))
-}
 
 test "a time stays in the address, through a purpose's list to its spreadsheet" with test_tabs {
   play(() => {
@@ -49,8 +39,7 @@ test "a time stays in the address, through a purpose's list to its spreadsheet" 
     expect column(tab, 1) == ["ann", "bo", "cy", "di", "ed"]
     expect column(tab, 3) == ["Covered", "Asked again", "Withdrawn", "Declined", "Covered"]
     expect column(tab, 5) == [8, 2, 9, 4, 10].map(number => "No. {number.zero_pad(6)}")
-    tab.type(css("input[type=search]"), "bo@")
-    wait(2s)
+    search_for(tab, "bo@")
     expect column(tab, 3) == ["Asked again"] and tab.address().contains("at=2027-03-05T12")
 
     agreed_at = [10, 8].map(number => admin().send(Server.receipts.numbered(number)).answered_at)

@@ -2,35 +2,15 @@ import tasks
 import test_tabs { css }
 import server/scenarios { TestClient, anonymous, becomes_true, wait }
 import ../share/wording { Terms }
-import ./coverage { six_customers }
-import ./draft { add_titled, rewrite, seen_purpose }
-import ./helpers { admin, invited, joined }
+import ./draft
+import ./helpers {
+  add_titled, admin, first_notice, invited, joined, publish_draft, remove_from_draft, reviewed,
+  rewrite, seen_purpose, six_customers,
+}
 import ./main { play }
 import ./notice
 
 with scenarios
-
-pub fn reviewed(editor: TestClient) -> Seen<Proposal> {
-  Seen.of((editor.send(Server.publishing.review()) else panic("nothing to publish")).proposal)
-}
-
-pub fn publish_draft(editor: TestClient, summary: Str = "We've updated the notice.") {
-  _ = editor.send(Server.publishing.publish(reviewed(editor), summary))
-}
-
-// Publishes a first version whose one purpose is "Newsletter". Returns an editor and its id.
-pub fn first_notice() -> (TestClient, Text) {
-  editor = admin()
-  id = add_titled(editor, "Newsletter")
-  publish_draft(editor, "Our first notice.")
-  (editor, id)
-}
-
-// Publishes a version in which one purpose has changed.
-pub fn republish(editor: TestClient, id: Str, change: fn(edit Terms)) {
-  rewrite(editor, id, change)
-  publish_draft(editor)
-}
 
 fn published_months(number: Int) -> Int {
   anonymous().send(Server.notice.numbered(number)).wording.purposes[0].terms.months
@@ -181,7 +161,7 @@ test "an editor sees whose agreements will end, and then publishes" with test_ta
 test "an editor is warned that removing a purpose ends its agreements" with test_tabs {
   play(() => {
     (editor, news) = six_customers()
-    editor.send(Server.draft.remove_purpose(seen_purpose(editor, news)))
+    remove_from_draft(editor, news)
     tab = editor.open_tab("/draft/publish")
     expect tab.texts(css(".purpose .alert")) == ["2 agreements will end."]
     expect tab.is_visible("Agreements to 1 unchanged purpose will carry forward.")

@@ -1,11 +1,12 @@
 // What an Agree does once the wording has changed on its customer's screen.
 import test_tabs { BrowserTab, css }
 import server/scenarios { TestClient, wait }
-import ./choices { say_no, say_yes }
-import ./draft { add_titled, rewrite, rewrite_opening, seen_purpose }
-import ./helpers { joined }
+import ./draft
+import ./helpers {
+  add_titled, first_notice, joined, publish_draft, remove_from_draft, republish, rewrite,
+  rewrite_opening, say_no, say_yes,
+}
 import ./main { play }
-import ./publishing { first_notice, publish_draft, republish }
 import ./receipts
 
 with scenarios
@@ -121,7 +122,7 @@ fn reword(editor: TestClient, id: Str, part: Part) {
     :introduction => rewrite_opening(editor, it => { it.introduction = "We means anyone." })
     :whole_purpose => {
       next_id = editor.send(Server.draft.overview()).changes[1].purpose.id
-      editor.send(Server.draft.remove_purpose(seen_purpose(editor, id)))
+      remove_from_draft(editor, id)
       editor.send(Server.draft.move_purpose(add_titled(editor, "Newsletter"), next_id))
     }
   }

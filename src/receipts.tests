@@ -2,12 +2,13 @@ import calls { Edit }
 import test_tabs { BrowserTab, css }
 import server/scenarios { TestClient, anonymous, kill, start, wait }
 import ../share/wording { Months }
-import ./choices { say_no, say_yes }
-import ./draft { seen_purpose }
-import ./helpers { invited, joined, restart }
+import ./draft
+import ./helpers {
+  first_notice, invited, joined, publish_without, receipts_found, republish, restart,
+  rewrite_opening, say_no, say_yes,
+}
 import ./main { play }
 import ./people
-import ./publishing { first_notice, publish_draft, republish }
 
 with scenarios
 
@@ -16,8 +17,7 @@ test "a receipt keeps its wording through a rewrite, a removal and a restart" wi
     ((editor, id), ann) = (first_notice(), joined("ann"))
     say_yes(ann, id)
     opening = editor.send(Server.draft.overview()).opening
-    new_opening = Opening { title: "Your data", introduction: "Hello." }
-    _ = editor.send(Server.draft.update_opening(Edit.of(opening, new_opening)))
+    rewrite_opening(editor, it => { it = Opening { title: "Your data", introduction: "Hello." } })
     republish(editor, id, it => {
       it = Terms {
         title: "Ads",
@@ -28,8 +28,7 @@ test "a receipt keeps its wording through a rewrite, a removal and a restart" wi
       }
     })
 
-    editor.send(Server.draft.remove_purpose(seen_purpose(editor, id)))
-    publish_draft(editor)
+    publish_without(editor, id)
     restart()
 
     tab = ann.open_tab("/receipts/1")
@@ -57,8 +56,7 @@ test "a receipt says what has become of its answer" with test_tabs {
       == "Version 3 asked for more, which ended this agreement. Answer again"
     say_yes(ann, id)
     expect outcome_shown(editor, 1) == "A later answer has replaced this one: No. 000002"
-    editor.send(Server.draft.remove_purpose(seen_purpose(editor, id)))
-    publish_draft(editor)
+    publish_without(editor, id)
     expect outcome_shown(ann, 2)
       == "This answer has ended, since its purpose is no longer in the notice."
   })
@@ -86,8 +84,7 @@ test "an outgrown receipt goes on naming that version once its purpose is remove
     say_no(ivy, id)
     grows = each(true, false)
     republish(editor, id, it => if grows { it.months = 24 } else { it.explanation = "Our news." })
-    editor.send(Server.draft.remove_purpose(seen_purpose(editor, id)))
-    publish_draft(editor)
+    publish_without(editor, id)
 
     removed = "This answer has ended, since its purpose is no longer in the notice."
     expect outcome_shown(ivy, 2) == removed
@@ -130,12 +127,6 @@ test "a customer's list has just their own receipts, each with the title that it
       "No. 000001, Newsletter, Declined, 1",
     ]
   })
-}
-
-pub fn receipts_found(tab: BrowserTab, search: Str) -> List<Text> {
-  tab.type(css("input[type=search]"), search)
-  wait(2s)
-  tab.texts(css("tbody a"))
 }
 
 test "a customer finds a receipt by the number that's printed on it" with test_tabs {

@@ -1,19 +1,10 @@
 import test_tabs { BrowserTab, css, open_blank_tab }
 import server/scenarios { anonymous }
-import ./helpers { admin, id_of, joined, sign_in_by_form, signed_in }
+import ./helpers { admin, admins_tab, id_of, joined, sign_in_by_form, signed_in }
 import ./main { play }
-import ./story { admins_tab, agree_on, mail_and_ads, refuse_on }
+import ./story { agree_on, mail_and_ads, record_lines, record_tab, refuse_on }
 
 with scenarios
-
-pub fn record_tab(name: Str) -> BrowserTab { admins_tab("/record/{id_of(admin(), name)}") }
-
-// What a record says of its purposes, in order. Noon is left out, to keep the lines short.
-pub fn record_lines(tab: BrowserTab) -> List<Text> {
-  tab.texts(css(".purpose :is(h2, p, span, small)")).map(line => {
-    line.replace("\u{202f}", " ").replace(", 2027, 12:00:00 PM UTC", "")
-  })
-}
 
 test "editors reach a record from a purpose's list, a receipt and People" with test_tabs {
   play(() => {

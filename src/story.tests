@@ -1,14 +1,18 @@
 // Helpers for scenes that take days. Dates are in 2027, and times are in UTC. Sessions don't last
 // for weeks, so these sign in each time.
-import test_tabs { BrowserTab }
+import test_tabs { BrowserTab, css }
 import time
+import extra/data_table { Query }
 import server/scenarios { TestClient, checkpoint, move_clock, wait }
+import ../share/standing { Standing }
 import ../share/wording { Months }
-import ./choices { say_no, say_yes }
-import ./draft { add_titled, rewrite, seen_purpose }
-import ./helpers { admin, id_of, signed_in }
+import ./coverage
+import ./endings
+import ./helpers {
+  add_titled, admin, admins_tab, id_of, publish_draft, publish_without, republish, rewrite, say_no,
+  say_yes, signed_in,
+}
 import ./people
-import ./publishing { publish_draft, republish }
 
 // Moves the clock to a day such as "03-05". What's done next happens a moment after that time.
 pub fn go_to(day: Str, clock: Str = "12:00:00") {
@@ -42,8 +46,7 @@ pub fn set_months_on(day: Str, id: Str, months: Months) {
 
 pub fn remove_on(day: Str, id: Str) {
   go_to(day)
-  admin().send(Server.draft.remove_purpose(seen_purpose(admin(), id)))
-  publish_draft(admin())
+  publish_without(admin(), id)
 }
 
 pub fn set_disabled_on(day: Str, name: Str, is_disabled: Bool) {
@@ -51,4 +54,26 @@ pub fn set_disabled_on(day: Str, name: Str, is_disabled: Bool) {
   admin().send(Server.people.set_disabled(id_of(admin(), name), is_disabled))
 }
 
-pub fn admins_tab(address: Str) -> BrowserTab { admin().open_tab(address) }
+// ## Reading the past
+
+// `time` is one such as "03-05T12:00".
+pub fn standings_at(time: Str, id: Str) -> List<(Text, Standing)> {
+  roster = admin().send(Server.coverage.roster(id, Query {}, "2027-{time}"))
+  roster.page.rows.map(row => (row.name, row.standing))
+}
+
+// `after` is a time such as "03-05T12:00".
+pub fn endings_of(id: Str, after: Str? = none) -> List<Text> {
+  since = after.map(given => "2027-{given}") else ""
+  rows = admin().send(Server.endings.list(id, Query {}, since)).page.rows
+  rows.map(row => "{row.name}: {row.reason.label()}, delete by {row.delete_by}")
+}
+
+pub fn record_tab(name: Str) -> BrowserTab { admins_tab("/record/{id_of(admin(), name)}") }
+
+// What a record says of its purposes, in order. Noon is left out, to keep the lines short.
+pub fn record_lines(tab: BrowserTab) -> List<Text> {
+  tab.texts(css(".purpose :is(h2, p, span, small)")).map(line => {
+    line.replace("\u{202f}", " ").replace(", 2027, 12:00:00 PM UTC", "")
+  })
+}
