@@ -1,6 +1,6 @@
 import tasks
 import test_tabs { BrowserTab, css, open_tab }
-import server/scenarios { TestClient, anonymous, kill, start, wait }
+import server/scenarios { anonymous, kill, start, wait }
 import ./draft
 import ./helpers {
   add_titled, admin, first_notice, join_by_form, joined, publish_draft, publish_without,

@@ -1,5 +1,5 @@
-import test_tabs { BrowserTab, css }
-import server/scenarios { TestClient, becomes_true }
+import test_tabs { css }
+import server/scenarios { becomes_true }
 import ./helpers { column, first_notice, invited, joined, say_no, say_yes, six_customers }
 import ./main { play }
 import ./people

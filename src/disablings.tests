@@ -1,5 +1,5 @@
 import tasks
-import server/scenarios { kill, start, stored_rows }
+import server/scenarios { stored_rows }
 import ./helpers { admin, id_of, invited, restart }
 import ./main { play }
 import ./people

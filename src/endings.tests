@@ -1,5 +1,5 @@
 import test_tabs { css }
-import server/scenarios { move_clock, wait }
+import server/scenarios { move_clock }
 import ./helpers {
   admin, admins_tab, column, id_of, joined, republish, say_no, search_for, sheet_lines, signed_in,
 }

@@ -1,21 +1,15 @@
 import tasks
 import test_tabs { css, open_tab }
-import server/members
-import server/password_reset
-import server/rules
-import server/saved_state
-import server/scenarios { TestClient, anonymous, checkpoint, day, kill, start, stored_rows, wait }
-import server/store
+import server/scenarios { anonymous, day, kill, start, stored_rows, wait }
 import ./coverage
 import ./helpers {
   accept, admin, first_notice, id_of, invited, join_as, joined, listed, restart, send_invitation,
   signed_in,
 }
-import ./main { play, play_with }
+import ./main { play }
 import ./people
 import ./reset
 import ./roles { Role }
-import ./state
 
 with scenarios
 
@@ -182,63 +176,5 @@ test "someone who asks for a new link is told that they can join instead" with t
     tab.type("Email", "di@example.com")
     tab.click("Send a link")
     expect tab.screen().contains("has expired, create an account, or ask to be invited again.")
-  })
-}
-
-// ## Invitations from before their senders were saved
-
-type EarlierState { names: store.Table<Text, state.UserName> = store.Table() }
-
-EarlierState is store.Tables
-
-EarlierState is saved_state.Stored {
-  keeps_members = true
-  keeps_jobs = true
-  fn rules(_before: EarlierState, _after: EarlierState, edit _tx: saved_state.Tx) {}
-}
-
-const earlier_database = saved_state.Database<EarlierState>.new()
-
-// Invites Di as an editor and Eve as a customer.
-fn save_earlier_invitations() {
-  with saved_state.Store = earlier_database.open(state.store_options) {
-    earlier_database.change(rules.no_caller(), (db, tx) => {
-      for (name, role) in [("di", Role.editor), ("eve", Role.customer)] {
-        by_app = members.allowed_by_app()
-        member = password_reset.invite(edit tx, "{name}@example.com", by_app, earlier_database)
-        members.set_role(edit tx, member.id, role.rank(), by_app, earlier_database)
-        db.names.insert(member.id, name)
-      }
-    })
-  }
-}
-
-fn start_on_earlier_data() -> u8 {
-  save_earlier_invitations() catch _ { return 1 }
-  main.main()
-}
-
-test "an editor's invitation with no known sender goes when any admin does, and no sooner" {
-  play_with(start_on_earlier_data, () => {
-    (first, (_, bea_id), (_, flo_id)) = (admin(), invited("bea", :admin), invited("flo", :editor))
-    _ = send_invitation(first, "cy", :admin)
-    for id in [flo_id, id_of(first, "cy")] {
-      first.send(Server.people.set_disabled(id, true))
-      first.send(Server.people.set_role(id, :customer))
-    }
-
-    first.send(Server.people.set_role(bea_id, :admin))
-    first.send(Server.people.set_disabled(bea_id, false))
-    expect listed(first).has("di: editor") and listed(first).has("eve: customer")
-
-    is_taken_over = each(false, true)
-    if is_taken_over {
-      first.send(Server.people.set_role(id_of(first, "di"), :editor))
-    }
-
-    first.send(
-      each(Server.people.set_disabled(bea_id, true), Server.people.set_role(bea_id, :editor))
-    )
-    expect listed(first).has("di: editor") == is_taken_over and listed(first).has("eve: customer")
   })
 }

@@ -4,7 +4,7 @@ import calls { Seen }
 import csv
 import random
 import extra/data_table { Query }
-import server/scenarios { TestClient, anonymous, kill, start, wait }
+import server/scenarios { TestClient, anonymous, start, wait }
 import ../share/reason { Reason }
 import ../share/standing { Standing }
 import ../share/wording { Purpose, Terms }

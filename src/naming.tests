@@ -1,6 +1,6 @@
 import tasks
 import test_tabs { BrowserTab, css }
-import server/scenarios { TestClient, anonymous, checkpoint, kill, start, stored_rows, wait }
+import server/scenarios { TestClient, anonymous, checkpoint, stored_rows, wait }
 import ./account
 import ./choices
 import ./helpers {

@@ -1,6 +1,6 @@
 import tasks
 import test_tabs { css }
-import server/scenarios { anonymous, set_disk_fault, wait }
+import server/scenarios { set_disk_fault, wait }
 import ./choices
 import ./coverage
 import ./helpers {

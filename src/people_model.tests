@@ -1,7 +1,7 @@
 // Plays generated histories of invitations and roles through the real server. After each step,
 // People has to list just what a plain model does, and a link has to work just when the model says.
 import random
-import server/scenarios { day, kill, start, wait }
+import server/scenarios { day, wait }
 import ./helpers { Joining, accept, id_of, invited, join_as, restart, send_invitation, signed_in }
 import ./main { play }
 import ./people

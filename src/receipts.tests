@@ -1,6 +1,6 @@
-import calls { Edit }
-import test_tabs { BrowserTab, css }
-import server/scenarios { TestClient, anonymous, kill, start, wait }
+import calls
+import test_tabs { css }
+import server/scenarios { TestClient, anonymous }
 import ../share/wording { Months }
 import ./draft
 import ./helpers {

@@ -1,4 +1,4 @@
-import test_tabs { BrowserTab, css, open_blank_tab }
+import test_tabs { css, open_blank_tab }
 import server/scenarios { anonymous }
 import ./helpers { admin, admins_tab, id_of, joined, sign_in_by_form, signed_in }
 import ./main { play }

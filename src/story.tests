@@ -3,7 +3,7 @@
 import test_tabs { BrowserTab, css }
 import time
 import extra/data_table { Query }
-import server/scenarios { TestClient, checkpoint, move_clock, wait }
+import server/scenarios { checkpoint, move_clock }
 import ../share/standing { Standing }
 import ../share/wording { Months }
 import ./coverage

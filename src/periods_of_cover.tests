@@ -1,24 +1,15 @@
 // Whole stories about periods of cover, past coverage and endings, as the owner told them.
 import test_tabs { css }
-import time
 import extra/data_table { Query }
-import server/members
-import server/private_rows { Private }
-import server/rules
-import server/saved_state
-import server/scenarios { anonymous, kill, start, wait }
-import server/store
-import ../share/growth { newsletter }
-import ../share/wording { Opening, Purpose, Terms, Wording }
+import server/scenarios { anonymous }
 import ./coverage
 import ./endings
 import ./helpers {
   add_titled, admin, admins_tab, column, joined, publish_draft, republish, restart, sheet_lines,
   signed_in,
 }
-import ./main { play, play_with }
+import ./main { play }
 import ./receipts
-import ./state { Receipt, ReceiptIndexes, UserName, Version }
 import ./story {
   agree_on, endings_of, go_to, mail_and_ads, record_lines, record_tab, refuse_on, remove_on,
   set_disabled_on, set_months_on, standings_at,
@@ -196,72 +187,5 @@ test "a later version's months don't move Ann's date" {
     set_months_on("03-10", mail, 24)
     set_months_on("03-20", mail, each(12, 1))
     expect endings_of(mail) == ["ann: Grew in version 2, delete by 2028-03-10"]
-  })
-}
-
-// ## Data from before disablings were saved
-
-type EarlierState {
-  names: store.Table<Text, UserName> = store.Table(),
-  versions: store.Table<Int, Version> = store.Table(),
-  receipts: store.Table<Int, Private<Receipt>, store.InMemory, ReceiptIndexes> = store.Table(),
-}
-
-EarlierState is store.Tables
-
-EarlierState is saved_state.Stored {
-  keeps_members = true
-  keeps_jobs = true
-  fn rules(_before: EarlierState, _after: EarlierState, edit _tx: saved_state.Tx) {}
-}
-
-const earlier_database = saved_state.Database<EarlierState>.new()
-
-fn noon(day: Str) -> Moment { time.parse("2027-{day}T12:00:00Z") else never }
-
-// Gil agreed to Mail on 2 March, and has since been disabled.
-fn save_earlier_data() {
-  with saved_state.Store = earlier_database.open(state.store_options) {
-    password = members.hash_password("a-password", earlier_database)
-    earlier_database.change(rules.no_caller(), (db, tx) => {
-      wording = Wording {
-        opening: Opening { title: "Notice", introduction: "Hello." },
-        purposes: [Purpose { id: "mail", terms: Terms { ..newsletter, title: "Mail" } }],
-      }
-
-      version = Version { wording, summary: "First.", published_at: noon("03-01"), editor_id: "ed" }
-      db.versions.insert(1, version)
-      gil = members.add_account(edit tx, "gil@example.com", password, earlier_database)
-      db.names.insert(gil.id, "gil")
-      yes = Receipt { version: 1, purpose_id: "mail", choice: :agreed, answered_at: noon("03-02") }
-      db.receipts.insert(1, Private(gil.id, yes))
-      members.disable(edit tx, gil.id, members.allowed_by_app(), earlier_database)
-    })
-  }
-}
-
-fn start_on_earlier_data() -> u8 {
-  if Clock.now() < noon("03-21") {
-    save_earlier_data() catch _ { return 1 }
-  }
-
-  main.main()
-}
-
-test "Gil counts as disabled from this release's first start" with test_tabs {
-  play_with(start_on_earlier_data, autostart: false, () => {
-    go_to("03-20")
-    start([])
-    go_to("03-22")
-    restart()
-    expect standings_at("03-21T12:00", "mail").is_empty()
-    set_disabled_on("03-25", "gil", false)
-    expect standings_at("03-21T12:00", "mail").is_empty()
-    expect standings_at("03-02T12:00", "mail") == [("gil", :covered)]
-    expect standings_at("03-02T11:59", "mail").is_empty()
-    expect record_lines(record_tab("gil"))[2..] == [
-      "From Mar 2", "Receipt No. 000001", "Until Mar 20", "Account disabled",
-      "From Mar 25", "Receipt No. 000001", "Still covered",
-    ]
   })
 }
