@@ -3,9 +3,9 @@ import test_tabs { BrowserTab, css, open_tab }
 import server/scenarios { anonymous, kill, start, wait }
 import ./draft
 import ./helpers {
-  add_titled, admin, first_notice, join_by_form, joined, publish_draft, publish_without,
-  question_for, republish, reviewed, rewrite, rewrite_opening, say_no, say_yes, seen_purpose,
-  sign_in_by_form, signed_in, topic_of,
+  add_titled, admin, first_notice, join_by_form, joined, publish_draft, question_for, republish,
+  reviewed, rewrite, rewrite_opening, say_no, say_yes, seen_purpose, sign_in_by_form, signed_in,
+  topic_of,
 }
 import ./main { play }
 import ./publishing
@@ -367,48 +367,6 @@ test "in any history, a question's reason is true and agrees with its marks" (
     expect tab.screen().contains("dropped") == (ended_in is not none and additions == 0)
     expect tab.texts(css(".purpose a[href^='/notice/']")).first()
       == ended_in.map(version => Text("Version {version}"))
-  })
-}
-
-test "a customer whose screen is out of date is told, and is shown the new wording" with test_tabs {
-  play(() => {
-    ((editor, id), ann) = (first_notice(), joined("ann"))
-    tab = ann.open_tab(each("/", "/choices"))
-    republish(editor, id, it => { it.months = 60 })
-    tab.click("Agree: Newsletter")
-    expect tab.has_text(css("body"), "The notice has been replaced") and tab.is_visible("60 months")
-    expect topic_of(ann, id).standing == :unanswered
-    tab.click("Agree: Newsletter")
-    tab.click("Receipt No. 000001")
-    expect tab.is_visible("60 months")
-  })
-}
-
-test "a customer is told if the purpose that they answer has just been removed" with test_tabs {
-  play(() => {
-    ((editor, id), ann) = (first_notice(), joined("ann"))
-    tab = ann.open_tab("/")
-    publish_without(editor, id)
-    tab.click("Agree: Newsletter")
-    expect tab.has_text(css("body"), "The notice has been replaced")
-      and tab.is_visible("You're up to date")
-  })
-}
-
-test "a press is stopped once if the wording changed while the customer was away" with test_tabs {
-  play(() => {
-    ((editor, id), ann) = (first_notice(), joined("ann"))
-    tab = ann.open_tab(each("/", "/choices"))
-    tab.hide()
-    republish(editor, id, it => {
-      it.months = 60
-      it.title = each("Newsletter", "Adverts")
-    })
-
-    tab.show()
-    tab.click(css(".answers button", text: "Agree"))
-    expect tab.has_text(css("body"), "has changed since")
-    expect topic_of(ann, id).standing == :unanswered
   })
 }
 

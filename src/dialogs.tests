@@ -1,11 +1,41 @@
 // No dialog throws away what's been entered in it, unless its user says so.
 import test_tabs { BrowserTab, css }
 import server/scenarios
-import ./draft { dismiss }
+import ./draft
 import ./helpers { admin, joined }
 import ./main { play }
 
 with scenarios
+
+// Clicks beside the open dialog, or presses Escape.
+fn dismiss(tab: BrowserTab, by_click: Bool) {
+  if not by_click { return tab.press("escape") }
+  tab.point_at(css("dialog"), -40.0, 20.0)
+  tab.pointer_down()
+  tab.pointer_up()
+}
+
+test "a stray click or Escape asks before it discards a rewritten opening" with test_tabs {
+  play(() => {
+    (editor, by_click) = (admin(), each(true, false))
+    (tab, saved) = (editor.open_tab("/draft"), editor.send(Server.draft.overview()).opening)
+    tab.click("Edit the opening")
+    tab.type("Introduction", "New legal words.")
+    dismiss(tab, by_click)
+    expect tab.count(css("dialog textarea")) == 1
+    tab.click("Keep editing")
+    expect tab.value("Introduction") == "New legal words."
+    expect editor.send(Server.draft.overview()).opening == saved
+
+    tab.click("Cancel")
+    tab.click("Edit the opening")
+    expect tab.value("Introduction") == saved.introduction
+    dismiss(tab, by_click)
+    expect tab.count(css("dialog")) == 0
+  })
+}
+
+// ## Every dialog
 
 // A screen, the presses that open a dialog there, one of its fields, and something to enter in it.
 const entries: List<(Text, List<Text>, Text, Text)> = [

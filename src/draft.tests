@@ -1,4 +1,4 @@
-import test_tabs { BrowserTab, css }
+import test_tabs { css }
 import server/scenarios { TestClient, wait }
 import ../share/growth { newsletter }
 import ./helpers {
@@ -196,33 +196,5 @@ test "an editor starts from the example, and changes its opening and its order" 
     tab.click("Done")
     expect tab.texts(css(".purpose h2"))[..2]
       == ["Personal recommendations", "News and offers by email"]
-  })
-}
-
-// Clicks beside the open dialog, or presses Escape.
-pub fn dismiss(tab: BrowserTab, by_click: Bool) {
-  if not by_click { return tab.press("escape") }
-  tab.point_at(css("dialog"), -40.0, 20.0)
-  tab.pointer_down()
-  tab.pointer_up()
-}
-
-test "a stray click or Escape asks before it discards a rewritten opening" with test_tabs {
-  play(() => {
-    (editor, by_click) = (admin(), each(true, false))
-    (tab, saved) = (editor.open_tab("/draft"), editor.send(Server.draft.overview()).opening)
-    tab.click("Edit the opening")
-    tab.type("Introduction", "New legal words.")
-    dismiss(tab, by_click)
-    expect tab.count(css("dialog textarea")) == 1
-    tab.click("Keep editing")
-    expect tab.value("Introduction") == "New legal words."
-    expect editor.send(Server.draft.overview()).opening == saved
-
-    tab.click("Cancel")
-    tab.click("Edit the opening")
-    expect tab.value("Introduction") == saved.introduction
-    dismiss(tab, by_click)
-    expect tab.count(css("dialog")) == 0
   })
 }

@@ -11,6 +11,7 @@ import ../share/wording { Opening, Purpose, Terms }
 import ./account
 import ./choices { Question, Topic }
 import ./draft
+import ./notice
 import ./people { Person }
 import ./publishing { Proposal }
 import ./reset
@@ -182,6 +183,10 @@ pub fn republish(editor: TestClient, id: Str, change: fn(edit Terms)) {
 pub fn publish_without(editor: TestClient, id: Str) {
   remove_from_draft(editor, id)
   publish_draft(editor)
+}
+
+pub fn published_months(number: Int) -> Int {
+  anonymous().send(Server.notice.numbered(number)).wording.purposes[0].terms.months
 }
 
 // ## Answers

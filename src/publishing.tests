@@ -1,20 +1,16 @@
 import tasks
 import test_tabs { css }
-import server/scenarios { anonymous, becomes_true, wait }
+import server/scenarios { anonymous }
 import ../share/wording { Terms }
 import ./draft
 import ./helpers {
-  add_titled, admin, first_notice, invited, joined, publish_draft, remove_from_draft, reviewed,
-  rewrite, seen_purpose, six_customers,
+  add_titled, admin, first_notice, invited, joined, publish_draft, published_months,
+  remove_from_draft, reviewed, rewrite, seen_purpose, six_customers,
 }
 import ./main { play }
 import ./notice
 
 with scenarios
-
-fn published_months(number: Int) -> Int {
-  anonymous().send(Server.notice.numbered(number)).wording.purposes[0].terms.months
-}
 
 test "an edit is public only once it's published, and leaves the earlier version alone" {
   play(() => {
@@ -165,46 +161,5 @@ test "an editor is warned that removing a purpose ends its agreements" with test
     tab = editor.open_tab("/draft/publish")
     expect tab.texts(css(".purpose .alert")) == ["2 agreements will end."]
     expect tab.is_visible("Agreements to 1 unchanged purpose will carry forward.")
-  })
-}
-
-test "Publish is stopped once if another editor changes the draft during the review"
-    with test_tabs {
-  play(() => {
-    (editor, id) = first_notice()
-    rewrite(editor, id, it => { it.months = 6 })
-    tab = editor.open_tab("/draft/publish")
-    tab.type("Summary of the changes", "Shorter.")
-    rewrite(invited("ed", :editor).0, id, it => { it.months = 600 })
-    expect becomes_true(10s, () => tab.is_visible("600 months"))
-    tab.click("Publish")
-    expect tab.has_text(css("body"), "has changed since")
-    expect anonymous().send(Server.notice.history()).size == 1
-  })
-}
-
-test "Publish is stopped once if Back showed an earlier draft first" with test_tabs {
-  play(() => {
-    ((editor, id), is_edited) = (first_notice(), each(false, true))
-    rewrite(editor, id, it => { it.months = 13 })
-    tab = editor.open_tab("/draft/publish")
-    tab.click("Notice")
-    if is_edited {
-      rewrite(editor, id, it => { it.months = 60 })
-    }
-
-    tab.set_network(:late_reply(1.5s), only: "publishing/review")
-    tab.back()
-    expect tab.texts(css("ins")) == ["13 months"]
-    wait(4s)
-    tab.type("Summary of the changes", "Longer.")
-    tab.click("Publish")
-    if is_edited {
-      expect published_months(2) fails e and e.kind is :not_found
-      expect tab.screen().contains("has changed")
-      tab.click("Publish")
-    }
-
-    expect published_months(2) == if is_edited { 60 } else { 13 }
   })
 }

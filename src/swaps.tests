@@ -1,15 +1,18 @@
-// What an Agree does once the wording has changed on its customer's screen.
+// A press is stopped once if what it decides on has been swapped on the screen.
 import test_tabs { BrowserTab, css }
-import server/scenarios { TestClient, wait }
+import server/scenarios { TestClient, anonymous, becomes_true, wait }
 import ./draft
 import ./helpers {
-  add_titled, first_notice, joined, publish_draft, remove_from_draft, republish, rewrite,
-  rewrite_opening, say_no, say_yes,
+  add_titled, first_notice, invited, joined, publish_draft, publish_without, published_months,
+  remove_from_draft, republish, rewrite, rewrite_opening, say_no, say_yes, topic_of,
 }
 import ./main { play }
+import ./notice
 import ./receipts
 
 with scenarios
+
+// ## Agree
 
 const agree = "Agree: Newsletter"
 
@@ -23,6 +26,48 @@ fn months_on_receipts(customer: TestClient) -> List<Int> {
 fn go_back_slowly(tab: BrowserTab) {
   tab.set_network(:late_reply(1.5s), only: "choices/mine")
   tab.back()
+}
+
+test "a customer whose screen is out of date is told, and is shown the new wording" with test_tabs {
+  play(() => {
+    ((editor, id), ann) = (first_notice(), joined("ann"))
+    tab = ann.open_tab(each("/", "/choices"))
+    republish(editor, id, it => { it.months = 60 })
+    tab.click("Agree: Newsletter")
+    expect tab.has_text(css("body"), "The notice has been replaced") and tab.is_visible("60 months")
+    expect topic_of(ann, id).standing == :unanswered
+    tab.click("Agree: Newsletter")
+    tab.click("Receipt No. 000001")
+    expect tab.is_visible("60 months")
+  })
+}
+
+test "a customer is told if the purpose that they answer has just been removed" with test_tabs {
+  play(() => {
+    ((editor, id), ann) = (first_notice(), joined("ann"))
+    tab = ann.open_tab("/")
+    publish_without(editor, id)
+    tab.click("Agree: Newsletter")
+    expect tab.has_text(css("body"), "The notice has been replaced")
+      and tab.is_visible("You're up to date")
+  })
+}
+
+test "a press is stopped once if the wording changed while the customer was away" with test_tabs {
+  play(() => {
+    ((editor, id), ann) = (first_notice(), joined("ann"))
+    tab = ann.open_tab(each("/", "/choices"))
+    tab.hide()
+    republish(editor, id, it => {
+      it.months = 60
+      it.title = each("Newsletter", "Adverts")
+    })
+
+    tab.show()
+    tab.click(css(".answers button", text: "Agree"))
+    expect tab.has_text(css("body"), "has changed since")
+    expect topic_of(ann, id).standing == :unanswered
+  })
 }
 
 test "an Agree is stopped once if Back showed the old wording first" with test_tabs {
@@ -93,7 +138,7 @@ test "after Back, a no isn't held up, and nor is a yes to a purpose that's the s
   })
 }
 
-// ## Any change, however it arrives
+// ## Agree, after any change, however it arrives
 
 type Part = months | title | explanation | data_used | recipients | introduction | whole_purpose
 
@@ -215,5 +260,48 @@ test "no yes is saved for wording that replaced what was shown, until its custom
     tab.click(button)
     expect ann.send(Server.receipts.mine()).size == receipts.size + 1
     expect tab.texts(css(".given"))[0] == "Agreed"
+  })
+}
+
+// ## Publish
+
+test "Publish is stopped once if another editor changes the draft during the review"
+    with test_tabs {
+  play(() => {
+    (editor, id) = first_notice()
+    rewrite(editor, id, it => { it.months = 6 })
+    tab = editor.open_tab("/draft/publish")
+    tab.type("Summary of the changes", "Shorter.")
+    rewrite(invited("ed", :editor).0, id, it => { it.months = 600 })
+    expect becomes_true(10s, () => tab.is_visible("600 months"))
+    tab.click("Publish")
+    expect tab.has_text(css("body"), "has changed since")
+    expect anonymous().send(Server.notice.history()).size == 1
+  })
+}
+
+test "Publish is stopped once if Back showed an earlier draft first" with test_tabs {
+  play(() => {
+    ((editor, id), is_edited) = (first_notice(), each(false, true))
+    rewrite(editor, id, it => { it.months = 13 })
+    tab = editor.open_tab("/draft/publish")
+    tab.click("Notice")
+    if is_edited {
+      rewrite(editor, id, it => { it.months = 60 })
+    }
+
+    tab.set_network(:late_reply(1.5s), only: "publishing/review")
+    tab.back()
+    expect tab.texts(css("ins")) == ["13 months"]
+    wait(4s)
+    tab.type("Summary of the changes", "Longer.")
+    tab.click("Publish")
+    if is_edited {
+      expect published_months(2) fails e and e.kind is :not_found
+      expect tab.screen().contains("has changed")
+      tab.click("Publish")
+    }
+
+    expect published_months(2) == if is_edited { 60 } else { 13 }
   })
 }
