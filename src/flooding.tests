@@ -1,9 +1,10 @@
 // What one account can make the server keep, counting the store's own rows.
-import server/scenarios { TestClient, anonymous, served_routes, stored_rows }
+import server/scenarios { TestClient, anonymous, served_routes, stored_rows, wait }
 import ./account
 import ./choices
-import ./helpers { first_notice, joined, question_for, say_no, say_yes, topic_of }
+import ./helpers { first_notice, joined, question_for, say_no, say_yes, signed_in, topic_of }
 import ./main { play }
+import ./story { mail_and_ads }
 
 with scenarios
 
@@ -36,6 +37,22 @@ test "whatever a customer repeats, the server stops keeping more, and others can
     expect stored_rows().size <= rows
     say_no(ann, id)
     expect topic_of(ann, id).standing == :withdrawn
+  })
+}
+
+test "an account that has made 6,000 calls can still read, and can withdraw a day later" {
+  set_time_limit(5m)
+  play(() => {
+    ((mail, _), bo) = (mail_and_ads(), joined("bo"))
+    say_yes(bo, mail)
+    for _ in 0..5_999 { bo.send(Server.account.change_name("bo")) }
+    withdrawal = Server.choices.answer(question_for(bo, mail), false)
+    expect bo.post_call(withdrawal).status() == 429
+    expect topic_of(signed_in("bo"), mail).standing == :covered
+    wait(23h)
+    expect signed_in("bo").post_call(withdrawal).status() == 429
+    wait(2h)
+    expect signed_in("bo").send(withdrawal) == 2
   })
 }
 

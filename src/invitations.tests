@@ -1,15 +1,16 @@
 import tasks
-import test_tabs { css, open_tab }
+import test_tabs { BrowserTab, css, open_tab }
 import server/scenarios { anonymous, day, kill, start, stored_rows, wait }
 import ./coverage
 import ./helpers {
-  accept, admin, first_notice, id_of, invited, join_as, joined, listed, restart, send_invitation,
-  signed_in,
+  accept, admin, admins_tab, first_notice, id_of, invited, join_as, joined, listed, restart,
+  send_invitation, signed_in,
 }
 import ./main { play }
 import ./people
 import ./reset
 import ./roles { Role }
+import ./story { mail_and_ads }
 
 with scenarios
 
@@ -109,6 +110,36 @@ test "a demotion and its cancellations are saved together, even if the server cr
     _ = send_invitation(bea, "cy", :admin)
     _ = simulate(() => first.post_call(Server.people.set_role(bea_id, :editor)))
     expect listed(first).has("cy: admin") == listed(first).has("bea: admin")
+  })
+}
+
+// ## Disabling or canceling one
+
+fn choose_in_menu(tab: BrowserTab, name: Str, item: Str) {
+  tab.click("Change {name}@example.com")
+  tab.click(item)
+}
+
+test "disabling an invitation ends its link for good, though it can be sent again" with test_tabs {
+  play(() => {
+    _ = mail_and_ads()
+    link = send_invitation(admin(), "eve", :customer)
+    tab = admins_tab("/people")
+    for item in ["Disable", "Enable"] { choose_in_menu(tab, "eve", item) }
+    expect tab.texts(css(".person > *")) == ["Admin", "eve", "Invited"] and not accept(link)
+    wait(20m)
+    expect accept(send_invitation(admin(), "eve", :customer))
+  })
+}
+
+test "canceling an invitation ends its link, and frees its address" with test_tabs {
+  play(() => {
+    _ = mail_and_ads()
+    link = send_invitation(admin(), "flo", :customer)
+    tab = admins_tab("/people")
+    choose_in_menu(tab, "flo", "Cancel the invitation")
+    expect tab.texts(css(".person > *")) == ["Admin"] and not accept(link)
+    expect join_as("flo", "Flo") == :joined
   })
 }
 

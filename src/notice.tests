@@ -1,7 +1,10 @@
 import test_tabs { css, open_tab }
 import server/scenarios
-import ./helpers { add_titled, first_notice, publish_draft, rewrite }
+import ./helpers {
+  add_titled, admin, first_notice, joined, publish_draft, republish, rewrite, say_yes,
+}
 import ./main { play }
+import ./story { mail_and_ads }
 
 test "a visitor is told when there's no notice yet" with scenarios, test_tabs {
   play(() => {
@@ -35,5 +38,27 @@ test "a visitor reads each version, and what changed in it" with scenarios, test
     expect tab.texts(css(".terms li")) == ["Email address", "Name", "Our shop", "Mailroom Ltd"]
     tab.visit("/notice/{each(0, 3, -9_007_199_254_740_991)}")
     expect tab.is_visible("There's no such version of the notice.")
+  })
+}
+
+test "a purpose that's renamed and kept for less says so, and its receipts stand"
+    with scenarios, test_tabs {
+  play(() => {
+    ((mail, _), ann) = (mail_and_ads(), joined("ann"))
+    say_yes(ann, mail)
+    republish(admin(), mail, it => {
+      it.title = "Post"
+      it.months = 6
+    })
+
+    tab = open_tab("/notice")
+    tab.click("What changed")
+    expect tab.texts(css(".purpose :is(h2, .badge, p.muted)"))
+      == ["Post", "Asks for less", "It was called “Mail”.", "Ads", "Unchanged"]
+    expect tab.texts(css(".terms > :last-child dd")) == ["6 months was 12", "6 months"]
+
+    receipt = ann.open_tab("/receipts/1")
+    expect receipt.texts(css(".paper h2")) == ["Mail"] and receipt.is_visible("12 months")
+    expect receipt.is_visible("This answer still stands.")
   })
 }

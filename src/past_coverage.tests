@@ -1,6 +1,7 @@
 import tasks
 import test_tabs { css }
 import server/scenarios { set_disk_fault, wait }
+import ./account
 import ./choices
 import ./coverage
 import ./helpers {
@@ -122,5 +123,25 @@ test "while a slow reply is on its way, no figures are shown under the wrong tim
     expect not tab.has_text(css(".scope"), "after Mar 5")
     wait(10s)
     expect tab.has_text(css(".scope"), "after Mar 5")
+  })
+}
+
+test "today's list and a past one are both sorted by name or by email" with test_tabs {
+  play(() => {
+    ((mail, _), ann, _, _) = (mail_and_ads(), joined("ann"), joined("Bo"), joined("Cy"))
+    ann.send(Server.account.change_name("Zoe"))
+    for name in ["Bo", "ann"] { agree_on("03-02", name, mail) }
+    refuse_on("03-02", "Cy", mail)
+    go_to("03-04")
+
+    tab = admins_tab("/coverage/{mail}")
+    expect tab.texts(css(".headline")) == ["66% covered: 2 of 3"]
+    expect column(tab, 1) == ["Bo", "Cy", "Zoe"]
+    tab.click("Email")
+    expect column(tab, 1) == ["Zoe", "Bo", "Cy"]
+
+    tab.visit("/coverage/{mail}?at=2027-03-03T12:00&filter=standing:covered&sort=email")
+    expect tab.texts(css(".headline")) == ["2 covered, of 3 who had answered"]
+    expect column(tab, 1) == ["Zoe", "Bo"]
   })
 }

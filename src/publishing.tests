@@ -4,11 +4,12 @@ import server/scenarios { anonymous }
 import ../share/wording { Terms }
 import ./draft
 import ./helpers {
-  add_titled, admin, first_notice, invited, joined, publish_draft, published_months,
-  remove_from_draft, reviewed, rewrite, seen_purpose, six_customers,
+  add_titled, admin, admins_tab, first_notice, invited, joined, publish_draft, published_months,
+  remove_from_draft, reviewed, rewrite, say_no, say_yes, seen_purpose, six_customers,
 }
 import ./main { play }
 import ./notice
+import ./story { mail_and_ads }
 
 with scenarios
 
@@ -161,5 +162,25 @@ test "an editor is warned that removing a purpose ends its agreements" with test
     tab = editor.open_tab("/draft/publish")
     expect tab.texts(css(".purpose .alert")) == ["2 agreements will end."]
     expect tab.is_visible("Agreements to 1 unchanged purpose will carry forward.")
+  })
+}
+
+test "a new order alone is published as that, and asks nobody again" with test_tabs {
+  play(() => {
+    ((mail, ads), ann) = (mail_and_ads(), joined("ann"))
+    say_yes(ann, mail)
+    say_no(ann, ads)
+    admin().send(Server.draft.move_purpose(ads, mail))
+    review = admins_tab("/draft/publish")
+    expect review.is_visible("Only the order of the purposes has changed.")
+    expect review.is_visible("Agreements to 2 unchanged purposes will carry forward.")
+    review.type("Summary of the changes", "Ads comes first.")
+    review.click("Publish")
+
+    tab = ann.open_tab("/")
+    expect tab.is_visible("You're up to date")
+    tab.click("Choices")
+    expect tab.texts(css(".purpose h2")) == ["Ads", "Mail"]
+    expect not tab.screen().contains("worded differently")
   })
 }

@@ -3,12 +3,14 @@ import test_tabs { BrowserTab, css }
 import server/scenarios { TestClient, anonymous, becomes_true, wait }
 import ./draft
 import ./helpers {
-  add_titled, first_notice, invited, joined, publish_draft, publish_without, published_months,
-  remove_from_draft, republish, rewrite, rewrite_opening, say_no, say_yes, topic_of,
+  add_titled, admin, first_notice, invited, joined, publish_draft, publish_without,
+  published_months, remove_from_draft, republish, rewrite, rewrite_opening, say_no, say_yes,
+  topic_of,
 }
 import ./main { play }
 import ./notice
 import ./receipts
+import ./story { mail_and_ads }
 
 with scenarios
 
@@ -135,6 +137,23 @@ test "after Back, a no isn't held up, and nor is a yes to a purpose that's the s
     wait(4s)
     for target in ["Decline: Newsletter", "Agree: Surveys"] { tab.click(target) }
     expect tab.texts(css(".given")) == ["Declined", "Agreed"]
+  })
+}
+
+test "after a new version, each purpose on an open screen takes two presses" with test_tabs {
+  play(() => {
+    ((mail, ads), ann) = (mail_and_ads(), joined("ann"))
+    tab = ann.open_tab("/")
+    rewrite(admin(), mail, it => { it.months = 60 })
+    republish(admin(), ads, it => { it.months = 60 })
+    tab.click("Agree: Mail")
+    expect tab.screen().contains("The notice has been replaced") and not is_told(tab)
+    tab.click("Agree: Ads")
+    expect is_told(tab) and months_on_receipts(ann).is_empty()
+
+    for target in ["Agree: Mail", "Agree: Ads"] { tab.click(target) }
+    expect tab.texts(css(".purpose footer a")) == ["Receipt No. 000001", "Receipt No. 000002"]
+    expect months_on_receipts(ann) == [60, 60]
   })
 }
 
@@ -303,5 +322,39 @@ test "Publish is stopped once if Back showed an earlier draft first" with test_t
     }
 
     expect published_months(2) == if is_edited { 60 } else { 13 }
+  })
+}
+
+// ## Remove and Restore
+
+test "Remove and Restore are stopped once by a change on their screen, but not after Back"
+    with test_tabs {
+  play(() => {
+    ((editor, id), goes_back) = (first_notice(), each(false, true))
+    (presses, badge): (List<Text>, Text) = each(
+      (["Remove Newsletter", "Remove"], "Removed"),
+      (["Restore Newsletter as published", "Discard"], "Unchanged"),
+    )
+
+    rewrite(editor, id, it => { it.months = 6 })
+    tab = editor.open_tab("/draft")
+    if goes_back { tab.click("Notice") }
+    rewrite(editor, id, it => { it.months = 60 })
+    if goes_back {
+      tab.set_network(:late_reply(1.5s), only: "draft/overview")
+      tab.back()
+      expect tab.texts(css(".purpose .badge")) == ["Asks for less"]
+    }
+
+    wait(10s)
+    if not goes_back {
+      for target in presses { tab.click(target) }
+      expect is_told(tab)
+    }
+
+    expect tab.texts(css(".purpose .badge")) == ["Asks for more"]
+    for target in presses { tab.click(target) }
+    wait(4s)
+    expect tab.texts(css(".purpose .badge")) == [badge]
   })
 }
