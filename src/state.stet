@@ -199,146 +199,26 @@ pub State is saved_state.Stored {
   staff_role = Role.editor.rank()  // The lowest rank for an export that takes `Staff`.
 
   // This runs after every change, whichever mutation, job or sign-up made it. If a rule is broken,
-  // nothing is saved. To add a rule, copy one of these, and test it in state.tests.
+  // nothing is saved.
   fn rules(before: State, after: State, edit tx: saved_state.Tx) {
-    // A new table won't compile until it's listed here. Give it a rule, or write `name: _`.
+    // A new table won't compile until it's listed here, as a reminder to give it a rule.
     State {
-      names,
-      receipt_names,
-      past_names,
-      versions,
-      draft,
-      name_changes,
-      receipts,
-      invitations,
-      account_changes,
+      names: _,
+      receipt_names: _,
+      past_names: _,
+      versions: _,
+      draft: _,
+      name_changes: _,
+      receipts: _,
+      invitations: _,
+      account_changes: _,
     } = after
 
-    is_editor = tx.role >= Role.editor.rank()
-
-    only_own_name = names.all_changes(before.names, (member_id, _, _) => member_id == tx.user_id)
-    tx.guard_rule("only editors can set someone else's name", only_own_name or is_editor)
-
-    spares_staff = tx.role >= Role.admin.rank() or names.all_changes(before.names, (id, _, _) => {
-      id == tx.user_id or tx.members.get(id) is not some(member) or member.role < Role.editor.rank()
-    })
-
-    tx.guard_rule("only admins can set another editor's or admin's name", spares_staff)
-
-    is_counted = is_editor or names.all_changes(before.names, (id, old_name, new_name) => {
-      old_name is none
-        or new_name is none
-        or old_name == new_name
-        or after.name_change_count(id) > before.name_change_count(id)
-    })
-
-    tx.guard_rule("a customer's change of name is counted", is_counted)
-
-    counts_up = name_changes.all_changes(before.name_changes, (id, _, _) => {
-      after.name_change_count(id) == before.name_change_count(id) + 1
-        and after.name_change_count(id) <= max_name_changes
-    })
-
-    kept_counts = tx.keeps_rule("a count of changes of name only goes up, to its limit", counts_up)
-    proved require kept_counts
-
-    former_names_stay = receipt_names.all_old_rows(before.receipt_names, _ => false)
-      and past_names.all_old_rows(before.past_names, _ => false)
-    kept_names = tx.keeps_rule("a former name is never changed or removed", former_names_stay)
-    proved require kept_names
-
-    has_backers = tx.members.new_roles().all(given => {
-      tx.members.get(given.id)?.invited != true
-        or invitations.get(given.id)?.backer_id == tx.user_id
-    })
-
-    tx.guard_rule("an invitation rests on whoever last set its role", has_backers)
-
-    backers_serve = invitations.all_changes(before.invitations, (id, old_row, _) => {
-      (some(invitation), some(member)) = (old_row, tx.members.get(id)) else return true
-      if member.invited or member.role < Role.editor.rank() { return true }
-      tx.members.get(invitation.backer_id) is some(backer)
-        and backer.role >= Role.admin.rank()
-        and not backer.disabled
-    })
-
-    tx.guard_rule("nobody accepts a role from an admin who has left", backers_serve)
-
-    kept_draft = tx.keeps_rule("only editors change the draft", is_editor or draft == before.draft)
-    proved require kept_draft
-
-    versions_stay = versions.all_old_rows(before.versions, _ => false)
-    kept_versions = tx.keeps_rule("a published version is never changed or removed", versions_stay)
-    proved require kept_versions
-
-    editors_publish = versions.all_new_values(
-      before.versions,
-      version => version.editor_id,
-      editor_id => is_editor and editor_id == tx.user_id,
-    )
-    kept_editors = tx.keeps_rule("only editors publish, each in their own name", editors_publish)
-    proved require kept_editors
-
-    is_the_draft = versions.all_new_values(
-      before.versions,
-      version => version.wording,
-      wording => wording == before.draft,
-    )
-    kept_wording = tx.keeps_rule("a new version is the draft as it stood", is_the_draft)
-    proved require kept_wording
-
-    is_next_version =
-      versions.all_changes(before.versions, (number, _, _) => number == before.versions.size() + 1)
-    kept_version_order = tx.keeps_rule("a new version takes the next number", is_next_version)
-    proved require kept_version_order
-
-    receipts_stay = receipts.all_old_rows(before.receipts, _ => false)
-    kept_receipts = tx.keeps_rule("a receipt is never changed or removed", receipts_stay)
-    proved require kept_receipts
-
-    is_next_receipt =
-      receipts.all_changes(before.receipts, (number, _, _) => number == before.receipts.size() + 1)
-    kept_receipt_order = tx.keeps_rule("a new receipt takes the next number", is_next_receipt)
-    proved require kept_receipt_order
-
-    is_own_answer =
-      receipts.all_new_values(before.receipts, row => row.owner, id => id == tx.user_id)
-    kept_own_answers = tx.keeps_rule("nobody answers for someone else", is_own_answer)
-    proved require kept_own_answers
-
-    answers_current = receipts.all_changes(before.receipts, (_, _, new_row) => {
-      row = new_row else return true
-      row.read(private_rows.read_as(row.owner)) is some(receipt)
-        and receipt.version == after.current_number()
-        and after.terms_in(receipt.version, receipt.purpose_id) is not none
-    })
-
-    kept_current = tx.keeps_rule("an answer is to a purpose in the current notice", answers_current)
-    proved require kept_current
-
-    within_allowance = receipts.all_changes(before.receipts, (_, _, new_row) => {
-      row = new_row else return true
-      receipt = row.read(private_rows.read_as(row.owner)) else return false
-      before.answer_count(row.owner, receipt.purpose_id) < max_answers
-        or (receipt.choice is :withdrew and before.last_said_yes(row.owner, receipt.purpose_id))
-    })
-
-    kept_allowance = tx.keeps_rule("no customer can fill the ledger", within_allowance)
-    proved require kept_allowance
-
-    changes_stay = account_changes.all_old_rows(before.account_changes, _ => false)
-    kept_changes = tx.keeps_rule("a disabling or an enabling is never changed", changes_stay)
-    proved require kept_changes
-
-    is_dated_now = account_changes.all_changes(before.account_changes, (_, _, new_row) => {
-      change = new_row else return true
-      change.changed_at == tx.now
-        and change.version == after.current_number()
-        and change.receipt_count == receipts.size()
-    })
-
-    kept_dates = tx.keeps_rule("a disabling or an enabling is never backdated", is_dated_now)
-    proved require kept_dates
+    name_rules(before, after, edit tx)
+    invitation_rules(before, after, edit tx)
+    notice_rules(before, after, edit tx)
+    receipt_rules(before, after, edit tx)
+    disabling_rules(before, after, edit tx)
 
     // Each change keeps the rows valid by itself, and doesn't wait for a guard below to refuse it.
     if not tx.skips_proof {
@@ -395,4 +275,152 @@ pub State is saved_state.Stored {
     proved require if before.is_valid() and checks.have_passed() { all_hold }
     proved require if before.is_valid() and checks.have_passed() { after.is_valid() }
   }
+}
+
+// ## The rules for each change
+// Every rule is checked as the change is saved. One that's given to `keeps_rule` is also proved of
+// every change that the server can make. state.tests breaks each of them on purpose.
+
+fn name_rules(before: State, after: State, edit tx: saved_state.Tx) {
+  State { names, name_changes, receipt_names, past_names, .. } = after
+  is_editor = tx.role >= Role.editor.rank()
+
+  only_own_name = names.all_changes(before.names, (member_id, _, _) => member_id == tx.user_id)
+  tx.guard_rule("only editors can set someone else's name", only_own_name or is_editor)
+
+  spares_staff = tx.role >= Role.admin.rank() or names.all_changes(before.names, (id, _, _) => {
+    id == tx.user_id or tx.members.get(id) is not some(member) or member.role < Role.editor.rank()
+  })
+
+  tx.guard_rule("only admins can set another editor's or admin's name", spares_staff)
+
+  is_counted = is_editor or names.all_changes(before.names, (id, old_name, new_name) => {
+    old_name is none
+      or new_name is none
+      or old_name == new_name
+      or after.name_change_count(id) > before.name_change_count(id)
+  })
+
+  tx.guard_rule("a customer's change of name is counted", is_counted)
+
+  counts_up = name_changes.all_changes(before.name_changes, (id, _, _) => {
+    after.name_change_count(id) == before.name_change_count(id) + 1
+      and after.name_change_count(id) <= max_name_changes
+  })
+
+  kept_counts = tx.keeps_rule("a count of changes of name only goes up, to its limit", counts_up)
+  proved require kept_counts
+
+  former_names_stay = receipt_names.all_old_rows(before.receipt_names, _ => false)
+    and past_names.all_old_rows(before.past_names, _ => false)
+  kept_names = tx.keeps_rule("a former name is never changed or removed", former_names_stay)
+  proved require kept_names
+}
+
+fn invitation_rules(before: State, after: State, edit tx: saved_state.Tx) {
+  State { invitations, .. } = after
+
+  has_backers = tx.members.new_roles().all(given => {
+    tx.members.get(given.id)?.invited != true or invitations.get(given.id)?.backer_id == tx.user_id
+  })
+
+  tx.guard_rule("an invitation rests on whoever last set its role", has_backers)
+
+  backers_serve = invitations.all_changes(before.invitations, (id, old_row, _) => {
+    (some(invitation), some(member)) = (old_row, tx.members.get(id)) else return true
+    if member.invited or member.role < Role.editor.rank() { return true }
+    tx.members.get(invitation.backer_id) is some(backer)
+      and backer.role >= Role.admin.rank()
+      and not backer.disabled
+  })
+
+  tx.guard_rule("nobody accepts a role from an admin who has left", backers_serve)
+}
+
+fn notice_rules(before: State, after: State, edit tx: saved_state.Tx) {
+  State { draft, versions, .. } = after
+  is_editor = tx.role >= Role.editor.rank()
+
+  kept_draft = tx.keeps_rule("only editors change the draft", is_editor or draft == before.draft)
+  proved require kept_draft
+
+  versions_stay = versions.all_old_rows(before.versions, _ => false)
+  kept_versions = tx.keeps_rule("a published version is never changed or removed", versions_stay)
+  proved require kept_versions
+
+  editors_publish = versions.all_new_values(
+    before.versions,
+    version => version.editor_id,
+    editor_id => is_editor and editor_id == tx.user_id,
+  )
+  kept_editors = tx.keeps_rule("only editors publish, each in their own name", editors_publish)
+  proved require kept_editors
+
+  is_the_draft = versions.all_new_values(
+    before.versions,
+    version => version.wording,
+    wording => wording == before.draft,
+  )
+  kept_wording = tx.keeps_rule("a new version is the draft as it stood", is_the_draft)
+  proved require kept_wording
+
+  is_next_version =
+    versions.all_changes(before.versions, (number, _, _) => number == before.versions.size() + 1)
+  kept_version_order = tx.keeps_rule("a new version takes the next number", is_next_version)
+  proved require kept_version_order
+}
+
+fn receipt_rules(before: State, after: State, edit tx: saved_state.Tx) {
+  State { receipts, .. } = after
+
+  receipts_stay = receipts.all_old_rows(before.receipts, _ => false)
+  kept_receipts = tx.keeps_rule("a receipt is never changed or removed", receipts_stay)
+  proved require kept_receipts
+
+  is_next_receipt =
+    receipts.all_changes(before.receipts, (number, _, _) => number == before.receipts.size() + 1)
+  kept_receipt_order = tx.keeps_rule("a new receipt takes the next number", is_next_receipt)
+  proved require kept_receipt_order
+
+  is_own_answer = receipts.all_new_values(before.receipts, row => row.owner, id => id == tx.user_id)
+  kept_own_answers = tx.keeps_rule("nobody answers for someone else", is_own_answer)
+  proved require kept_own_answers
+
+  answers_current = receipts.all_changes(before.receipts, (_, _, new_row) => {
+    row = new_row else return true
+    row.read(private_rows.read_as(row.owner)) is some(receipt)
+      and receipt.version == after.current_number()
+      and after.terms_in(receipt.version, receipt.purpose_id) is not none
+  })
+
+  kept_current = tx.keeps_rule("an answer is to a purpose in the current notice", answers_current)
+  proved require kept_current
+
+  within_allowance = receipts.all_changes(before.receipts, (_, _, new_row) => {
+    row = new_row else return true
+    receipt = row.read(private_rows.read_as(row.owner)) else return false
+    before.answer_count(row.owner, receipt.purpose_id) < max_answers
+      or (receipt.choice is :withdrew and before.last_said_yes(row.owner, receipt.purpose_id))
+  })
+
+  kept_allowance = tx.keeps_rule("no customer can fill the ledger", within_allowance)
+  proved require kept_allowance
+}
+
+fn disabling_rules(before: State, after: State, edit tx: saved_state.Tx) {
+  State { account_changes, receipts, .. } = after
+
+  changes_stay = account_changes.all_old_rows(before.account_changes, _ => false)
+  kept_changes = tx.keeps_rule("a disabling or an enabling is never changed", changes_stay)
+  proved require kept_changes
+
+  is_dated_now = account_changes.all_changes(before.account_changes, (_, _, new_row) => {
+    change = new_row else return true
+    change.changed_at == tx.now
+      and change.version == after.current_number()
+      and change.receipt_count == receipts.size()
+  })
+
+  kept_dates = tx.keeps_rule("a disabling or an enabling is never backdated", is_dated_now)
+  proved require kept_dates
 }

@@ -26,6 +26,18 @@ fn receipt_of(
   Private(owner, Receipt { version, purpose_id, choice, answered_at: Moment.epoch() })
 }
 
+fn change_by(user_id: Str, role: Int = 0) -> saved_state.Tx {
+  saved_state.fake_tx(user_id, Moment.epoch(), role)
+}
+
+// Edits a copy of `before` as part of `tx`, and returns the name of the rule that refuses it.
+fn rule_broken(take tx: saved_state.Tx, before: State, make_edit: fn(edit State)) -> Text? {
+  var after = copy before
+  make_edit(edit after)
+  saved_state.run_rules(before, after, edit tx)
+  tx.broken_rule.map(rule => "{rule.text()}")
+}
+
 // Returns whether the rules let `user_id` make this edit, starting from one version, Ann's
 // receipts and a draft of the second version.
 fn is_allowed(
@@ -41,43 +53,7 @@ fn is_allowed(
     before.receipts.insert(index + 1, receipt_of("ann", choice: choice))
   }
 
-  var after = copy before, tx = saved_state.fake_tx(user_id, Moment.epoch(), role)
-  make_edit(edit after)
-  saved_state.run_rules(before, after, edit tx)
-  tx.broken_rule is none  // It's an Error, whose text() is the rule's message, or else its name.
-}
-
-test "only editors can set someone else's name" {
-  expect is_allowed("ann", current => current.names.put("ann", "Ann"))
-  expect not is_allowed("bo", current => current.names.put("ann", "Ann"))
-  expect is_allowed("bo", Role.editor.rank(), current => current.names.put("ann", "Ann"))
-}
-
-test "a customer's change of name is counted, up to ten, and the count is never put back" {
-  (made, counted, is_renamed) = (each(1, 9, 10), each(-1, 0, 1, 2), each(false, true))
-  var before = State {}, tx = saved_state.fake_tx("ann", Moment.epoch())
-  before.names.insert("ann", "Ann")
-  before.name_changes.insert("ann", NameChanges { version: 0, count: made })
-  var after = copy before
-  if is_renamed { after.names.put("ann", "Anne") }
-  if counted != 0 {
-    after.name_changes.put("ann", NameChanges { version: 0, count: made + counted })
-  }
-
-  saved_state.run_rules(before, after, edit tx)
-  expect (tx.broken_rule is none)
-    == ((counted == 1 and made < 10) or (counted == 0 and not is_renamed))
-}
-
-test "a former name is never changed or removed, even by an admin" {
-  var before = State {}, tx = saved_state.fake_tx("ed", Moment.epoch(), Role.admin.rank())
-  before.receipt_names.insert(("ann", 1), "Ann")
-  before.past_names.insert(("ann", 1), "Ann")
-  var after = copy before
-  edit former = if each(false, true) { after.receipt_names } else { after.past_names }
-  if each(false, true) { former.put(("ann", 1), "Anne") } else { former.remove(("ann", 1)) }
-  saved_state.run_rules(before, after, edit tx)
-  expect tx.broken_rule?.text() == "a former name is never changed or removed"
+  rule_broken(change_by(user_id, role), before, make_edit) is none
 }
 
 fn add_member(
@@ -91,46 +67,85 @@ fn add_member(
   member.id
 }
 
-test "only admins can set another editor's or admin's name" with scenarios {
-  (role, their_role) = (Role.all[each(0..3)], Role.all[each(0..3)])
-  var after = State {}, tx = saved_state.fake_tx("ed", Moment.epoch(), role.rank())
-  password = with saved_state.Store = database.open(store_options) {
+fn a_password() -> members.PasswordHash {
+  with saved_state.Store = database.open(store_options) {
     members.hash_password("a-password", database)
   }
+}
 
-  after.names.put(add_member(edit tx, "cy", their_role, password), "Cy")
-  saved_state.run_rules(State {}, after, edit tx)
-  expect (tx.broken_rule is none)
+// ## Names
+
+test "only editors can set someone else's name" {
+  expect is_allowed("ann", current => current.names.put("ann", "Ann"))
+  expect not is_allowed("bo", current => current.names.put("ann", "Ann"))
+  expect is_allowed("bo", Role.editor.rank(), current => current.names.put("ann", "Ann"))
+}
+
+test "a customer's change of name is counted, up to ten, and the count is never put back" {
+  (made, counted, is_renamed) = (each(1, 9, 10), each(-1, 0, 1, 2), each(false, true))
+  var before = State {}
+  before.names.insert("ann", "Ann")
+  before.name_changes.insert("ann", NameChanges { version: 0, count: made })
+  broken = rule_broken(change_by("ann"), before, db => {
+    if is_renamed { db.names.put("ann", "Anne") }
+    if counted != 0 {
+      db.name_changes.put("ann", NameChanges { version: 0, count: made + counted })
+    }
+  })
+
+  expect (broken is none) == ((counted == 1 and made < 10) or (counted == 0 and not is_renamed))
+}
+
+test "a former name is never changed or removed, even by an admin" {
+  var before = State {}
+  before.receipt_names.insert(("ann", 1), "Ann")
+  before.past_names.insert(("ann", 1), "Ann")
+  broken = rule_broken(change_by("ed", Role.admin.rank()), before, db => {
+    edit former = if each(false, true) { db.receipt_names } else { db.past_names }
+    if each(false, true) { former.put(("ann", 1), "Anne") } else { former.remove(("ann", 1)) }
+  })
+
+  expect broken == "a former name is never changed or removed"
+}
+
+test "only admins can set another editor's or admin's name" with scenarios {
+  (role, their_role) = (Role.all[each(0..3)], Role.all[each(0..3)])
+  var tx = change_by("ed", role.rank())
+  id = add_member(edit tx, "cy", their_role, a_password())
+  expect (rule_broken(tx, State {}, db => db.names.put(id, "Cy")) is none)
     == (role is :admin or (role is :editor and their_role is :customer))
 }
 
+// ## Invitations
+
 test "an invitation rests on whoever last set its role" {
-  var after = State {}, tx = saved_state.fake_tx("bea", Moment.epoch(), Role.admin.rank())
+  var tx = change_by("bea", Role.admin.rank())
   (id, backer_id) =
     (add_member(edit tx, "cy", :admin, members.no_password()), each("bea", "al", ""))
-  if backer_id != "" { after.invitations.put(id, OpenInvitation { backer_id }) }
-  saved_state.run_rules(State {}, after, edit tx)
-  expect (tx.broken_rule is none) == (backer_id == "bea")
+  broken = rule_broken(tx, State {}, db => {
+    if backer_id != "" { db.invitations.put(id, OpenInvitation { backer_id }) }
+  })
+
+  expect (broken is none) == (backer_id == "bea")
 }
 
 test "nobody accepts a role from an admin who has left" with scenarios {
   (offered, backers_role, is_disabled) =
     (Role.all[each(0..3)], Role.all[each(0..3)], each(false, true))
-  var before = State {}, tx = saved_state.fake_tx("", Moment.epoch())
-  password = with saved_state.Store = database.open(store_options) {
-    members.hash_password("a-password", database)
-  }
-
+  var before = State {}, tx = change_by("")
+  password = a_password()
   backer_id = add_member(edit tx, "bea", backers_role, password)
   if is_disabled {
     members.disable(edit tx, backer_id, members.allowed_by_app(), database)
   }
 
-  before.invitations.put(add_member(edit tx, "cy", offered, password), OpenInvitation { backer_id })
-  saved_state.run_rules(before, State {}, edit tx)
-  expect (tx.broken_rule is none)
+  id = add_member(edit tx, "cy", offered, password)
+  before.invitations.put(id, OpenInvitation { backer_id })
+  expect (rule_broken(tx, before, db => db.invitations.remove(id)) is none)
     == (offered is :customer or (backers_role is :admin and not is_disabled))
 }
+
+// ## The notice
 
 test "a published version is never changed or removed, even by an admin" {
   admin = Role.admin.rank()
@@ -169,6 +184,24 @@ test "a new version takes the next number" {
   )
 }
 
+test "purposes have different ids, in the draft and in a version" {
+  (editor, id) = (Role.editor.rank(), each("news", "ads"))
+  var version = version_titled("Second")
+  version.wording.purposes.push(Purpose { id: "surveys", terms: newsletter })
+  version.wording.purposes.push(Purpose { id, terms: Terms { ..newsletter, months: 99 } })
+  expect is_allowed("ed", editor, db => { db.draft = version.wording }) == (id != "news")
+
+  // The draft is emptied, so that only the version can be at fault.
+  is_published = is_allowed("ed", editor, db => {
+    db.versions.put(2, version)
+    db.draft.purposes.clear()
+  }, draft: version.wording)
+
+  expect is_published == (id != "news")
+}
+
+// ## Receipts
+
 test "a receipt is never changed or removed, even by its owner or an admin" {
   role = each(0, Role.admin.rank())
   expect not is_allowed("bo", role, db => db.receipts.put(1, receipt_of("bo")))
@@ -204,21 +237,7 @@ test "after 100 answers, a customer can only take back a yes" {
   expect is_saved == (count == 99 or (last is :agreed and next is :withdrew))
 }
 
-test "purposes have different ids, in the draft and in a version" {
-  (editor, id) = (Role.editor.rank(), each("news", "ads"))
-  var version = version_titled("Second")
-  version.wording.purposes.push(Purpose { id: "surveys", terms: newsletter })
-  version.wording.purposes.push(Purpose { id, terms: Terms { ..newsletter, months: 99 } })
-  expect is_allowed("ed", editor, db => { db.draft = version.wording }) == (id != "news")
-
-  // The draft is emptied, so that only the version can be at fault.
-  is_published = is_allowed("ed", editor, db => {
-    db.versions.put(2, version)
-    db.draft.purposes.clear()
-  }, draft: version.wording)
-
-  expect is_published == (id != "news")
-}
+// ## Disablings
 
 const disabling = AccountChange {
   member_id: "ann",
@@ -242,13 +261,14 @@ test "a disabling or an enabling is never backdated" {
 
 test "a disabling or an enabling is never changed or removed, even by an admin" {
   saved = AccountChange { ..disabling, version: 0, receipt_count: 0 }
-  var before = State {}, tx = saved_state.fake_tx("ed", Moment.epoch(), Role.admin.rank())
+  var before = State {}
   before.account_changes.insert(1, saved)
-  var after = State {}
-  if each(false, true) {
-    after.account_changes.insert(1, AccountChange { ..saved, is_disabled: false })
-  }
+  broken = rule_broken(change_by("ed", Role.admin.rank()), before, db => {
+    db.account_changes.remove(1)
+    if each(false, true) {
+      db.account_changes.insert(1, AccountChange { ..saved, is_disabled: false })
+    }
+  })
 
-  saved_state.run_rules(before, after, edit tx)
-  expect tx.broken_rule is not none
+  expect broken is not none
 }
