@@ -1,9 +1,6 @@
 // Who is covered for each purpose of the current notice. Each export's `at` is a past time, or "".
 import calls
-import fields
-import text_search
-import extra/data_table { Query, ServerPage }
-import extra/text_order
+import extra/data_table { Query }
 import server/backend { Now, Staff, User }
 import server/http { Request }
 import server/members { Member }
@@ -12,42 +9,18 @@ import ../share/wording { Purpose }
 import ./access
 import ./account
 import ./consent
+import ./coverage_replies { CustomerRow, Roster, Summary, Tally, page_of, tally }
 import ./past_coverage
+import ./past_time
 import ./roles { Role }
 import ./state { State, database }
 
-pub data CustomerRow {
-  id: Text,
-  name: Text,
-  email: Text,
-  standing: Standing,
-  receipt: Int?,
-  answered_at: Moment?,
-}
-
-pub CustomerRow is fields.Fields
-
-pub data Share { key standing: Standing, count: Int }
-
-// `shares` has every standing, in order. Agreements count from version `grown_in` on.
-pub data Tally { purpose: Purpose, grown_in: Int, covered: Int, total: Int, shares: List<Share> }
-
-pub data Summary {
-  version: Int,
-  customer_count: Int,
-  waiting_count: Int,  // the customers who have a question to answer
-  receipt_count: Int,
-  tallies: List<Tally>,
-}
-
-pub data Roster { version: Int, tally: Tally, page: ServerPage<CustomerRow> }
-
 // Lets a form refuse a time without leaving its screen.
-export query check_time(_: Staff, now: Now, at: Text) { _ = past_coverage.read_time(at, now) }
+export query check_time(_: Staff, now: Now, at: Text) { _ = past_time.read_time(at, now) }
 
 // This is none until a notice is published.
 export query summary(staff: Staff, request: Request, now: Now, at: Text = "") -> Summary? {
-  past = past_coverage.settled_time(at, now)
+  past = past_time.settled_time(at, now)
   (editor, accounts) = (User.of_staff(staff), database.members().list().items)
   database.read(request, db => match past {
     some(time) => past_coverage.summarize(db, editor, accounts, time)
@@ -99,7 +72,7 @@ export query roster(
   query: Query,
   at: Text = "",
 ) -> Roster {
-  past = past_coverage.settled_time(at, now)
+  past = past_time.settled_time(at, now)
   (editor, accounts) = (User.of_staff(staff), database.members().list().items)
   database.read(request, db => match past {
     some(time) => past_coverage.roster_of(db, editor, accounts, id, query, time)
@@ -164,36 +137,6 @@ pub fn customer_rows(
   })
 
   (rows, grown_in)
-}
-
-pub fn tally(purpose: Purpose, grown_in: Int, rows: [CustomerRow]) -> Tally {
-  Tally {
-    purpose,
-    grown_in,
-    covered: rows.count(row => row.standing is :covered),
-    total: rows.size,
-    shares: Standing.all.map(standing => Share {
-      standing,
-      count: rows.count(row => row.standing == standing),
-    }),
-  }
-}
-
-pub fn page_of(take rows: List<CustomerRow>, query: Query) -> ServerPage<CustomerRow> {
-  (words, standings) = (query.search_words(), query.filter_values("standing"))
-  rows.retain(row => standings.is_empty() or standings.has(row.standing.name))
-  rows.retain(row => words.all(word => text_search.contains("{row.name} {row.email}", word)))
-
-  order = query.order("name")
-  match order.field {
-    "standing" => rows.sort_by(row => Int(row.standing))
-    "receipt" | "answered_at" => rows.sort_by(row => row.receipt else 0)
-    "email" => text_order.sort_by(edit rows, row => row.email)
-    else => text_order.sort_by(edit rows, row => row.name)
-  }
-
-  if order.is_descending { rows.reverse() }
-  query.page_of(rows)
 }
 
 // ## What the claims above mean

@@ -7,9 +7,11 @@ import server/members { Member }
 import server/sheets
 import ./access
 import ./consent
-import ./coverage { CustomerRow }
+import ./coverage
+import ./coverage_replies { CustomerRow }
 import ./history
 import ./past_coverage
+import ./past_time
 import ./state { State, database }
 
 const headings: List<Text> = [
@@ -19,7 +21,7 @@ const headings: List<Text> = [
 pub data When is http.Query { at: Text = "" }
 
 pub fn download(staff: Staff, request: Request, now: Now, id: Text, when: When) -> Response {
-  past = past_coverage.settled_time(when.at, now)
+  past = past_time.settled_time(when.at, now)
   (editor, accounts) = (User.of_staff(staff), database.members().list().items)
   database.read(request, db => {
     var sheet = csv.Writer.for_people(',', [:words, :words, :words])

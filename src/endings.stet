@@ -14,6 +14,7 @@ import ./access
 import ./account
 import ./history { Listing }
 import ./past_coverage
+import ./past_time
 import ./periods { End }
 import ./state { State, database }
 
@@ -46,7 +47,7 @@ export query list(
   query: Query,
   after: Text = "",
 ) -> Endings {
-  since = past_coverage.read_time(after, now)
+  since = past_time.read_time(after, now)
   (editor, accounts) = (User.of_staff(staff), database.members().list().items)
   database.read(request, db => {
     (purpose, words) = (published(db, id), query.search_words())
@@ -59,7 +60,7 @@ export query list(
 pub data Since is http.Query { after: Text = "" }
 
 pub fn download(staff: Staff, request: Request, now: Now, id: Text, given: Since) -> Response {
-  since = past_coverage.read_time(given.after, now)
+  since = past_time.read_time(given.after, now)
   (editor, accounts) = (User.of_staff(staff), database.members().list().items)
   database.read(request, db => {
     var sheet = csv.Writer.for_people(',', [:words, :words, :words])

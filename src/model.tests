@@ -10,7 +10,8 @@ import ../share/standing { Standing }
 import ../share/wording { Purpose, Terms }
 import ./account
 import ./choices { Question }
-import ./coverage { CustomerRow, Summary }
+import ./coverage
+import ./coverage_replies { CustomerRow, Summary }
 import ./draft
 import ./endings
 import ./helpers { admin, invited, publish_draft, remove_from_draft, restart, rewrite, signed_in }

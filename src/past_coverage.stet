@@ -4,37 +4,13 @@ import tasks
 import extra/data_table { Query }
 import server/backend { User }
 import server/members { Member }
-import ../share/minute { parse_minute }
 import ../share/wording { Purpose, Terms }
 import ./access
-import ./coverage { CustomerRow, Roster, Summary, Tally }
+import ./coverage_replies { CustomerRow, Roster, Summary, Tally, page_of, tally }
 import ./history
 import ./naming
 import ./periods { Event }
 import ./state { State }
-
-const time_to_save = 2s  // Nearly every change takes a few milliseconds.
-
-// This is none if no time was given.
-pub fn read_time(text: Str, now: Moment) -> Moment? {
-  claim succeeds == (text == "" or (parse_minute(text) is some(given) and given <= now))
-  claim if succeeds {
-    result == if text == "" { none } else { parse_minute(text) }
-  }
-
-  if text == "" { return none }
-  time = parse_minute(text) else fail error.bad_request("That isn't a date and time.")
-  if time > now { fail error.bad_request("That time is in the future.") }
-  time
-}
-
-// A change is dated before it's saved, and a read can't tell that one is under way. So if the
-// minute has only just started, this waits, or else it could look different a moment later.
-pub fn settled_time(text: Str, now: Moment) -> Moment? {
-  time = try read_time(text, now)
-  if now < time + time_to_save { _ = tasks.sleep(time + time_to_save - now) }
-  time
-}
 
 // The version that was in force, which is 0 before the first.
 pub fn version_at(db: State, time: Moment) -> Int {
@@ -66,7 +42,7 @@ pub fn summarize(db: State, editor: User, accounts: [Member], time: Moment) -> S
   for purpose in published.wording.purposes {
     breaks = history.breaks_in(db, purpose.id)
     rows = unnamed_rows(db, editor, accounts, purpose.id, breaks, time)
-    tallies.push(coverage.tally(purpose, grown_in(db, purpose.id, breaks, version), rows))
+    tallies.push(tally(purpose, grown_in(db, purpose.id, breaks, version), rows))
     for row in rows {
       _ = counted.add(row.id)
       if row.standing.needs_answer() { _ = waiting.add(row.id) }
@@ -97,8 +73,8 @@ pub fn roster_of(
   rows = customer_rows(db, editor, accounts, id, breaks, time)
   Roster {
     version,
-    tally: coverage.tally(purpose, grown_in(db, id, breaks, version), rows),
-    page: coverage.page_of(rows, query),
+    tally: tally(purpose, grown_in(db, id, breaks, version), rows),
+    page: page_of(rows, query),
   }
 }
 

@@ -1,5 +1,5 @@
 // A bar that divides the customers by where they stand on one purpose, and its legend.
-import ../../src/coverage { Tally }
+import ../../src/coverage_replies { Tally }
 
 pub view CoverageBar(tally: Tally, is_past: Bool) {
   <p class="headline">

@@ -5,7 +5,8 @@ import router
 import extra/data_table { DataTable, FilterOption, Query }
 import ../../share/numbering { receipt_name }
 import ../../share/standing { Standing }
-import ../../src/coverage { CustomerRow, Summary }
+import ../../src/coverage
+import ../../src/coverage_replies { CustomerRow, Summary }
 import ./coverage_bar { CoverageBar }
 import ./history_parts { utc_text }
 import ./layout { EditorShell }

@@ -3,7 +3,8 @@ import calls { Seen }
 import router
 import widgets/toasts
 import ../../share/changes { ChangeKind }
-import ../../src/coverage { Tally }
+import ../../src/coverage
+import ../../src/coverage_replies { Tally }
 import ../../src/publishing { Proposal, Review }
 import ./change_card { ChangeCard, OpeningChange }
 import ./layout { EditorShell }
