@@ -10,10 +10,11 @@ import ./access
 import ./account
 import ./consent
 import ./coverage_replies { CustomerRow, Roster, Summary, Tally, page_of, tally }
+import ./editor_lists
 import ./past_coverage
 import ./past_time
 import ./roles { Role }
-import ./state { State, database }
+import ./state { State }
 
 // Lets a form refuse a time without leaving its screen.
 export query check_time(_: Staff, now: Now, at: Text) { _ = past_time.read_time(at, now) }
@@ -21,8 +22,7 @@ export query check_time(_: Staff, now: Now, at: Text) { _ = past_time.read_time(
 // This is none until a notice is published.
 export query summary(staff: Staff, request: Request, now: Now, at: Text = "") -> Summary? {
   past = past_time.settled_time(at, now)
-  (editor, accounts) = (User.of_staff(staff), database.members().list().items)
-  database.read(request, db => match past {
+  editor_lists.read(staff, request, (db, editor, accounts) => match past {
     some(time) => past_coverage.summarize(db, editor, accounts, time)
     none => summarize(db, editor, accounts)
   })
@@ -73,8 +73,7 @@ export query roster(
   at: Text = "",
 ) -> Roster {
   past = past_time.settled_time(at, now)
-  (editor, accounts) = (User.of_staff(staff), database.members().list().items)
-  database.read(request, db => match past {
+  editor_lists.read(staff, request, (db, editor, accounts) => match past {
     some(time) => past_coverage.roster_of(db, editor, accounts, id, query, time)
     none => roster_of(db, editor, accounts, id, query)
   })

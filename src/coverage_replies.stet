@@ -1,10 +1,10 @@
 // What Coverage sends, which has the same form for today as for a past time.
 import fields
-import text_search
 import extra/data_table { Query, ServerPage }
 import extra/text_order
 import ../share/standing { Standing }
 import ../share/wording { Purpose }
+import ./editor_lists
 
 pub data CustomerRow {
   id: Text,
@@ -48,7 +48,7 @@ pub fn tally(purpose: Purpose, grown_in: Int, rows: [CustomerRow]) -> Tally {
 pub fn page_of(take rows: List<CustomerRow>, query: Query) -> ServerPage<CustomerRow> {
   (words, standings) = (query.search_words(), query.filter_values("standing"))
   rows.retain(row => standings.is_empty() or standings.has(row.standing.name))
-  rows.retain(row => words.all(word => text_search.contains("{row.name} {row.email}", word)))
+  rows.retain(row => editor_lists.is_found(row.name, row.email, words))
 
   order = query.order("name")
   match order.field {

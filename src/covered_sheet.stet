@@ -9,10 +9,11 @@ import ./access
 import ./consent
 import ./coverage
 import ./coverage_replies { CustomerRow }
+import ./editor_lists
 import ./history
 import ./past_coverage
 import ./past_time
-import ./state { State, database }
+import ./state { State }
 
 const headings: List<Text> = [
   "Name", "Email", "Purpose", "Version in force", "Receipt", "Agreed at",
@@ -22,8 +23,7 @@ pub data When is http.Query { at: Text = "" }
 
 pub fn download(staff: Staff, request: Request, now: Now, id: Text, when: When) -> Response {
   past = past_time.settled_time(when.at, now)
-  (editor, accounts) = (User.of_staff(staff), database.members().list().items)
-  database.read(request, db => {
+  editor_lists.read(staff, request, (db, editor, accounts) => {
     var sheet = csv.Writer.for_people(',', [:words, :words, :words])
     if past is some(time) {
       sheet.write_row(headings + ["Covered at"])

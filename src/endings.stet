@@ -2,7 +2,6 @@
 import csv
 import error
 import fields
-import text_search
 import time
 import extra/data_table { Query, ServerPage }
 import server/backend { Now, Staff, User }
@@ -12,6 +11,7 @@ import server/sheets
 import ../share/reason { Reason }
 import ./access
 import ./account
+import ./editor_lists
 import ./history { Listing }
 import ./past_coverage
 import ./past_time
@@ -48,11 +48,10 @@ export query list(
   after: Text = "",
 ) -> Endings {
   since = past_time.read_time(after, now)
-  (editor, accounts) = (User.of_staff(staff), database.members().list().items)
-  database.read(request, db => {
+  editor_lists.read(staff, request, (db, editor, accounts) => {
     (purpose, words) = (published(db, id), query.search_words())
     var rows = ended_rows(db, editor, accounts, id, since)
-    rows.retain(row => words.all(word => text_search.contains("{row.name} {row.email}", word)))
+    rows.retain(row => editor_lists.is_found(row.name, row.email, words))
     Endings { purpose, page: query.page_of(rows) }
   })
 }
@@ -61,8 +60,7 @@ pub data Since is http.Query { after: Text = "" }
 
 pub fn download(staff: Staff, request: Request, now: Now, id: Text, given: Since) -> Response {
   since = past_time.read_time(given.after, now)
-  (editor, accounts) = (User.of_staff(staff), database.members().list().items)
-  database.read(request, db => {
+  editor_lists.read(staff, request, (db, editor, accounts) => {
     var sheet = csv.Writer.for_people(',', [:words, :words, :words])
     sheet.write_row(["Name", "Email", "Purpose", "Receipt", "Ended at", "Reason", "Delete by"])
     for row in ended_rows(db, editor, accounts, published(db, id).id, since) {

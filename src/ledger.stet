@@ -1,18 +1,17 @@
 // Every customer's receipts, for editors.
-import text_search
 import extra/data_table { Query, ServerPage }
-import server/backend { Staff, User }
+import server/backend { Staff }
 import server/http { Request }
 import server/members { Member }
 import ./access
 import ./account
+import ./editor_lists { is_found }
 import ./naming
 import ./receipts { ReceiptRow }
-import ./state { State, database }
+import ./state { State }
 
 export query list(staff: Staff, request: Request, query: Query) -> ServerPage<ReceiptRow> {
-  (editor, accounts) = (User.of_staff(staff), database.members().list().items)
-  database.read(request, db => {
+  editor_lists.read(staff, request, (db, editor, accounts) => {
     var numbers = search(db, accounts, query)
     choices = query.filter_values("choice")
     if not choices.is_empty() {
@@ -42,19 +41,18 @@ fn search(db: State, accounts: [Member], query: Query) -> List<Int> {
 
 // A customer's present name finds all of their receipts, and a former one those that show it.
 fn receipts_naming(db: State, member: Member, words: [Text]) -> List<Int> {
-  has_present_name = fits(account.name_of(db, member.id), member, words)
+  has_present_name = is_found(account.name_of(db, member.id), member.name, words)
   if not has_present_name and not had_fitting_name(db, member, words) { return [] }
 
   db.receipts.all_with_key(it => it.customer, member.id).keys().filter(number => {
-    has_present_name or fits(naming.on_receipt(db, member.id, number), member, words)
+    has_present_name or is_found(naming.on_receipt(db, member.id, number), member.name, words)
   })
 }
 
 fn had_fitting_name(db: State, member: Member, words: [Text]) -> Bool {
   db.receipt_names.count_under(member.id) > 0
-    and db.receipt_names.all().under(member.id).values().any(name => fits(name, member, words))
-}
-
-fn fits(name: Str, member: Member, words: [Text]) -> Bool {
-  words.all(word => text_search.contains("{name} {member.name}", word))
+    and db.receipt_names.all()
+      .under(member.id)
+      .values()
+      .any(name => is_found(name, member.name, words))
 }
