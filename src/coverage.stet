@@ -49,7 +49,7 @@ fn summarize(db: State, editor: User, accounts: [Member]) -> Summary? {
 
     (rows, grown_in) = customer_rows(db, editor, accounts, purpose.id)
     proof rows_give_headcounts(db, rows, accounts, purpose.id)
-    tallies.push(tally(purpose, grown_in, rows))
+    tallies.push(tally(purpose, grown_in, rows.map(row => row.standing)))
     for row in rows {
       if row.standing.needs_answer() { _ = waiting.add(row.email) }
     }
@@ -97,7 +97,7 @@ fn roster_of(db: State, editor: User, accounts: [Member], id: Str, query: Query)
   proof rows_give_headcounts(db, rows, accounts, id)
   Roster {
     version: db.current_number(),
-    tally: tally(Purpose { id, terms }, grown_in, rows),
+    tally: tally(Purpose { id, terms }, grown_in, rows.map(row => row.standing)),
     page: page_of(rows, query),
   }
 }

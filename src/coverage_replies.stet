@@ -32,15 +32,16 @@ pub data Summary {
 
 pub data Roster { version: Int, tally: Tally, page: ServerPage<CustomerRow> }
 
-pub fn tally(purpose: Purpose, grown_in: Int, rows: [CustomerRow]) -> Tally {
+// `standings` has one for each customer who is counted.
+pub fn tally(purpose: Purpose, grown_in: Int, standings: [Standing]) -> Tally {
   Tally {
     purpose,
     grown_in,
-    covered: rows.count(row => row.standing is :covered),
-    total: rows.size,
+    covered: standings.count(it => it is :covered),
+    total: standings.size,
     shares: Standing.all.map(standing => Share {
       standing,
-      count: rows.count(row => row.standing == standing),
+      count: standings.count(it => it == standing),
     }),
   }
 }

@@ -10,7 +10,7 @@ import ./consent
 import ./coverage
 import ./coverage_replies { CustomerRow }
 import ./editor_lists
-import ./history
+import ./history { Timeline }
 import ./past_coverage
 import ./past_time
 import ./state { State }
@@ -47,7 +47,7 @@ fn past_lines(
   require access.is_editor(editor)
 
   (version, terms) = (past_coverage.version_at(db, time), past_coverage.terms_at(db, time, id))
-  rows = past_coverage.customer_rows(db, editor, accounts, id, history.breaks_in(db, id), time)
+  rows = past_coverage.customer_rows(db, editor, accounts, Timeline.of(db, id), time)
   rows.filter_map(row => (try line_for(row, terms.title, version)) + ["{time}"])
 }
 

@@ -12,7 +12,7 @@ import ../share/reason { Reason }
 import ./access
 import ./account
 import ./editor_lists
-import ./history { Listing }
+import ./history { Listing, Timeline }
 import ./past_coverage
 import ./past_time
 import ./periods { End }
@@ -94,9 +94,9 @@ fn ended_rows(
 ) -> List<EndedRow> {
   require access.is_editor(editor)
 
-  breaks = history.breaks_in(db, purpose_id)
+  timeline = Timeline.of(db, purpose_id)
   var found = accounts.filter_map(member => {
-    events = history.events_of(db, editor, member.id, purpose_id, breaks)
+    events = timeline.events_of(db, editor, member.id)
     (receipt, end) = try periods.last_ending(periods.periods_of(events), since)
     (end.place, row_for(db, member, purpose_id, receipt, end))
   })

@@ -26,9 +26,11 @@ pub fn all_purposes(db: State) -> List<Listing> {
   found.values()
 }
 
-// The versions in which a purpose grew or was removed, oldest first. They're the same for every
-// customer, and slow to work out.
-pub fn breaks_in(db: State, purpose_id: Str) -> List<Event> {
+// The part of a purpose's history that's the same for every customer, and slow to work out. Its
+// breaks are the versions in which the purpose grew or was removed, oldest first.
+pub type Timeline { purpose_id: Text, breaks: List<Event> }
+
+pub fn Timeline.of(db: State, purpose_id: Str) -> Timeline {
   var breaks = List<Event>()
   for version in 2..=db.current_number() {
     reason = break_at(db, version, purpose_id) else continue
@@ -36,7 +38,7 @@ pub fn breaks_in(db: State, purpose_id: Str) -> List<Event> {
     breaks.push(Event { at: published_at(db, version), place, kind: :stops(reason) })
   }
 
-  breaks
+  Timeline { purpose_id, breaks }
 }
 
 fn break_at(db: State, version: Int, purpose_id: Str) -> Reason? {
@@ -54,17 +56,21 @@ pub fn published_at(db: State, version: Int) -> Moment {
   db.versions.read(version, it => it.published_at) else panic("versions are never removed")
 }
 
-// `breaks` is the purpose's `breaks_in`.
-pub fn events_of(
-  db: State,
-  user: User,
-  customer_id: Str,
-  purpose_id: Str,
-  breaks: [Event],
-) -> List<Event> {
+// What `consent.last_grown_in` gave while `version` was in force.
+pub fn Timeline.grown_in(self, db: State, version: Int) -> Int {
+  var first = version
+  while db.terms_in(first - 1, @purpose_id) is not none {
+    if @breaks.any(it => it.place.version == first) { break }
+    first -= 1
+  }
+
+  first
+}
+
+pub fn Timeline.events_of(self, db: State, user: User, customer_id: Str) -> List<Event> {
   claim periods.are_in_time_order(result)
 
-  answers = access.answers_to(db, user, customer_id, purpose_id)
+  answers = access.answers_to(db, user, customer_id, @purpose_id)
   if answers.is_empty() { return [] }
 
   var events = List<Event>()
@@ -80,7 +86,7 @@ pub fn events_of(
     events.push(Event { at: receipt.answered_at, place, kind })
 
     // Only the first break after a yes can end it.
-    if kind is :agreed(_) and breaks.first_where(it => it.place > place) is some(first) {
+    if kind is :agreed(_) and @breaks.first_where(it => it.place > place) is some(first) {
       events.push(first)
     }
   }

@@ -40,7 +40,7 @@ fn events_after(steps: [(Int, Step)]) -> List<Event> {
     }
   }
 
-  events_of(db, backend.fake_user("ann"), "ann", "news", breaks_in(db, "news"))
+  Timeline.of(db, "news").events_of(db, backend.fake_user("ann"), "ann")
 }
 
 fn described(period: Period) -> Text {

@@ -4,12 +4,13 @@ import tasks
 import extra/data_table { Query }
 import server/backend { User }
 import server/members { Member }
+import ../share/standing { Standing }
 import ../share/wording { Purpose, Terms }
 import ./access
 import ./coverage_replies { CustomerRow, Roster, Summary, Tally, page_of, tally }
-import ./history
+import ./history { Timeline }
 import ./naming
-import ./periods { Event }
+import ./periods { Answer }
 import ./state { State }
 
 // The version that was in force, which is 0 before the first.
@@ -40,13 +41,16 @@ pub fn summarize(db: State, editor: User, accounts: [Member], time: Moment) -> S
   published = try db.versions.get(version)
   var tallies = List<Tally>(), counted = Set<Text>(), waiting = Set<Text>()
   for purpose in published.wording.purposes {
-    breaks = history.breaks_in(db, purpose.id)
-    rows = unnamed_rows(db, editor, accounts, purpose.id, breaks, time)
-    tallies.push(tally(purpose, grown_in(db, purpose.id, breaks, version), rows))
-    for row in rows {
-      _ = counted.add(row.id)
-      if row.standing.needs_answer() { _ = waiting.add(row.id) }
+    timeline = Timeline.of(db, purpose.id)
+    var standings = List<Standing>()
+    for member in accounts {
+      answer = answer_at(db, editor, member.id, timeline, time) else continue
+      standings.push(answer.standing)
+      _ = counted.add(member.id)
+      if answer.standing.needs_answer() { _ = waiting.add(member.id) }
     }
+
+    tallies.push(tally(purpose, timeline.grown_in(db, version), standings))
   }
 
   Summary {
@@ -69,66 +73,43 @@ pub fn roster_of(
   require access.is_editor(editor)
 
   (version, purpose) = (version_at(db, time), Purpose { id, terms: terms_at(db, time, id) })
-  breaks = history.breaks_in(db, id)
-  rows = customer_rows(db, editor, accounts, id, breaks, time)
+  timeline = Timeline.of(db, id)
+  rows = customer_rows(db, editor, accounts, timeline, time)
   Roster {
     version,
-    tally: tally(purpose, grown_in(db, id, breaks, version), rows),
+    tally: tally(purpose, timeline.grown_in(db, version), rows.map(row => row.standing)),
     page: page_of(rows, query),
   }
 }
 
-// Those who had answered the purpose by then, and weren't disabled then.
 pub fn customer_rows(
   db: State,
   editor: User,
   accounts: [Member],
-  purpose_id: Str,
-  breaks: [Event],
-  time: Moment,
-) -> List<CustomerRow> {
-  require access.is_editor(editor)
-
-  var rows = unnamed_rows(db, editor, accounts, purpose_id, breaks, time)
-  for edit row in rows { row.name = naming.at_time(db, row.id, time) }
-  rows
-}
-
-// The summary only counts its rows, and finding their names would slow it by a third.
-fn unnamed_rows(
-  db: State,
-  editor: User,
-  accounts: [Member],
-  purpose_id: Str,
-  breaks: [Event],
+  timeline: Timeline,
   time: Moment,
 ) -> List<CustomerRow> {
   require access.is_editor(editor)
 
   accounts.filter_map(member => {
-    status = periods.status_at(history.events_of(db, editor, member.id, purpose_id, breaks), time)
-    if status.is_disabled { return none }
-    latest = try status.latest
+    answer = try answer_at(db, editor, member.id, timeline, time)
     CustomerRow {
       id: member.id,
-      name: "",
+      name: naming.at_time(db, member.id, time),
       email: member.name,
-      standing: latest.standing,
-      receipt: latest.receipt,
-      answered_at: latest.answered_at,
+      standing: answer.standing,
+      receipt: answer.receipt,
+      answered_at: answer.answered_at,
     }
   })
 }
 
-// What `consent.last_grown_in` gave while `version` was in force.
-fn grown_in(db: State, purpose_id: Str, breaks: [Event], version: Int) -> Int {
-  var first = version
-  while db.terms_in(first - 1, purpose_id) is not none {
-    if breaks.any(it => it.place.version == first) { break }
-    first -= 1
-  }
+// This is none for someone who isn't counted, since they hadn't answered or were disabled then.
+fn answer_at(db: State, editor: User, id: Str, timeline: Timeline, time: Moment) -> Answer? {
+  require access.is_editor(editor)
 
-  first
+  status = periods.status_at(timeline.events_of(db, editor, id), time)
+  if status.is_disabled { none } else { status.latest }
 }
 
 fn receipts_by(db: State, editor: User, time: Moment) -> Int {

@@ -5,7 +5,7 @@ import server/members { Member }
 import ../share/reason { Reason }
 import ./access
 import ./account
-import ./history { Listing }
+import ./history { Listing, Timeline }
 import ./periods
 import ./state { State, database }
 
@@ -31,7 +31,7 @@ fn record_of(db: State, user: User, found: Member?) -> Record {
   customer = access.customer(user, found)
   purposes = history.all_purposes(db).filter_map(purpose => {
     if access.latest_entry(db, user, customer.id, purpose.id) is none { return none }
-    events = history.events_of(db, user, customer.id, purpose.id, history.breaks_in(db, purpose.id))
+    events = Timeline.of(db, purpose.id).events_of(db, user, customer.id)
     shown = periods.periods_of(events).map(period => ShownPeriod {
       start: period.start,
       receipt: period.receipt,
