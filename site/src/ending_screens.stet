@@ -50,6 +50,7 @@ view EndedScreen(
   edit page: Int = 1,
   edit page_size: Int = 25,
 ) at "/coverage/ended/{id}" in EditorShell {
+  // An awaited call can use only the view's parameters, so it has to build this query again.
   live query = Query { search: @search, page: @page, page_size: @page_size }
   live endings = await Server.endings.list(
     id,

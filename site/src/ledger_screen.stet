@@ -11,6 +11,7 @@ view LedgerScreen(
   edit page: Int = 1,
   edit page_size: Int = 25,
 ) at "/ledger" in EditorShell {
+  // An awaited call can use only the view's parameters, so it has to build this query again.
   live query = Query {
     search: @search,
     filter: @filter,
