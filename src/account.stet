@@ -5,13 +5,9 @@ import ./access
 import ./account_mail
 import ./naming
 import ./roles { Role }
-import ./state { database, max_name_changes, NameChanges, State }
+import ./state { State, UserName, database }
 
-pub type UserName = state.UserName
-
-pub fn name_of(db: State, user_id: Str) -> Text { db.names.get(user_id) else "" }
-
-export query my_name(user: User, db: State) -> Text { name_of(db, user.id) }
+export query my_name(user: User, db: State) -> Text { naming.present(db, user.id) }
 
 export mutation change_name(user: User, edit db: State, edit tx: Tx, name: UserName) {
   spec counts = user.role < Role.editor.rank() and (old db).names.row(user.id) != name
@@ -28,16 +24,7 @@ export mutation change_name(user: User, edit db: State, edit tx: Tx, name: UserN
 
   claim identical(tx.members, (old tx).members)
 
-  if not access.is_editor(user) and db.names.get(user.id) != name {
-    count = db.name_change_count(user.id)
-    if count >= max_name_changes {
-      fail calls.invalid("You've changed your name too often. Ask us to correct it.")
-    }
-
-    db.name_changes.put(user.id, NameChanges { version: db.current_number(), count: count + 1 })
-  }
-
-  naming.rename(edit db, user.id, name, tx.now)
+  naming.change_own(edit db, user, name, tx.now)
 }
 
 pub data Profile { name: Text, is_editor: Bool }
@@ -45,7 +32,7 @@ pub data Profile { name: Text, is_editor: Bool }
 // This is none for a visitor, who can still read the notice.
 export query profile(user: User?, db: State) -> Profile? by anyone {
   known = try user
-  Profile { name: name_of(db, known.id), is_editor: access.is_editor(known) }
+  Profile { name: naming.present(db, known.id), is_editor: access.is_editor(known) }
 }
 
 export query is_admin(user: User) -> Bool { user.role >= Role.admin.rank() }

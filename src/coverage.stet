@@ -7,10 +7,10 @@ import server/members { Member }
 import ../share/standing { Standing }
 import ../share/wording { Purpose }
 import ./access
-import ./account
 import ./consent
 import ./coverage_replies { CustomerRow, Roster, Summary, Tally, page_of, tally }
 import ./editor_lists
+import ./naming
 import ./past_coverage
 import ./past_time
 import ./roles { Role }
@@ -127,7 +127,7 @@ pub fn customer_rows(
     latest = access.latest_entry(db, editor, member.id, purpose_id)
     CustomerRow {
       id: member.id,
-      name: account.name_of(db, member.id),
+      name: naming.present(db, member.id),
       email: member.name,
       standing: consent.standing_of(latest?.receipt, grown_in),
       receipt: latest?.number,

@@ -10,9 +10,9 @@ import server/members { Member }
 import server/sheets
 import ../share/reason { Reason }
 import ./access
-import ./account
 import ./editor_lists
 import ./history { Listing, Timeline }
+import ./naming
 import ./past_coverage
 import ./past_time
 import ./periods { End }
@@ -113,7 +113,7 @@ fn row_for(db: State, member: Member, purpose_id: Str, receipt: Int, end: End) -
   terms = db.terms_in(end.last_version, purpose_id) else panic("that version covered them")
   EndedRow {
     id: member.id,
-    name: account.name_of(db, member.id),
+    name: naming.present(db, member.id),
     email: member.name,
     purpose: terms.title,
     receipt,

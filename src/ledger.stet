@@ -4,7 +4,6 @@ import server/backend { Staff }
 import server/http { Request }
 import server/members { Member }
 import ./access
-import ./account
 import ./editor_lists { is_found }
 import ./naming
 import ./receipts { ReceiptRow }
@@ -41,7 +40,7 @@ fn search(db: State, accounts: [Member], query: Query) -> List<Int> {
 
 // A customer's present name finds all of their receipts, and a former one those that show it.
 fn receipts_naming(db: State, member: Member, words: [Text]) -> List<Int> {
-  has_present_name = is_found(account.name_of(db, member.id), member.name, words)
+  has_present_name = is_found(naming.present(db, member.id), member.name, words)
   if not has_present_name and not had_fitting_name(db, member, words) { return [] }
 
   db.receipts.all_with_key(it => it.customer, member.id).keys().filter(number => {

@@ -1,6 +1,25 @@
-// Changing a name. Earlier receipts, and views of earlier times, go on showing the former one.
-import ./account
-import ./state { FormerNames, State, UserName }
+// People's names, and changing them. Earlier receipts, and views of earlier times, go on showing
+// the former one.
+import calls
+import server/backend { User }
+import ./access
+import ./state { FormerNames, NameChanges, State, UserName, max_name_changes }
+
+pub fn present(db: State, id: Str) -> Text { db.names.get(id) else "" }
+
+// Each new name that a customer gives themselves counts toward their limit.
+pub fn change_own(edit db: State, user: User, name: UserName, now: Moment) {
+  if not access.is_editor(user) and db.names.get(user.id) != name {
+    count = db.name_change_count(user.id)
+    if count >= max_name_changes {
+      fail calls.invalid("You've changed your name too often. Ask us to correct it.")
+    }
+
+    db.name_changes.put(user.id, NameChanges { version: db.current_number(), count: count + 1 })
+  }
+
+  rename(edit db, user.id, name, now)
+}
 
 // The caller has checked who is asking.
 pub fn rename(edit db: State, id: Str, name: UserName, now: Moment) {
@@ -50,12 +69,12 @@ pub fn on_receipt(db: State, customer_id: Str, number: Int) -> Text {
     none => result == (db.names.row(customer_id) else "")
   }
 
-  kept(db.receipt_names, customer_id, number) else account.name_of(db, customer_id)
+  kept(db.receipt_names, customer_id, number) else present(db, customer_id)
 }
 
 // `time` is the start of a minute.
 pub fn at_time(db: State, customer_id: Str, time: Moment) -> Text {
-  kept(db.past_names, customer_id, minute_of(time)) else account.name_of(db, customer_id)
+  kept(db.past_names, customer_id, minute_of(time)) else present(db, customer_id)
 }
 
 fn minute_of(time: Moment) -> Int { time.ms().floor_div(60_000) }

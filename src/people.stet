@@ -10,15 +10,13 @@ import server/backend { After, Staff, Tx, User }
 import server/members
 import server/password_reset
 import ./access
-import ./account
-import ./account { UserName }
 import ./account_mail
 import ./disablings
 import ./invitations
 import ./naming
 import ./roles
 import ./roles { Role }
-import ./state { database, OpenInvitation, State }
+import ./state { OpenInvitation, State, UserName, database }
 
 // If the role went to whoever joined first, a stranger could take over a new server. If no admin
 // can sign in, a new ADMIN_EMAIL adds another, who can then disable the old ones.
@@ -47,7 +45,7 @@ pub Person is fields.Fields
 export query list(staff: Staff) -> List<Person> {
   database.members().list().items.map(member => Person {
     id: member.id,
-    name: account.name_of(database.state(), member.id),
+    name: naming.present(database.state(), member.id),
     email: member.name,
     role: roles.with_rank(member.role),
     is_invited: member.invited,
@@ -71,6 +69,9 @@ Invitation is backend.Change {
     if @role is not :customer { roles.check_at_least(staff.role, :admin) }
     member = password_reset.invite(edit tx, @email, members.as_staff(staff), database)
     members.set_role(edit tx, member.id, @role.rank(), members.as_staff(staff), database)
+
+    // This needs no `naming.rename`. `invite` fails for anyone who has accepted, so this person has
+    // never answered, and no receipt or past view has a name of theirs to keep.
     db.names.put(member.id, @name)
     expires_at = tx.now + invitations.lifetime
     db.invitations.put(member.id, OpenInvitation { backer_id: tx.user_id, expires_at })

@@ -4,8 +4,8 @@ import server/http { Request }
 import server/members { Member }
 import ../share/reason { Reason }
 import ./access
-import ./account
 import ./history { Listing, Timeline }
+import ./naming
 import ./periods
 import ./state { State, database }
 
@@ -41,5 +41,5 @@ fn record_of(db: State, user: User, found: Member?) -> Record {
     PurposeRecord { purpose, periods: shown }
   })
 
-  Record { name: account.name_of(db, customer.id), email: customer.name, purposes }
+  Record { name: naming.present(db, customer.id), email: customer.name, purposes }
 }
