@@ -89,8 +89,8 @@ fn topic(db: State, user: User, purpose: Purpose) -> Topic {
 
   latest = access.latest_entry(db, user, user.id, purpose.id)
   standing = consent.standing_of(latest?.receipt, consent.last_grown_in(db, purpose.id))
-  ending = if standing is :outgrown and latest is some(entry) {
-    consent.ending_of(db, entry.receipt)
+  lapse = if standing is :outgrown and latest is some(entry) {
+    consent.lapse_of(db, entry.receipt)
   } else {
     none
   }
@@ -104,8 +104,8 @@ fn topic(db: State, user: User, purpose: Purpose) -> Topic {
     terms: purpose.terms,
     standing,
     last_answer: latest.map(entry => last_answer(db, entry, purpose.terms)),
-    ended_in: ending?.version,
-    grew_from: ending?.last_covered,
+    ended_in: lapse?.version,
+    grew_from: lapse?.last_covered,
   }
 }
 

@@ -36,16 +36,17 @@ table standing_after(choice: Choice, has_grown_since: Bool) -> Standing {
   :withdrew | _     => :withdrawn
 }
 
-// `last_covered` has the purpose's terms in the version before.
-pub data Ending { version: Int, last_covered: Terms }
+// The version that an agreement didn't carry forward to, and the purpose's terms in the one before.
+// Withdrawals and disablings play no part in this, as they do in a `periods.PeriodEnd`.
+pub data Lapse { version: Int, last_covered: Terms }
 
 // Follows an agreement to the version that ended it. This is none if it still carries forward.
-pub fn ending_of(db: State, receipt: Receipt) -> Ending? {
+pub fn lapse_of(db: State, receipt: Receipt) -> Lapse? {
   require receipt.version >= 1
-  claim if result is some(ending) {
-    is_ended_by(db, receipt, ending.version)
-      and ending.last_covered == db.terms_in(ending.version - 1, receipt.purpose_id)
-      and growth.is_within(ending.last_covered, db.terms_on(receipt))
+  claim if result is some(lapse) {
+    is_ended_by(db, receipt, lapse.version)
+      and lapse.last_covered == db.terms_in(lapse.version - 1, receipt.purpose_id)
+      and growth.is_within(lapse.last_covered, db.terms_on(receipt))
   } else {
     carries_forward(db, receipt)
   }
@@ -60,7 +61,7 @@ pub fn ending_of(db: State, receipt: Receipt) -> Ending? {
 
     match db.terms_in(number, receipt.purpose_id) {
       some(next) if not growth.has_grown(terms, next) => terms = next
-      else => return Ending { version: number, last_covered: terms }
+      else => return Lapse { version: number, last_covered: terms }
     }
   }
 

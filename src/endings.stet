@@ -15,7 +15,7 @@ import ./history { Listing, Timeline }
 import ./naming
 import ./past_coverage
 import ./past_time
-import ./periods { End }
+import ./periods { PeriodEnd }
 import ./state { State, database }
 
 // Describes a customer's last period. `purpose` is its title in the last version that covered them.
@@ -32,7 +32,7 @@ pub data EndedRow {
 
 pub EndedRow is fields.Fields
 
-pub data Endings { purpose: Listing, page: ServerPage<EndedRow> }
+pub data EndedList { purpose: Listing, page: ServerPage<EndedRow> }
 
 export query purposes(_: Staff, request: Request) -> List<Listing> {
   database.read(request, db => history.all_purposes(db))
@@ -46,13 +46,13 @@ export query list(
   id: Text,
   query: Query,
   after: Text = "",
-) -> Endings {
+) -> EndedList {
   since = past_time.read_time(after, now)
   editor_lists.read(staff, request, (db, editor, accounts) => {
     (purpose, words) = (published(db, id), query.search_words())
     var rows = ended_rows(db, editor, accounts, id, since)
     rows.retain(row => editor_lists.is_found(row.name, row.email, words))
-    Endings { purpose, page: query.page_of(rows) }
+    EndedList { purpose, page: query.page_of(rows) }
   })
 }
 
@@ -105,7 +105,7 @@ fn ended_rows(
   found.reversed().map(((_, row)) => row)
 }
 
-fn row_for(db: State, member: Member, purpose_id: Str, receipt: Int, end: End) -> EndedRow {
+fn row_for(db: State, member: Member, purpose_id: Str, receipt: Int, end: PeriodEnd) -> EndedRow {
   // No other version has a say in the date.
   claim db.terms_in(end.last_version, purpose_id) is some(last)
     and result.delete_by == time.date(end.at).plus_months(last.months)

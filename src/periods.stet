@@ -19,9 +19,9 @@ pub data Answer { receipt: Int, answered_at: Moment, standing: Standing }
 pub data Status { latest: Answer? = none, is_disabled: Bool = false }
 
 // `last_version` is the last that covered them.
-pub data End { at: Moment, place: Place, reason: Reason, last_version: Int }
+pub data PeriodEnd { at: Moment, place: Place, reason: Reason, last_version: Int }
 
-pub data Period { start: Moment, receipt: Int, end: End? = none }
+pub data Period { start: Moment, receipt: Int, end: PeriodEnd? = none }
 
 // The receipt that covers them, if they're covered.
 pub fn Status.cover(self) -> Int? {
@@ -111,17 +111,17 @@ pub fn periods_of(events: [Event]) -> List<Period> {
   periods
 }
 
-fn end_for(event: Event, reason: Reason) -> End {
+fn end_for(event: Event, reason: Reason) -> PeriodEnd {
   last_version = match reason {
     :grew(version) | :removed(version) => version - 1
     :withdrew(_) | :disabled => event.place.version
   }
 
-  End { at: event.at, place: event.place, reason, last_version }
+  PeriodEnd { at: event.at, place: event.place, reason, last_version }
 }
 
 // Gives the last period's receipt and end, if it has ended, and did so after any `since`.
-pub fn last_ending(periods: [Period], since: Moment?) -> (Int, End)? {
+pub fn last_ending(periods: [Period], since: Moment?) -> (Int, PeriodEnd)? {
   last = try periods.last()
   end = try last.end
   if since is some(time) and end.at <= time { none } else { (last.receipt, end) }

@@ -144,24 +144,17 @@ fn outcome(db: State, user: User, entry: Entry, customer: Member) -> Outcome {
   purpose_id = entry.receipt.purpose_id
   latest = access.latest_entry(db, user, entry.customer_id, purpose_id)
   if latest is some(newer) and newer.number != entry.number { return :replaced(newer.number) }
-  if db.terms_in(db.current_number(), purpose_id) is none {
-    if entry.receipt.choice is :agreed
-        and consent.ending_of(db, entry.receipt) is some(ending)
-        and db.terms_in(ending.version, purpose_id) is not none {
-      return :outgrown_then_removed(ending.version)
-    }
 
-    return :purpose_removed
+  is_in_notice = db.terms_in(db.current_number(), purpose_id) is not none
+  is_yes = entry.receipt.choice is :agreed
+  if is_yes and consent.lapse_of(db, entry.receipt) is some(lapse) {
+    if is_in_notice { return :outgrown(lapse.version) }
+    grew_first = db.terms_in(lapse.version, purpose_id) is not none
+    if grew_first { return :outgrown_then_removed(lapse.version) }
   }
 
-  match consent.standing_of(entry.receipt, consent.last_grown_in(db, purpose_id)) {
-    :outgrown => {
-      ending = consent.ending_of(db, entry.receipt) else panic("a version has outgrown it")
-      :outgrown(ending.version)
-    }
-    :covered if customer.disabled => :account_disabled
-    else => :stands
-  }
+  if not is_in_notice { return :purpose_removed }
+  if is_yes and customer.disabled { :account_disabled } else { :stands }
 }
 
 spec fn is_row_for(db: State, row: ReceiptRow, saved: Entry) -> Bool {
