@@ -5,7 +5,7 @@ import ../../src/account
 import ../../src/choices { Choices }
 import ./layout { Shell }
 import ./notice_screen { NoNotice }
-import ./reading
+import ./swaps
 import ./topic_card { TopicCard }
 
 view Home() at "/" in Shell {
@@ -32,7 +32,7 @@ view Questions(mine: Choices) {
   live open_count = mine.topics.count(it => it.standing.needs_answer())
   live settled_count = mine.topics.size - @shown.size
 
-  <reading.Watch mine={mine} shown={@shown}/>
+  <swaps.WatchWordings mine={mine} shown={@shown}/>
   if @shown.is_empty() {
     <UpToDate mine={mine}/>
     return
@@ -78,7 +78,7 @@ view ChoicesScreen() at "/choices" in Shell {
 
   <title>"Your choices"</title>
   if @mine is some(mine) {
-    <reading.Watch mine={mine} shown={mine.topics}/>
+    <swaps.WatchWordings mine={mine} shown={mine.topics}/>
     <div class="stack reading-column">
       <h1>"Your choices"</h1>
       <NoticeOpening mine={mine}/>

@@ -1,13 +1,14 @@
 // The last look before a draft is published, which says what it will do to customers' agreements.
-import calls { Seen }
+import calls
 import router
 import widgets/toasts
 import ../../share/changes { ChangeKind }
 import ../../src/coverage
 import ../../src/coverage_replies { Tally }
-import ../../src/publishing { Proposal, Review }
+import ../../src/publishing { Review }
 import ./change_card { ChangeCard, OpeningChange }
 import ./layout { EditorShell }
+import ./swaps
 
 view PublishScreen() at "/draft/publish" in EditorShell {
   live review = await Server.publishing.review()
@@ -66,34 +67,14 @@ view Changes(review: Review, tallies: [Tally]) {
   </div>
 }
 
-// The screen starts over if Back has shown it out of date, so its decision misses that change.
-var last_shown: Proposal? = none
-
 view PublishForm(review: Review) {
   live decision = calls.deciding_on(review.proposal)
-  var swapped_out: Proposal? = if router.arrival is :back_forward
-      and @last_shown != review.proposal {
-    @last_shown
-  } else {
-    none
-  }
-
-  task remember {
-    restart on review.proposal
-
-    @last_shown = review.proposal
-  }
+  live guard = swaps.publish_guard(review.proposal)
 
   <form
     class="card"
     on.submit={
-      // allow(unchecked-edit): that one is sent so that the server refuses it.
-      seen = if @swapped_out is some(earlier) { Seen.of(earlier) } else { @decision.seen }
-      number = await Server.publishing.publish(seen, form) catch e {
-        if e.code == "changed_elsewhere" { @swapped_out = none }
-        fail e
-      }
-
+      number = await @guard.publish(@decision.seen, form)
       toasts.show("Version {number} is published.", kind: :success)
       router.push("/coverage")
     }

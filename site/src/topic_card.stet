@@ -5,33 +5,13 @@ import locale
 import ../../src/choices { LastAnswer, Topic }
 import ../../share/growth
 import ../../share/numbering { receipt_name }
-import ../../share/refusals { replaced_message }
 import ../../share/standing { Standing }
-import ./reading
+import ./swaps { answer_guard }
 import ./terms { TermsText }
-
-const reworded_message = "That wasn't saved, because the wording has changed since you opened it. Please read it and answer again."
 
 pub view TopicCard(topic: Topic, on.answer) {
   live has_additions = topic.grew_from is some(before) and growth.has_grown(before, topic.terms)
-  var stop_count = 0
-
-  // Takes the place of a yes to wording that has been swapped in.
-  action stop_once() {
-    skip if running
-
-    @stop_count += 1
-    reading.mark_told(topic.question.purpose_id)
-    pause()
-    fail calls.invalid(reworded_message)
-  }
-
-  // So that the rest of a double click doesn't agree.
-  action pause() {
-    restart if running
-
-    await sleep(500ms)
-  }
+  live guard = answer_guard()
 
   <article class="card stack purpose" aria-label={topic.terms.title} tabindex="-1">
     <header class="row">
@@ -58,14 +38,7 @@ pub view TopicCard(topic: Topic, on.answer) {
       <p class="muted" role="status">
         if topic.last_answer is some(last) { <LastAnswerText last={last} topic={topic}/> }
       </p>
-      // The key starts their decision afresh, so that it doesn't stop them for the same change.
-      <AnswerButtons
-        key={@stop_count}
-        topic={topic}
-        is_paused={pause.running}
-        on.answer={on.answer()}
-        on.stop={stop_once()}
-      />
+      <AnswerButtons key={@guard.stop_count} topic={topic} guard={@guard} on.answer={on.answer()}/>
     </footer>
   </article>
 }
@@ -89,24 +62,13 @@ view LastAnswerText(last: LastAnswer, topic: Topic) {
 
 // Yes and no look alike, so that neither is pushed. Each keeps its place, so that a double click
 // can't undo itself.
-view AnswerButtons(topic: Topic, is_paused: Bool, on.answer, on.stop) {
+view AnswerButtons(topic: Topic, guard: answer_guard, on.answer) {
   live decision = calls.deciding_on(topic.question)
   live refusal = if topic.standing is :unanswered { "Decline" } else { "Withdraw" }
 
-  action answer(agrees: Bool) {
-    skip if running
-
+  fn answer(agrees: Bool) {
     on.answer()
-    id = copy topic.question.purpose_id
-    if agrees and reading.is_reworded(id) { return on.stop() }
-    _ = await Server.choices.answer(@decision.seen, agrees) catch e {
-      if agrees and e.message == replaced_message {
-        await next_draw()
-        reading.mark_told(id)
-      }
-
-      fail e
-    }
+    guard.answer(@decision.seen, agrees)
   }
 
   <div class="answers">
@@ -116,7 +78,7 @@ view AnswerButtons(topic: Topic, is_paused: Bool, on.answer, on.stop) {
       else => {
         <button
           aria-label="{@refusal}: {topic.terms.title}"
-          disabled={answer.running}
+          disabled={guard.is_sending}
           on.click={answer(false)}
         >
           {@refusal}
@@ -128,7 +90,7 @@ view AnswerButtons(topic: Topic, is_paused: Bool, on.answer, on.stop) {
     } else {
       <button
         aria-label="Agree: {topic.terms.title}"
-        disabled={answer.running or is_paused}
+        disabled={not guard.can_agree}
         on.click={answer(true)}
       >
         "Agree"
