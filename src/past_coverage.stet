@@ -4,7 +4,6 @@ import tasks
 import extra/data_table { Query }
 import server/backend { User }
 import server/members { Member }
-import ../share/standing { Standing }
 import ../share/wording { Purpose, Terms }
 import ./access
 import ./coverage_replies { CustomerRow, Roster, Summary, Tally, page_of, tally }
@@ -42,15 +41,13 @@ pub fn summarize(db: State, editor: User, accounts: [Member], time: Moment) -> S
   var tallies = List<Tally>(), counted = Set<Text>(), waiting = Set<Text>()
   for purpose in published.wording.purposes {
     timeline = Timeline.of(db, purpose.id)
-    var standings = List<Standing>()
-    for member in accounts {
-      answer = answer_at(db, editor, member.id, timeline, time) else continue
-      standings.push(answer.standing)
-      _ = counted.add(member.id)
-      if answer.standing.needs_answer() { _ = waiting.add(member.id) }
-    }
-
+    answers = answers_at(db, editor, accounts, timeline, time)
+    standings = answers.map(it => it.answer.standing)
     tallies.push(tally(purpose, timeline.grown_in(db, version), standings))
+    for it in answers {
+      _ = counted.add(it.member.id)
+      if it.answer.standing.needs_answer() { _ = waiting.add(it.member.id) }
+    }
   }
 
   Summary {
@@ -91,25 +88,37 @@ pub fn customer_rows(
 ) -> List<CustomerRow> {
   require access.is_editor(editor)
 
-  accounts.filter_map(member => {
-    answer = try answer_at(db, editor, member.id, timeline, time)
-    CustomerRow {
-      id: member.id,
-      name: naming.at_time(db, member.id, time),
-      email: member.name,
-      standing: answer.standing,
-      receipt: answer.receipt,
-      answered_at: answer.answered_at,
-    }
+  answers_at(db, editor, accounts, timeline, time).map(it => CustomerRow {
+    id: it.member.id,
+    name: naming.at_time(db, it.member.id, time),
+    email: it.member.name,
+    standing: it.answer.standing,
+    receipt: it.answer.receipt,
+    answered_at: it.answer.answered_at,
   })
 }
 
-// This is none for someone who isn't counted, since they hadn't answered or were disabled then.
-fn answer_at(db: State, editor: User, id: Str, timeline: Timeline, time: Moment) -> Answer? {
+data MemberAnswer { member: read Member, answer: Answer }
+
+// The latest answer of each person who had answered by then, and wasn't disabled then.
+fn answers_at(
+  db: State,
+  editor: User,
+  accounts: [Member],
+  timeline: Timeline,
+  time: Moment,
+) -> List<MemberAnswer> {
   require access.is_editor(editor)
 
-  status = periods.status_at(timeline.events_of(db, editor, id), time)
-  if status.is_disabled { none } else { status.latest }
+  var answers = List<MemberAnswer>()
+  for member in accounts {
+    status = periods.status_at(timeline.events_of(db, editor, member.id), time)
+    if not status.is_disabled and status.latest is some(answer) {
+      answers.push(MemberAnswer { member, answer })
+    }
+  }
+
+  answers
 }
 
 fn receipts_by(db: State, editor: User, time: Moment) -> Int {
