@@ -1,4 +1,4 @@
-import ./growth { newsletter }
+import ./samples { newsletter }
 import ./wording { Opening }
 
 fn notice_of(purposes: [(Text, Terms)]) -> Wording {

@@ -1,10 +1,4 @@
-pub const newsletter = Terms {
-  title: "Newsletter",
-  explanation: "We send you our news.",
-  data_used: ["Email address", "Name"],
-  recipients: ["Our shop", "Mailroom Ltd"],
-  months: 12,
-}
+import ./samples { newsletter }
 
 test "more data, another recipient or a longer time is growth" {
   expect has_grown(newsletter, Terms { ..newsletter, data_used: ["Email address", "Name", "Age"] })

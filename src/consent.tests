@@ -1,4 +1,4 @@
-import ../share/growth { newsletter }
+import ../share/samples { newsletter }
 import ../share/wording { Months, Purpose, Terms, Wording }
 import ./state { Version }
 

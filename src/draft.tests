@@ -1,6 +1,6 @@
 import test_tabs { css }
 import server/scenarios { TestClient, wait }
-import ../share/growth { newsletter }
+import ../share/samples { newsletter }
 import ./helpers {
   add_name, add_titled, admin, first_notice, invited, joined, remove_from_draft, rewrite,
   seen_purpose,

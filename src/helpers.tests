@@ -6,7 +6,7 @@ import server/scenarios {
   Checkpoint, Reply, TestClient, anonymous, as_user, becomes_true, checkpoint, kill, last_as_reply,
   start, wait,
 }
-import ../share/growth { newsletter }
+import ../share/samples { newsletter }
 import ../share/wording { Opening, Purpose, Terms }
 import ./account
 import ./choices { Question, Topic }

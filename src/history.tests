@@ -1,6 +1,6 @@
 import server/backend
 import server/private_rows { Private }
-import ../share/growth { newsletter }
+import ../share/samples { newsletter }
 import ../share/wording { Months, Purpose, Terms, Wording }
 import ./periods { Period }
 import ./state { AccountChange, Choice, Receipt, Version }

@@ -2,7 +2,7 @@
 // would notice if a rule were weakened or removed.
 
 import server/scenarios
-import ../share/growth { newsletter }
+import ../share/samples { newsletter }
 import ../share/wording { Opening, Purpose }
 
 fn version_titled(title: Str) -> Version {

@@ -8,7 +8,7 @@ import server/rules
 import server/saved_state
 import server/scenarios { start }
 import server/store
-import ../share/growth { newsletter }
+import ../share/samples { newsletter }
 import ../share/wording { Opening, Purpose, Terms, Wording }
 import ./helpers { admin, id_of, invited, listed, restart, send_invitation }
 import ./main { play_with }
